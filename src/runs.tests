@@ -1,0 +1,52 @@
+const rates_table = "setup,east_from,east_to,north_from,north_to,per_hour\na,0,1,0,1,5\nb,0,1,0,1,5"
+
+fn load(run_rows: Str, working_rows: Str) -> List<Run> {
+  var runs = parse("run,setup,azimuth,tilt,roll\n{run_rows}", rates.parse(rates_table))
+  add_working_time(edit runs, "run,start,end\n{working_rows}")
+  runs
+}
+
+fn refusal(run_rows: Str, working_rows: Str = "") -> Text {
+  _ = load(run_rows, working_rows) catch e { return e.message }
+  "accepted"
+}
+
+test "periods may come in any order and time zone, and a run may have none" {
+  runs = load(
+    "r1,b,0,0,0\nr2,a,90,30,-5",
+    "r1,2026-03-02T00:00:00Z,2026-03-02T03:00:00+02:00\nr1,2026-03-01T00:00:00Z,2026-03-01T02:00:00Z",
+  )
+  expect runs.map(run => (run.setup, run.uptime.total)) == [(1, (3h).micros()), (0, 0)]
+}
+
+test "mistakes in the list of runs" {
+  expect refusal("") == "there are no runs"
+  expect refusal("r,a,0,0,0\nr,b,0,0,0") == "run r is listed twice, on line 3"
+  expect refusal(",a,0,0,0") == "a run needs a name, on line 2"
+  expect refusal("r,c,0,0,0") == "setup c has no rates, on line 2"
+  expect refusal(each("r,a,361,0,0", "r,a,0,0,-361"))
+    == "azimuth and roll must be from -360 to 360 degrees, on line 2"
+  expect refusal("r,a,0,-1,0") == "tilt must be from 0 to 180 degrees, on line 2"
+}
+
+test "mistakes in the working periods" {
+  run = "r,a,0,0,0"
+  day = "2026-03-01T00:00:00Z,2026-03-02T00:00:00Z"
+  expect refusal(run, "x,{day}") == "run x isn't in the list of runs, on line 2"
+  expect refusal(run, "r,{day}\nr,{day}") == "two periods of run r overlap, on line 3"
+  expect refusal(run, "r,2026-03-01,2026-03-02")
+    == "start and end must be times like 2026-03-01T12:00:00Z, on line 2"
+  expect refusal(run, "r,2026-03-01T00:00:00Z,2026-03-01T00:00:00Z")
+    == "a period must end after it starts, on line 2"
+}
+
+test "working time that's too long to add up is refused" {
+  var run_rows = "", working_rows = ""
+  for number in 0..30 {
+    run_rows.add("r{number},a,0,0,0\n")
+    working_rows.add("r{number},0001-01-01T00:00:00Z,9999-01-01T00:00:00Z\n")
+  }
+
+  expect refusal(run_rows, working_rows)
+    == "the working time adds up to more than 290,000 years, on line 31"
+}
