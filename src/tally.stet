@@ -1,0 +1,85 @@
+// Counts tracks as they're read, each in one bin of its run or under one rejection reason.
+
+// Why a track isn't on the map. If several reasons apply, it's counted under the first.
+pub table Reason   | label: Str {
+  unreadable       | "unreadable row"
+  impossible_angle | "impossible angle"
+  unknown_run      | "unknown run"
+  detector_off     | "detector off"
+  below_horizon    | "not above the horizon"
+  no_rate          | "no expected rate"
+  unstable_run     | "unstable run"
+}
+
+pub type Rejections { counts: List<Int> }
+  claim @counts.size == Reason.all.size
+
+pub fn Rejections.new() -> Rejections {
+  claim result.total() == 0
+
+  Rejections { counts: List.filled(Reason.all.size, 0) }
+}
+
+pub fn Rejections.count(self, reason: Reason) -> Int { @counts[Int(reason)] }
+
+pub spec fn Rejections.total(self) -> Int { @counts.sum() }
+
+pub fn Rejections.add(edit self, reason: Reason, tracks: Int) {
+  claim @total() == (old self).total() + tracks
+  claim every other: Reason {
+    @count(other) == (old self).count(other) + if other == reason { tracks } else { 0 }
+  }
+
+  @counts[Int(reason)] += tracks
+}
+
+// A run's working time is cut into an even number of equal slices, in order of time.
+pub data RunCounts {
+  first_half: List<Int>,  // Tracks in each bin, during the first half of the slices.
+  second_half: List<Int>,
+  slices: List<Int>,  // Tracks in each slice, over all bins.
+}
+
+pub spec fn RunCounts.total(self) -> Int { @first_half.sum() + @second_half.sum() }
+
+pub data Sighting { run: Size, bin: Size, slice: Size }
+
+pub type Fate = binned(Sighting) | rejected(Reason)
+
+pub type Tally {
+  pub readonly tracks_read: Int,
+  pub readonly rejections: Rejections,
+  pub readonly runs: List<RunCounts>,
+}
+  claim @tracks_read == @rejections.total() + @runs.sum(run => run.total())
+
+// `slice_counts` has the number of slices for each run.
+pub fn Tally.new(bin_count: Size, slice_counts: [Size]) -> Tally {
+  claim result.tracks_read == 0
+
+  runs = slice_counts.map(slice_count => RunCounts {
+    first_half: List.filled(bin_count, 0),
+    second_half: List.filled(bin_count, 0),
+    slices: List.filled(slice_count, 0),
+  })
+
+  Tally { tracks_read: 0, rejections: Rejections.new(), runs }
+}
+
+pub fn Tally.add(edit self, fate: Fate) {
+  claim @tracks_read == old @tracks_read + 1
+
+  match fate {
+    :rejected(reason) => @rejections.add(reason, 1)
+    :binned(sighting) => @runs[sighting.run].add(sighting.bin, sighting.slice)
+  }
+
+  @tracks_read += 1
+}
+
+fn RunCounts.add(edit self, bin: Size, slice: Size) {
+  claim @total() == (old self).total() + 1
+
+  @slices[slice] += 1
+  if 2 * slice < @slices.size { @first_half[bin] += 1 } else { @second_half[bin] += 1 }
+}

@@ -1,0 +1,115 @@
+// Reads tracks a line at a time, and decides the fate of each.
+import csv
+import time
+import ./rates { Rates }
+import ./runs { Run }
+import ./sheet { BadInput, bad_line }
+import ./sky { Lean }
+import ./tally { Fate, Sighting, Tally }
+import ./uptime { Instant }
+
+// All that's known before the tracks are read.
+pub type Survey { pub readonly rates: Rates, pub readonly runs: List<Run>, places: Map<Text, Size> }
+
+pub fn Survey.new(take rates_given: Rates, take runs_given: List<Run>) -> Survey {
+  Survey { places: runs.places(runs_given), rates: rates_given, runs: runs_given }
+}
+
+pub fn Survey.empty_tally(self) -> Tally {
+  Tally.new(@rates.cells.size, @runs.map(run => slice_count(run.uptime.total)))
+}
+
+const max_slices = 1024
+
+// Halves a run's working time once, and then for as long as the slices last at least an hour, so
+// that coarse timestamps don't look like an unsteady rate.
+fn slice_count(worked: Int) -> Size {
+  var count: Size = 2
+  while count < max_slices and worked / (2 * count) >= (1h).micros() { count *= 2 }
+  count
+}
+
+data Track { run: Str, instant: Instant, x: F64, y: F64 }
+
+fn Survey.fate_of(self, track: Track) -> Fate {
+  // No track reaches a bin from a time when its detector was off.
+  claim if result is :binned(sighting) { @runs[sighting.run].uptime.is_on(track.instant) }
+
+  lean = Lean.of(track.x, track.y) else return :rejected(:impossible_angle)
+  place = @places.get(track.run) else return :rejected(:unknown_run)
+  run = @runs[place]
+  worked = run.uptime.worked_by(track.instant) else return :rejected(:detector_off)
+  direction = run.orientation.direction_of(lean) else return :rejected(:below_horizon)
+  bin = @rates.bin_in_view(run.setup, direction) else return :rejected(:no_rate)
+  slice = i128(worked) * slice_count(run.uptime.total) / run.uptime.total
+  :binned(Sighting { run: place, bin, slice: Size(slice) })
+}
+
+// Where each column is in a row.
+data Columns { count: Size, run: Size, time: Size, x: Size, y: Size }
+
+fn Columns.of(header: [Text], line: Int) -> Columns {
+  Columns {
+    count: header.size,
+    run: find_column(header, "run", line),
+    time: find_column(header, "time", line),
+    x: find_column(header, "x_angle", line),
+    y: find_column(header, "y_angle", line),
+  }
+}
+
+fn find_column(header: [Text], name: Str, line: Int) -> Size {
+  if header.count(cell => cell.trim() == name) != 1 {
+    fail bad_line(line, "the header needs one column named {name}")
+  }
+
+  header.find_where(cell => cell.trim() == name) else panic("the column was just counted")
+}
+
+fn Columns.track_in(self, row: [Text]) -> Track? {
+  if row.size != @count { return none }
+  Track {
+    run: row[@run].trim(),
+    instant: (try time.parse(row[@time].trim())).micros(),
+    x: try row[@x].trim().to_float(),
+    y: try row[@y].trim().to_float(),
+  }
+}
+
+// The state of reading one file of tracks.
+pub type TrackFile {
+  rows: csv.LineReader,
+  columns: Columns? = none,
+  line: Int = 0,
+  pub readonly first_unreadable_line: Int? = none,
+}
+
+pub fn TrackFile.new() -> TrackFile { TrackFile { rows: csv.line_reader(',') } }
+
+pub fn TrackFile.add_line(edit self, line: [u8], survey: Survey, edit counts: Tally) {
+  // After the header, every line that isn't empty is counted once, whatever it holds.
+  claim counts.tracks_read
+    == old counts.tracks_read + if (old @columns) is none or line.is_empty() { 0 } else { 1 }
+
+  @line += 1
+  if line.is_empty() { return }
+  is_row = @rows.add_line(line) is :row
+  if not is_row { _ = @rows.end() }  // Otherwise a stray quote would swallow the tracks after it.
+
+  columns = @columns else {
+    if not is_row { fail bad_line(@line, "the header isn't valid CSV") }
+    @columns = Columns.of(@rows.row, @line)
+    return
+  }
+
+  if is_row and columns.track_in(@rows.row) is some(track) {
+    counts.add(survey.fate_of(track))
+  } else {
+    counts.add(:rejected(:unreadable))
+    @first_unreadable_line = @first_unreadable_line else @line
+  }
+}
+
+pub fn TrackFile.finish(self) {
+  if @columns is none { fail BadInput { message: "there is no header" } }
+}

@@ -1,0 +1,75 @@
+import ./tally { Reason }
+
+// Run `up` works from 00:00 to 01:00 and from 05:00 to 08:00, and run `side` looks at the horizon.
+fn small_survey() -> Survey {
+  given =
+    rates.parse("setup,east_from,east_to,north_from,north_to,per_hour\na,0,1,0,1,5\na,1,2,0,1,5")
+  var listed = runs.parse("run,setup,azimuth,tilt,roll\nup,a,0,0,0\nside,a,0,90,0", given)
+  runs.add_working_time(edit listed, """
+    run,start,end
+    up,2026-03-01T00:00:00Z,2026-03-01T01:00:00Z
+    up,2026-03-01T05:00:00Z,2026-03-01T08:00:00Z
+    side,2026-03-02T00:00:00Z,2026-03-03T00:00:00Z
+    """)
+  Survey.new(given, listed)
+}
+
+fn read_lines(lines: [Str]) -> (Tally, Int?) {
+  survey = small_survey()
+  var file = TrackFile.new(), counts = survey.empty_tally()
+  for line in lines { file.add_line(line, survey, edit counts) }
+  file.finish()
+  (counts, file.first_unreadable_line)
+}
+
+const header = "run,time,x_angle,y_angle"
+
+fn reasons_for(line: Str) -> List<Reason> {
+  (counts, _) = read_lines([header, line])
+  Reason.all.filter(reason => counts.rejections.count(reason) > 0)
+}
+
+test reasons_for {
+  "up,2026-03-01T00:00:00Z,0.5,0.5"   => []
+  "up,2026-03-01T00:00:00Z,0.5"       => [:unreadable]
+  "up,2026-03-01T00:00:00Z,0.5,0.5,1" => [:unreadable]
+  "up,noon,0.5,0.5"                   => [:unreadable]
+  "up,2026-03-01T00:00:00Z,half,0.5"  => [:unreadable]
+  "down,2026-03-01T00:00:00Z,90,0.5"  => [:impossible_angle]
+  "down,2026-03-01T00:00:00Z,0.5,0.5" => [:unknown_run]
+  "up,2026-03-01T01:00:00Z,40,0.5"    => [:detector_off]
+  "side,2026-03-02T01:00:00Z,0,5"     => [:below_horizon]
+  "up,2026-03-01T00:00:00Z,2,0.5"     => [:no_rate]
+}
+
+test "halves and slices go by working time, and not by the calendar" {
+  (counts, _) = read_lines([
+    "y_angle,energy, x_angle,time,run",
+    "0.5,9,0.5,2026-03-01T05:59:59.999Z,up",
+    "0.5,9, 1.5,2026-03-01T06:00:00Z,\"up\"",
+  ])
+  expect counts.runs[0].slices == [0, 1, 1, 0]
+  expect counts.runs[0].first_half == [1, 0]
+  expect counts.runs[0].second_half == [0, 1]
+}
+
+test "a stray quote costs only its own line" {
+  good = "up,2026-03-01T00:00:00Z,0.5,0.5"
+  (counts, first_unreadable) = read_lines([header, "", each("\"up,", "u\"p,"), good, "?", good])
+  expect counts.tracks_read == 4
+  expect counts.runs[0].first_half == [2, 0]
+  expect first_unreadable == 3
+}
+
+test "a file needs a header with each column once" {
+  expect read_lines([""]) fails BadInput { message: "there is no header" }
+  expect read_lines(["\"run"]) fails BadInput { message: "the header isn't valid CSV, on line 1" }
+  expect read_lines([each("run,time,x,y", "run,time,x_angle,x_angle,y_angle")]) fails BadInput {
+    message: "the header needs one column named x_angle, on line 1",
+  }
+}
+
+test "slices last at least an hour, unless the run is short" {
+  expect [0s, 239m, 4h, 24h, 9000h].map(worked => slice_count(worked.micros()))
+    == [2, 2, 4, 16, 1024]
+}
