@@ -64,3 +64,5 @@ pub fn Uptime.worked_by(self, instant: Instant) -> Int? {
   if instant >= entry.period.end { return none }
   entry.worked_before + (instant - entry.period.start)
 }
+
+pub fn hours(micros: Int) -> F64 { F64(micros) / F64((1h).micros()) }

@@ -1,0 +1,98 @@
+// Decides which runs are steady enough to pool. It looks only at a run's whole view, and never at
+// single directions, so it can't favor runs that show a chamber.
+import ./chance { Rate }
+import ./tally { Tally }
+import ./tracks { Survey }
+import ./uptime { hours }
+
+// A stretch of a run's working hours, and how its rate compares with the rest of the run's.
+pub data Stretch { from_hour: F64, to_hour: F64, inside: Rate, outside: Rate }
+
+pub type Fault =
+  | never_on
+  | no_tracks
+  | unsteady(Stretch)
+  | off_level(own: Rate, typical: Rate)  // It disagrees with the other runs of its setup.
+
+// Chance gives this about once in two million comparisons, and a run has at most some two thousand.
+const fault_sigmas = 5.0
+
+// It's about as unlikely to see no tracks when this many are expected.
+const enough_to_miss = 15.0
+
+// Returns each run's fault, or none if it's kept. `tolerance` is how much a rate may really vary,
+// as it does with the weather.
+pub fn faults(survey: Survey, tally: Tally, tolerance: F64) -> List<Fault?> {
+  var found = List<Fault?>(), rates = List<Rate>()
+  var steady_rates = List.filled(survey.rates.setups.size, List<Rate>())
+  totals_per_hour = survey.rates.setups.map(setup => setup.per_hour.sum())
+  for place, run in survey.runs {
+    slices = tally.runs[place].slices
+    rate = Rate { tracks: slices.sum(), exposure: hours(run.uptime.total) }
+    fault = own_fault(slices, rate.exposure, totals_per_hour[run.setup], tolerance)
+    if fault is none { steady_rates[run.setup].push(rate) }
+    found.push(fault)
+    rates.push(rate)
+  }
+
+  typical_rates = steady_rates.map(steady => median(steady))
+  for place, run in survey.runs {
+    if found[place] is not none { continue }
+    typical = typical_rates[run.setup] else panic("this run is among its setup's steady ones")
+    if chance.sigmas_apart(rates[place], typical, tolerance) >= fault_sigmas {
+      found[place] = :off_level(rates[place], typical)
+    }
+  }
+
+  found
+}
+
+// What's wrong with a run when it's taken alone.
+fn own_fault(slices: [Int], worked_hours: F64, expected_per_hour: F64, tolerance: F64) -> Fault? {
+  if worked_hours == 0.0 { return :never_on }
+  if slices.sum() == 0 and worked_hours * expected_per_hour >= enough_to_miss { return :no_tracks }
+  :unsteady(try worst_stretch(slices, worked_hours, tolerance))
+}
+
+// Compares each slice with the rest of the run, then each pair of slices, and so on up to halves.
+// The short stretches catch bursts and outages, and the long ones catch drifts.
+fn worst_stretch(slices: [Int], worked_hours: F64, tolerance: F64) -> Stretch? {
+  total = slices.sum()
+  slice_hours = worked_hours / F64(slices.size)
+  var worst: Stretch? = none, worst_sigmas = fault_sigmas, width = 1
+  while width < slices.size {
+    for from in 0..slices.size by width {
+      tracks = slices[from..from + width].sum()
+      stretch = Stretch {
+        from_hour: F64(from) * slice_hours,
+        to_hour: F64(from + width) * slice_hours,
+        inside: Rate { tracks, exposure: F64(width) * slice_hours },
+        outside: Rate { tracks: total - tracks, exposure: F64(slices.size - width) * slice_hours },
+      }
+
+      sigmas = chance.sigmas_apart(stretch.inside, stretch.outside, tolerance)
+      if sigmas >= worst_sigmas {
+        worst = stretch
+        worst_sigmas = sigmas
+      }
+    }
+
+    width *= 2
+  }
+
+  worst
+}
+
+// The median by working time, so that many short runs can't outvote a long one. A tie goes to the
+// lower rate, which can't make an excess.
+fn median(rates: [Rate]) -> Rate? {
+  ascending = rates.sorted_by(rate => rate.value())
+  total = ascending.sum(rate => rate.exposure)
+  var passed = 0.0
+  for rate in ascending {
+    passed += rate.exposure
+    if 2.0 * passed >= total { return rate }
+  }
+
+  none
+}

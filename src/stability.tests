@@ -1,0 +1,53 @@
+import ./fixtures { add_tracks, run_of, survey_of }
+import ./tally { Sighting }
+
+fn name_of(fault: Fault?) -> Text {
+  match fault else return "kept" {
+    :never_on => "never on"
+    :no_tracks => "no tracks"
+    :unsteady(stretch) => "hours {stretch.from_hour} to {stretch.to_hour}"
+    :off_level(own, typical) => "{own.value()} for {typical.value()}"
+  }
+}
+
+// Judges a run whose slices last an hour each, and should have 10 tracks.
+fn alone(slices: [Int]) -> Text { name_of(own_fault(slices, F64(slices.size), 10.0, 0.05)) }
+
+test "bursts, outages and drifts are found, and noise and weather aren't" {
+  expect alone([100, 120, 85, 95]) == "kept"
+  expect alone([1_000_000, 1_040_000, 1_000_000, 1_040_000]) == "kept"
+  expect alone([100, 100, 200, 100]) == "hours 2 to 3"
+  expect alone([100, 0, 100, 100]) == "hours 1 to 2"
+  expect alone([1000, 1000, 1000, 1000, 1200, 1200, 1200, 1200]) == "hours 4 to 8"
+}
+
+test "an empty run is only a fault if tracks were to be expected" {
+  expect alone([0, 0]) == "no tracks"
+  expect own_fault([0, 0], 0.1, 10.0, 0.05) is none
+  expect own_fault([0, 0], 0.0, 10.0, 0.05) == :never_on
+}
+
+// Judges steady runs, each given as its setup, its hours and its tracks per hour.
+fn together(given: [(Size, Int, Int)]) -> List<Text> {
+  survey = survey_of(given.map(((setup, worked, _)) => run_of(setup, 0, worked)))
+  var tally = survey.empty_tally()
+  for run, (_, worked, per_hour) in given {
+    count = tally.runs[run].slices.size
+    for slice in 0..count {
+      add_tracks(edit tally, Sighting { run, bin: 0, slice }, worked * per_hour / count)
+    }
+  }
+
+  faults(survey, tally, 0.05).map(fault => name_of(fault))
+}
+
+test "a run has to agree with the others of its setup, and only with those" {
+  expect together([(0, 2, 500), (0, 2, 900), (0, 2, 510), (0, 2, 505), (0, 2, 200), (1, 2, 30)])
+    == ["kept", "900 for 505", "kept", "kept", "200 for 505", "kept"]
+}
+
+test "the typical rate goes by working time, ignores faulty runs, and is the lower in a tie" {
+  expect together([(0, 8, 500), (0, 2, 200), (0, 2, 200)]) == ["kept", "200 for 500", "200 for 500"]
+  expect together([(0, 64, 0), (0, 0, 0), (0, 2, 500)]) == ["no tracks", "never on", "kept"]
+  expect together([(0, 2, 900), (0, 2, 500)]) == ["900 for 500", "kept"]
+}
