@@ -1,0 +1,173 @@
+// Adds up the kept runs on the common grid, as an early and a late half.
+import ./grid { Cell }
+import ./rates { Rates }
+import ./runs { Run }
+import ./stability { Fault }
+import ./tally { Rejections, Tally }
+import ./uptime { hours }
+
+pub data Half {
+  tracks: List<Int>,  // For each bin.
+  worked: List<Int>,  // Microseconds, for each setup.
+}
+
+pub data Pool { early: Half, late: Half, rejections: Rejections }
+
+// Pools the runs that have no fault.
+pub fn of(rates: Rates, runs: [Run], tally: Tally, faults: [Fault?]) -> Pool {
+  require tally.runs.size == runs.size, faults.size == runs.size
+
+  // Every track that was read is in one half's bins, or under a rejection reason.
+  claim tally.tracks_read
+    == result.early.tracks.sum() + result.late.tracks.sum() + result.rejections.total()
+
+  // A bin has its tracks from the kept runs, and no others.
+  claim result.early.tracks.size == rates.cells.size and result.late.tracks.size == rates.cells.size
+  claim every bin in 0..rates.cells.size {
+    result.early.tracks[bin] + result.late.tracks[bin] == kept_tracks(tally, faults, bin, runs.size)
+  }
+
+  // A setup has the working time of its kept runs, and no other time.
+  claim result.early.worked.size == rates.setups.size
+  claim result.late.worked.size == rates.setups.size
+  claim every setup in 0..rates.setups.size {
+    result.early.worked[setup] + result.late.worked[setup]
+      == kept_time(runs, faults, setup, runs.size)
+  }
+
+  empty = Half {
+    tracks: List.filled(rates.cells.size, 0),
+    worked: List.filled(rates.setups.size, 0),
+  }
+
+  var early = copy empty, late = copy empty, rejections = copy tally.rejections
+  sides = choose_sides(runs, faults, rates.setups.size)
+  for place, run in runs {
+    invariant early.tracks.size == rates.cells.size and late.tracks.size == rates.cells.size
+    invariant early.worked.size == rates.setups.size and late.worked.size == rates.setups.size
+    invariant early.tracks.sum() + late.tracks.sum() + rejections.total()
+      == tally.rejections.total() + tally.runs[..place].sum(counts => counts.total())
+    invariant every bin in 0..rates.cells.size {
+      early.tracks[bin] + late.tracks[bin] == kept_tracks(tally, faults, bin, place)
+    }
+
+    invariant every setup in 0..rates.setups.size {
+      early.worked[setup] + late.worked[setup] == kept_time(runs, faults, setup, place)
+    }
+
+    counts = tally.runs[place]
+    if faults[place] is not none {
+      rejections.add(:unstable_run, counts.first_half.sum() + counts.second_half.sum())
+      continue
+    }
+
+    (first_time, second_time) = halve(run.uptime.total)
+    if sides[place].is_first_early {
+      early.add(counts.first_half, run.setup, first_time)
+    } else {
+      late.add(counts.first_half, run.setup, first_time)
+    }
+
+    if sides[place].is_second_early {
+      early.add(counts.second_half, run.setup, second_time)
+    } else {
+      late.add(counts.second_half, run.setup, second_time)
+    }
+  }
+
+  Pool { early, late, rejections }
+}
+
+// The tracks in a bin, from the runs before `end` that were kept.
+spec fn kept_tracks(tally: Tally, faults: [Fault?], bin: Int, end: Int) -> Int {
+  if end <= 0 { return 0 }
+  before = kept_tracks(tally, faults, bin, end - 1)
+  (some(counts), some(none)) = (tally.runs.get(end - 1), faults.get(end - 1)) else return before
+  before + (counts.first_half.get(bin) else 0) + (counts.second_half.get(bin) else 0)
+}
+
+// A setup's working time, in the runs before `end` that were kept.
+spec fn kept_time(runs: [Run], faults: [Fault?], setup: Int, end: Int) -> Int {
+  if end <= 0 { return 0 }
+  before = kept_time(runs, faults, setup, end - 1)
+  (some(run), some(none)) = (runs.get(end - 1), faults.get(end - 1)) else return before
+  if run.setup == setup { before + run.uptime.total } else { before }
+}
+
+// The middle microsecond of an odd working time is in the first half, as its tracks are.
+fn halve(worked: Int) -> (Int, Int) { (worked - worked / 2, worked / 2) }
+
+fn Half.add(edit self, tracks: [Int], setup: Size, worked: Int) {
+  require tracks.size == @tracks.size, setup < @worked.size
+
+  claim @tracks.size == old @tracks.size and @worked.size == old @worked.size
+  claim @tracks.sum() == (old @tracks).sum() + tracks.sum()
+  claim every bin in 0..tracks.size { @tracks[bin] == (old @tracks)[bin] + tracks[bin] }
+  claim every other in 0..@worked.size {
+    @worked[other] == (old @worked)[other] + if other == setup { worked } else { 0 }
+  }
+
+  for bin, count in tracks { @tracks[bin] += count }
+  @worked[setup] += worked
+}
+
+// Which half of the survey each half of a run belongs to.
+data Sides { is_first_early: Bool = false, is_second_early: Bool = false }
+
+// Cuts each setup's kept runs, in the order that they began, as near to the middle of their working
+// time as the halves of a run allow. So both halves see the same directions, and a passing fault of
+// the detector tends to be in only one.
+fn choose_sides(runs: [Run], faults: [Fault?], setup_count: Size) -> List<Sides> {
+  var kept = List<(Int, Size)>(), after = List.filled(setup_count, 0)
+  for place, run in runs {
+    if faults[place] is not none { continue }
+    kept.push((run.uptime.start() else panic("a run that was never on has a fault"), place))
+    after[run.setup] += run.uptime.total
+  }
+
+  var sides = List.filled(runs.size, Sides {}), before = List.filled(setup_count, 0)
+  for (_, place) in kept.sorted() {
+    run = runs[place]
+    (first, second) = halve(run.uptime.total)
+    after[run.setup] -= run.uptime.total
+
+    // A piece is early if there's less working time before it than after it.
+    sides[place] = Sides {
+      is_first_early: before[run.setup] < after[run.setup] + second,
+      is_second_early: before[run.setup] + first < after[run.setup],
+    }
+
+    before[run.setup] += run.uptime.total
+  }
+
+  sides
+}
+
+// Tracks that were seen, beside how many a solid pyramid would have let through.
+pub data Count { observed: Int = 0, expected: F64 = 0.0 }
+
+pub fn Count.plus(self, other: Count) -> Count {
+  Count { observed: @observed + other.observed, expected: @expected + other.expected }
+}
+
+pub data Bin { cell: Cell, early: Count, late: Count }
+
+pub fn Bin.whole(self) -> Count { @early.plus(@late) }
+
+fn Half.count_in(self, bin: Size, rates: Rates) -> Count {
+  var expected = 0.0
+  for place, setup in rates.setups { expected += setup.per_hour[bin] * hours(@worked[place]) }
+  Count { observed: @tracks[bin], expected }
+}
+
+// The directions examined, which are the bins that some kept run could see, row by row.
+pub fn Pool.examined(self, rates: Rates) -> List<Bin> {
+  var bins = List<Bin>()
+  for number, cell in rates.cells {
+    bin = Bin { cell, early: @early.count_in(number, rates), late: @late.count_in(number, rates) }
+    if bin.whole().expected > 0.0 { bins.push(bin) }
+  }
+
+  bins.sort_by(bin => (bin.cell.row, bin.cell.column))
+  bins
+}

@@ -1,0 +1,41 @@
+import ./fixtures { add_tracks, run_of, survey_of }
+import ./tally { Sighting }
+
+// Run number n has 10^n tracks in its first half and twice that in its second, all in the first
+// bin.
+fn pooled(listed: [Run], faults: [Fault?]) -> (Pool, List<Bin>) {
+  survey = survey_of(listed)
+  var tally = survey.empty_tally()
+  for run in 0..listed.size {
+    last_slice = tally.runs[run].slices.size - 1
+    add_tracks(edit tally, Sighting { run, bin: 0, slice: 0 }, (10).pow(run))
+    add_tracks(edit tally, Sighting { run, bin: 0, slice: last_slice }, 2 * (10).pow(run))
+  }
+
+  pool = of(survey.rates, survey.runs, tally, faults)
+  (pool, pool.examined(survey.rates))
+}
+
+fn count(observed: Int, expected: Int) -> Count { Count { observed, expected: F64(expected) } }
+
+test "a single run is cut in its middle, and a bin that it can't see isn't examined" {
+  (_, bins) = pooled([run_of(0, 0, 2)], [none])
+  expect bins == [Bin { cell: Cell { column: 0, row: 0 }, early: count(1, 10), late: count(2, 10) }]
+}
+
+test "runs are taken in order of time, and cut near the middle of their working time" {
+  (_, bins) = pooled([run_of(0, 900, 2), run_of(0, 0, 4), run_of(0, 10, 8)], [none, none, none])
+  expect (bins[0].early, bins[0].late) == (count(130, 80), count(203, 60))
+}
+
+test "each setup is cut by itself, and has its own rates" {
+  (_, bins) = pooled([run_of(0, 0, 2), run_of(1, 100, 6)], [none, none])
+  expect bins.map(bin => (bin.early, bin.late))
+    == [(count(11, 13), count(22, 13)), (count(0, 6), count(0, 6))]
+}
+
+test "a rejected run adds neither tracks nor time" {
+  (pool, bins) = pooled([run_of(0, 0, 2), run_of(each(0, 1), 2, 50)], [none, :no_tracks])
+  expect bins.map(bin => bin.whole()) == [count(3, 20)]
+  expect pool.rejections.count(:unstable_run) == 30
+}
