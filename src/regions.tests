@@ -1,0 +1,67 @@
+fn bin_with(column: Int, row: Int, observed: Int) -> Bin {
+  Bin {
+    cell: Cell { column, row },
+    early: Count { observed: observed / 2, expected: 50.0 },
+    late: Count { observed: observed - observed / 2, expected: 50.0 },
+  }
+}
+
+// Each # is an excess, each dot is an ordinary bin, and a space wasn't examined.
+fn region_sizes(picture: [Str]) -> List<Int> {
+  var bins = List<Bin>()
+  for row, line in picture {
+    for column, mark in line.bytes {
+      if mark != ' ' {
+        bins.push(bin_with(column, row, if mark == '#' { 150 } else { 100 }))
+      }
+    }
+  }
+
+  join(bins, 0.0).map(region => region.bins.size)
+}
+
+test "bins join across edges, but not corners, gaps or the two ends of a row" {
+  expect region_sizes([]) == []
+  expect region_sizes(["#.#", "###"]) == [5]
+  expect region_sizes(["#.", ".#"]) == [1, 1]
+  expect region_sizes(["## #", "#..."]) == [3, 1]
+}
+
+test "an excess starts at two standard deviations above the margin" {
+  expect not is_excess(Count { observed: 120, expected: 100.0 }, 0.0)
+  expect is_excess(Count { observed: 121, expected: 100.0 }, 0.0)
+  expect not is_excess(Count { observed: 121, expected: 100.0 }, 0.02)
+  expect not is_excess(Count { observed: 1, expected: 0.1 }, 0.0)
+}
+
+test "the chance of one bin is its own, and that of two has a closed form" {
+  (a, b) = (bin_with(0, 0, 130), bin_with(1, 0, 140))
+  (ln_a, ln_b) = (chance.ln_at_least(130, 100.0), chance.ln_at_least(140, 100.0))
+  expect Region { bins: [a] }.ln_chance_here(0.0).is_near(ln_a, 1e-9)
+
+  ln_both = ln_a + ln_b + (1.0 + 2.0 * excess_chance.ln() - ln_a - ln_b).ln()
+  expect Region { bins: [a, b] }.ln_chance_here(0.0).is_near(ln_both, 1e-9)
+}
+
+// The model gives each excess its own label, and spreads the lower one across every shared edge.
+test "regions match a plain model on any 8 by 4 picture" (marks: u32) {
+  marked = List.filled_by(32, at => at).filter(at => ((Int(marks) >> at) & 1) == 1)
+  var labels = copy marked
+  for _ in marked {
+    for i, a in marked {
+      for j, b in marked {
+        if (a % 8 - b % 8).abs() + (a / 8 - b / 8).abs() == 1 {
+          labels[i] = min(labels[i], labels[j])
+        }
+      }
+    }
+  }
+
+  var groups = Map<Int, List<Int>>()
+  for i, at in marked { groups.get_or_insert(labels[i], []).push(at) }
+
+  bins = List.filled_by(32, at => bin_with(at % 8, at / 8, if marked.has(at) { 150 } else { 100 }))
+  found = join(bins, 0.0)
+    .map(region => region.bins.map(bin => bin.cell.row * 8 + bin.cell.column).sorted())
+  expect found == groups.values()
+}
