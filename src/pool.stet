@@ -1,4 +1,5 @@
 // Adds up the kept runs on the common grid, as an early and a late half.
+import ./chance { Rate }
 import ./grid { Cell }
 import ./rates { Rates }
 import ./runs { Run }
@@ -149,6 +150,8 @@ pub data Count { observed: Int = 0, expected: F64 = 0.0 }
 pub fn Count.plus(self, other: Count) -> Count {
   Count { observed: @observed + other.observed, expected: @expected + other.expected }
 }
+
+pub fn Count.rate(self) -> Rate { Rate { tracks: @observed, exposure: @expected } }
 
 pub data Bin { cell: Cell, early: Count, late: Count }
 

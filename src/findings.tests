@@ -1,0 +1,99 @@
+import random
+import ./grid { Cell }
+
+const usual = Criteria { false_alarm: 0.001, margin: 0.0, tolerance: 0.05 }
+
+// A row of bins that expect 100 tracks in each half. Those after the given ones have just that.
+fn row_of(size: Size, counts: [(Int, Int)]) -> List<Bin> {
+  List.filled_by(size, column => {
+    (early, late) = counts.get(column) else (100, 100)
+    Bin {
+      cell: Cell { column, row: 0 },
+      early: Count { observed: early, expected: 100.0 },
+      late: Count { observed: late, expected: 100.0 },
+    }
+  })
+}
+
+fn outcomes(size: Size, counts: [(Int, Int)]) -> List<(Verdict, Halves)> {
+  ranked(row_of(size, counts), usual).map(finding => (finding.verdict, finding.halves))
+}
+
+test "the same excess is a candidate among 10 directions, and not among 10,000" {
+  expect outcomes(10, [(133, 133)]) == [(:candidate, :agree)]
+  expect outcomes(10_000, [(133, 133)]) == [(:insignificant, :agree)]
+}
+
+test "an excess that comes and goes isn't a candidate, however strong" {
+  expect outcomes(10, [each((900, 100), (100, 900))]) == [(:unconfirmed, :one_weak)]
+  expect outcomes(10, [each((900, 140), (140, 900))]) == [(:unconfirmed, :differ)]
+}
+
+test "a broad region outranks a sharper bin, and ties keep the grid's order" {
+  lone = (133, 133)
+  broad = (122, 122)
+  plain = (100, 100)
+  found = ranked(row_of(20, [lone, plain, lone, plain, broad, broad, broad, broad]), usual)
+  expect found.map(finding => finding.region.bins[0].cell.column) == [4, 0, 2]
+}
+
+test "a region pays for its size and its shapes" {
+  expect ln_shape_allowance(1).exp().is_near(2.0, 1e-9)
+  expect ln_shape_allowance(4).exp().is_near(19.0 * 20.0, 1e-9)
+  expect ln_shape_allowance(11).exp() >= 135_268.0 * 132.0
+}
+
+test "the table of shapes agrees with growing them a bin at a time" {
+  var shapes: List<List<(Int, Int)>> = [[(0, 0)]]
+  for size in 1..=8 {
+    expect shapes.size == shape_counts[size - 1]
+    if size < 8 { shapes = grown(shapes) }
+  }
+}
+
+fn grown(shapes: [List<(Int, Int)>]) -> List<List<(Int, Int)>> {
+  var found = Set<List<(Int, Int)>>()
+  for shape in shapes {
+    for (x, y) in shape {
+      for added in [(x - 1, y), (x + 1, y), (x, y - 1), (x, y + 1)] {
+        if shape.has(added) { continue }
+        cells = (shape + [added]).sorted()
+        found.add(cells.map(((u, v)) => (u - cells[0].0, v - cells[0].1)))
+      }
+    }
+  }
+
+  found.keys()
+}
+
+// Knuth's method, which shares nothing with the code's tails.
+fn drawn(edit rng: random.Rng, expected: F64) -> Count {
+  floor = (-expected).exp()
+  var observed = 0, product = rng.float()
+  while product > floor {
+    observed += 1
+    product *= rng.float()
+  }
+
+  Count { observed, expected }
+}
+
+// The limit is loose so that alarms are common enough to count. The halves are left out, as they
+// can only lower the count.
+test "solid pyramids raise an alarm no more often than the limit, but nearly as often" {
+  set_time_limit(120s)
+  criteria = Criteria { ..usual, false_alarm: 0.2 }
+  var rng = random.new(1), alarms = 0
+  for _ in 0..1000 {
+    var bins = List<Bin>()
+    for at in 0..100 {
+      expected = 0.5 + F64(at) / 3.0
+      cell = Cell { column: at % 10, row: at / 10 }
+      bins.push(Bin { cell, early: drawn(edit rng, expected), late: drawn(edit rng, expected) })
+    }
+
+    if ranked(bins, criteria).any(finding => finding.verdict != :insignificant) { alarms += 1 }
+  }
+
+  expect 50 <= alarms <= 200
+}
