@@ -2,6 +2,8 @@
 import cli
 import io
 import system
+import ./analysis { Analysis }
+import ./findings { Criteria }
 import ./rates
 import ./report
 import ./runs
@@ -13,14 +15,29 @@ import ./tracks { Survey, TrackFile }
 // solid pyramid would allow. All inputs are CSV files, and angles are in degrees.
 data Options {
   tracks: TrackFiles,  // columns run, time, x_angle, y_angle
-  runs: cli.File,      // columns run, setup, azimuth, tilt, roll
-  working: cli.File,   // columns run, start, end
-  rates: cli.File,     // columns setup, east_from, east_to, north_from, north_to, per_hour
+  runs: cli.File,  // columns run, setup, azimuth, tilt, roll
+  working: cli.File,  // columns run, start, end
+  rates: cli.File,  // columns setup, east_from, east_to, north_from, north_to, per_hour
+  false_alarm: Probability = 0.001,  // how often a solid pyramid may give a candidate
+  margin: Percent = 0.0,  // how far the expected rates may be too low
+  tolerance: Percent = 5.0,  // how much a steady run's rate may vary
+  others: Size = 5,  // how many regions to list that may be chance
 }
 
 type TrackFiles = List<cli.File> where it.size > 0
+type Probability = F64 where 0.0 < it < 1.0, "must be above 0 and below 1"
+type Percent = F64 where 0.0 <= it <= 1000.0, "must be a percentage from 0 to 1000"
 
-Options is cli.Cli { tracks as "TRACKS" }
+Options is cli.Cli {
+  tracks as "TRACKS"
+  false_alarm as "--false-alarm P"
+  margin as "--margin PERCENT"
+  tolerance as "--tolerance PERCENT"
+}
+
+fn Options.criteria(self) -> Criteria {
+  Criteria { false_alarm: @false_alarm, margin: @margin / 100.0, tolerance: @tolerance / 100.0 }
+}
 
 // An input that can't be used, with the message for the user.
 data Refusal { message: Text }
@@ -74,22 +91,23 @@ fn count_tracks(files: [cli.File], survey: Survey) -> (Tally, List<Text>) {
   (tally, warnings)
 }
 
-fn analyze(options: Options) -> Text {
+fn analyze(options: Options) -> Analysis {
   survey = read_survey(options)
   refuse_repeats(options.tracks)
   (tally, warnings) = count_tracks(options.tracks, survey)
   for warning in warnings { Log.line(message_line(warning)) }
-  report.text(tally)
+  analysis.of(survey, tally, options.criteria())
 }
 
 fn message_line(message: Str) -> LogLine { "muon-survey: {system.unquoted_line(message)}" }
 
 fn main() -> u8 {
   options = cli.read<Options>("muon-survey") catch e { return cli.report(e) }
-  output = analyze(options) catch refusal { return io.report(2, message_line(refusal.message)) }
-  io.with_stdout(print => print(output)) catch e {
+  outcome = analyze(options) catch refusal { return io.report(2, message_line(refusal.message)) }
+  io.with_stdout(print => print(report.text(outcome, options.others))) catch e {
     return io.report(3, message_line("the output is incomplete: {e.text()}"))
   }
 
-  0
+  // A survey that looked at nothing mustn't pass for one that found nothing.
+  if outcome.examined.is_empty() { 1 } else { 0 }
 }

@@ -84,3 +84,80 @@ test "a reader that goes away ends the tool with 141" with scenarios {
     expect process.wait_for_exit(1m) == 141
   })
 }
+
+// Rows of tracks that are spread evenly over an hour.
+fn hour_of(run: Str, hour: Int, count: Int, angles: Str) -> Text {
+  var rows = ""
+  for index in 0..count {
+    rows.add(
+      "{run},2026-03-01T{hour.zero_pad(2)}:{(index * 60 / count).zero_pad(2)}:00Z,{angles}\n"
+    )
+  }
+
+  rows
+}
+
+// Both bins expect 20 tracks an hour, and the eastern one has 50. Run `up` pauses for eight hours,
+// run `turned` faces south, run `noisy` has a burst, and run `idle` never started.
+fn write_chamber_survey() {
+  write_file(
+    "rates",
+    "setup,east_from,east_to,north_from,north_to,per_hour\na,0,10,0,10,20\na,10,20,0,10,20",
+  )
+  write_file("runs", runs_table + "turned,a,180,0,0\nnoisy,a,0,0,0\nidle,a,0,0,0\n")
+  write_file(
+    "working",
+    """
+      run,start,end
+      up,2026-03-01T00:00:00Z,2026-03-01T01:00:00Z
+      up,2026-03-01T09:00:00Z,2026-03-01T10:00:00Z
+      turned,2026-03-01T12:00:00Z,2026-03-01T14:00:00Z
+      noisy,2026-03-01T15:00:00Z,2026-03-01T17:00:00Z
+      """,
+  )
+  var rows = "run,time,x_angle,y_angle\n"
+  for hour in [0, 9] {
+    rows += hour_of("up", hour, 20, "5,5") + hour_of("up", hour, 50, "15,5")
+  }
+
+  for hour in [12, 13] {
+    rows += hour_of("turned", hour, 20, "-5,-5") + hour_of("turned", hour, 50, "-15,-5")
+  }
+
+  rows += hour_of("up", 4, 7, "5,5") + hour_of("turned", 12, 3, "5,5")
+  rows += hour_of("noisy", 15, 70, "5,5") + hour_of("noisy", 16, 200, "5,5")
+  write_file("tracks", rows)
+}
+
+const chamber_report: [u8] = embed "../test/golden/chamber.txt"
+
+test "the whole report on a survey with a chamber" with scenarios {
+  with_tool(() => {
+    write_chamber_survey()
+    expect run_command("{inputs} tracks").stdout.bytes == chamber_report
+  })
+}
+
+test "the criteria can be set" with scenarios {
+  with_tool(() => {
+    write_chamber_survey()
+    strict = "{inputs} tracks --false-alarm 1e-40"
+    expect run_command(strict).stdout.contains("may be chance")
+    expect not run_command("{strict} --others 0").stdout.contains("REGIONS")
+    expect run_command("{inputs} tracks --others 0").stdout.contains("CANDIDATE")
+    expect run_command("{inputs} tracks --margin 150").stdout.starts_with("0 candidates")
+    expect run_command("{inputs} tracks --tolerance 300").stdout.contains("270  kept")
+    for bad in ["--false-alarm 0", "--false-alarm 1", "--margin -1", "--tolerance nan"] {
+      expect run_command("{inputs} tracks {bad}").exit_code == 2
+    }
+  })
+}
+
+test "a survey with no usable run says so, and exits with 1" with scenarios {
+  with_tool(() => {
+    write_file("working", "run,start,end\n")
+    result = run_command("{inputs} tracks")
+    expect result.exit_code == 1
+    expect result.stdout.starts_with("No direction could be examined")
+  })
+}

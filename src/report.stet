@@ -1,16 +1,188 @@
 // The report that people read.
 import unicode
-import ./tally { Reason, Tally }
+import ./analysis { Analysis }
+import ./chance { Rate }
+import ./findings { Finding }
+import ./grid { Span }
+import ./pool { Count }
+import ./sky { to_degrees }
+import ./stability { Fault }
+import ./tally { Reason }
+import ./uptime { hours }
 
-pub fn text(tally: Tally) -> Text { tracks_section(tally) }
-
-fn tracks_section(tally: Tally) -> Text {
-  binned = tally.runs.sum(run => run.first_half.sum() + run.second_half.sum())
-  var rows: List<List<Text>> = [["in a direction bin", binned.with_commas()]]
-  for reason in Reason.all {
-    rows.push(["rejected: {reason.label}", tally.rejections.count(reason).with_commas()])
+// Lists every region that's significant, and up to `others` of the rest.
+pub fn text(analysis: Analysis, others: Size) -> Text {
+  var sections: List<Text> = [summary(analysis)]
+  significant = analysis.findings.count(finding => finding.verdict != :insignificant)
+  shown = analysis.findings.first_items(significant + others)
+  if not shown.is_empty() {
+    sections.push(regions_section(analysis, shown))
+    sections.push(halves_section(shown))
   }
 
-  rows.push(["total read", tally.tracks_read.with_commas()])
-  "TRACKS\n" + unicode.format_table(rows, [:left, :right])
+  sections.push(runs_section(analysis))
+  sections.push(setups_section(analysis))
+  sections.push(tracks_section(analysis))
+  sections.join("\n")
+}
+
+fn summary(analysis: Analysis) -> Text {
+  if analysis.examined.is_empty() {
+    return "No direction could be examined, since no kept run has an expected rate.\n"
+  }
+
+  candidates = analysis.findings.count(finding => finding.verdict == :candidate)
+  directions = analysis.examined.size.with_noun("direction", "directions")
+  criteria = analysis.criteria
+  """
+    {candidates.with_noun("candidate", "candidates")} among {directions} examined.
+    False alarm rate {criteria.false_alarm}, margin {percent(criteria.margin)}, tolerance {percent(criteria.tolerance)}.
+
+    """
+}
+
+fn regions_section(analysis: Analysis, shown: [Finding]) -> Text {
+  grid = analysis.survey.rates.grid
+  var rows: List<List<Text>> = [
+    [
+      "rank", "east", "north", "bins", "observed", "expected", "excess", "p here", "p anywhere",
+      "verdict",
+    ],
+  ]
+  for place, finding in shown {
+    bins = finding.region.bins
+    rows.push(
+      [
+        "{place + 1}",
+        extent(grid.east, bins.map(bin => bin.cell.column)),
+        extent(grid.north, bins.map(bin => bin.cell.row)),
+        "{bins.size}",
+      ]
+        + count_cells(finding.region.total(bin => bin.whole()))
+        + [
+          probability(finding.ln_chance_here),
+          probability(finding.ln_chance_anywhere),
+          finding.verdict.label,
+        ]
+    )
+  }
+
+  table_of("REGIONS, {shown.size} of {analysis.findings.size}", rows, 0, 9)
+}
+
+fn halves_section(shown: [Finding]) -> Text {
+  var rows: List<List<Text>> = [
+    ["rank", "early", "expected", "excess", "late", "expected", "excess", "excess is"],
+  ]
+  for place, finding in shown {
+    var row: List<Text> = ["{place + 1}"]
+    row += count_cells(finding.region.total(bin => bin.early))
+    row += count_cells(finding.region.total(bin => bin.late))
+    row.push(finding.halves.label)
+    rows.push(row)
+  }
+
+  table_of("HALVES", rows, 0, 7)
+}
+
+fn runs_section(analysis: Analysis) -> Text {
+  var rows: List<List<Text>> = [["run", "setup", "hours", "tracks", "status"]]
+  for place, run in analysis.survey.runs {
+    rows.push([
+      run.name,
+      analysis.survey.rates.setups[run.setup].name,
+      hours(run.uptime.total).to_fixed(1),
+      analysis.tally.runs[place].slices.sum().with_commas(),
+      if analysis.faults[place] is some(fault) { "rejected: {explain(fault)}" } else { "kept" },
+    ])
+  }
+
+  table_of("RUNS", rows, 2, 4)
+}
+
+fn explain(fault: Fault) -> Text {
+  match fault {
+    :never_on => "no working time"
+    :no_tracks => "no tracks in view"
+    :unsteady(stretch) => {
+      when = "working hours {stretch.from_hour.to_fixed(1)} to {stretch.to_hour.to_fixed(1)}"
+      "{hourly(stretch.inside)} in {when}, and {hourly(stretch.outside)} otherwise"
+    }
+    :off_level(own, typical) => "{hourly(own)}, and its setup usually has {hourly(typical)}"
+  }
+}
+
+fn setups_section(analysis: Analysis) -> Text {
+  var rows: List<List<Text>> = [
+    ["setup", "early hours", "late hours", "observed", "expected", "excess"],
+  ]
+  for place, setup in analysis.survey.rates.setups {
+    var row: List<Text> = [
+      setup.name,
+      hours(analysis.pool.early.worked[place]).to_fixed(1),
+      hours(analysis.pool.late.worked[place]).to_fixed(1),
+    ]
+    rows.push(row + count_cells(analysis.whole_view(place)))
+  }
+
+  table_of("SETUPS, kept runs over their whole view", rows, 1, 6)
+}
+
+fn tracks_section(analysis: Analysis) -> Text {
+  binned = analysis.pool.early.tracks.sum() + analysis.pool.late.tracks.sum()
+  var rows: List<List<Text>> = [["in a direction bin", binned.with_commas()]]
+  for reason in Reason.all {
+    rows.push(["rejected: {reason.label}", analysis.pool.rejections.count(reason).with_commas()])
+  }
+
+  rows.push(["total read", analysis.tally.tracks_read.with_commas()])
+  table_of("TRACKS", rows, 1, 2)
+}
+
+// The columns from `numbers_from` up to `numbers_to` are aligned on the right.
+fn table_of(title: Str, rows: [List<Text>], numbers_from: Int, numbers_to: Size) -> Text {
+  alignments = List.filled_by(numbers_to, column => if column < numbers_from {
+    unicode.Align.left
+  } else {
+    :right
+  })
+
+  "{title}\n{unicode.format_table(rows, alignments)}"
+}
+
+// The outer edges of some columns or rows of the grid, in degrees.
+fn extent(axis: Span, indexes: [Int]) -> Text {
+  (some(low), some(high)) = (indexes.min(), indexes.max()) else panic("a region has a bin")
+  "{to_degrees(axis.edge(low))} to {to_degrees(axis.edge(high + 1))}"
+}
+
+fn count_cells(count: Count) -> List<Text> {
+  [count.observed.with_commas(), amount(count.expected), excess(count)]
+}
+
+fn excess(count: Count) -> Text {
+  if count.expected == 0.0 { return "-" }
+  change = 100.0 * (count.rate().value() - 1.0)
+  "{if change < 0.0 { "-" } else { "+" }}{change.abs().to_fixed(1)}%"
+}
+
+fn amount(value: F64) -> Text {
+  if 0.0 < value < 0.1 { scientific(value.ln()) } else { value.to_fixed(1) }
+}
+
+fn hourly(rate: Rate) -> Text { "{amount(rate.value())} an hour" }
+
+fn percent(fraction: F64) -> Text { "{(100.0 * fraction).round_to(9)}%" }
+
+fn probability(ln_chance: F64) -> Text {
+  if ln_chance >= 0.0 { return "1" }
+  if ln_chance.exp() >= 0.01 { ln_chance.exp().to_fixed(3) } else { scientific(ln_chance) }
+}
+
+// Writes a number from its logarithm, so that it can be smaller than any float.
+fn scientific(ln_value: F64) -> Text {
+  log10 = ln_value / (10.0).ln()
+  exponent = log10.floor()
+  digits = (10.0).pow(log10 - exponent).to_fixed(1)
+  if digits == "10.0" { "1.0e{exponent + 1.0}" } else { "{digits}e{exponent}" }
 }
