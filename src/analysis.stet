@@ -1,6 +1,7 @@
 // Takes a survey from its counted tracks to its ranked regions.
 import ./findings { Criteria, Finding }
 import ./pool { Bin, Count, Pool }
+import ./runs { Run }
 import ./stability { Fault }
 import ./tally { Tally }
 import ./tracks { Survey }
@@ -33,4 +34,13 @@ pub fn Analysis.whole_view(self, setup: Size) -> Count {
 
   worked = hours(@pool.early.worked[setup] + @pool.late.worked[setup])
   Count { observed, expected: @survey.rates.setups[setup].per_hour.sum() * worked }
+}
+
+pub fn Analysis.kept_runs(self, setup: Size) -> List<Run> {
+  var kept = List<Run>()
+  for place, run in @survey.runs {
+    if run.setup == setup and @faults[place] is none { kept.push(run) }
+  }
+
+  kept
 }

@@ -9,10 +9,16 @@ import ./sky { to_degrees }
 import ./stability { Fault }
 import ./tally { Reason }
 import ./uptime { hours }
+import ./warnings
 
 // Lists every region that's significant, and up to `others` of the rest.
 pub fn text(analysis: Analysis, others: Size) -> Text {
   var sections: List<Text> = [summary(analysis)]
+  doubts = warnings.about(analysis)
+  if not doubts.is_empty() {
+    sections.push(table_of("WARNINGS", doubts.map(doubt => List.filled(1, doubt)), 0, 0))
+  }
+
   significant = analysis.findings.count(finding => finding.verdict != :insignificant)
   shown = analysis.findings.first_items(significant + others)
   if not shown.is_empty() {

@@ -62,3 +62,10 @@ pub fn Orientation.direction_of(self, lean: Lean) -> Direction? {
 fn angle_from_vertical(sideways: F64, up: F64) -> Angle {
   angle_of(sideways.atan2(up).to_degrees()) else panic("a rising line leans by at most 90 degrees")
 }
+
+// The angle between two detectors' axes, in degrees.
+pub fn Orientation.degrees_from(self, other: Orientation) -> F64 {
+  cos_between_azimuths = @azimuth.cos * other.azimuth.cos + @azimuth.sin * other.azimuth.sin
+  cos_between = @tilt.cos * other.tilt.cos + @tilt.sin * other.tilt.sin * cos_between_azimuths
+  cos_between.clamp(-1.0, 1.0).acos().to_degrees()  // Rounding can take the cosine just past 1.
+}

@@ -64,3 +64,9 @@ test "a direction is found again however the detector is turned" (
   expect Orientation.new(F64(azimuth), F64(tilt), F64(roll)).direction_of(lean)
     == toward(east, north)
 }
+
+test "the angle between two axes ignores roll" {
+  leaning = Orientation.new(90.0, 10.0, 0.0)
+  expect leaning.degrees_from(Orientation.new(90.0, 10.0, 45.0)).is_near(0.0, 1e-5)
+  expect leaning.degrees_from(Orientation.new(270.0, 15.0, 0.0)).is_near(25.0, 1e-9)
+}

@@ -1,6 +1,9 @@
 1 candidate among 2 directions examined.
 False alarm rate 0.001, margin 0%, tolerance 5%.
 
+WARNINGS
+setup a is above its rates as a whole. If they're too low, candidates may be false.
+
 REGIONS, 1 of 1
 rank      east    north  bins  observed  expected   excess   p here  p anywhere  verdict
    1  10 to 20  0 to 10     1       200      80.0  +150.0%  1.6e-29     6.3e-29  CANDIDATE

@@ -1,0 +1,48 @@
+// Signs that the expected rates don't fit the data. Wrong rates give an excess in both halves, so
+// nothing else in the report would tell it from a chamber.
+import ./analysis { Analysis }
+import ./chance
+import ./pool { Count }
+import ./runs { Run }
+import ./sky { to_degrees }
+
+pub fn about(analysis: Analysis) -> List<Text> {
+  grid = analysis.survey.rates.grid
+  bin_degrees = to_degrees(min(grid.east.to - grid.east.from, grid.north.to - grid.north.from))
+  var warnings = List<Text>()
+  for place, setup in analysis.survey.rates.setups {
+    if level_warning(analysis.whole_view(place), analysis.criteria.margin) is some(warning) {
+      warnings.push("setup {setup.name} {warning}")
+    }
+
+    if pointing_warning(analysis.kept_runs(place), bin_degrees) is some(warning) {
+      warnings.push("setup {setup.name} {warning}")
+    }
+  }
+
+  warnings
+}
+
+// A chamber seldom adds more than this to a whole view.
+const chamber_share = 0.01
+
+const five_sigma_chance = 2.87e-7
+
+fn level_warning(view: Count, margin: F64) -> Text? {
+  allowed = 1.0 + margin + chamber_share
+  if chance.ln_at_least(view.observed, view.expected * allowed) <= five_sigma_chance.ln() {
+    return "is above its rates as a whole. If they're too low, candidates may be false."
+  }
+
+  if chance.ln_at_most(view.observed, view.expected / allowed) <= five_sigma_chance.ln() {
+    return "is below its rates as a whole. If they're too high, a chamber may be missed."
+  }
+
+  none
+}
+
+fn pointing_warning(runs: [Run], bin_degrees: F64) -> Text? {
+  first = try runs.first()
+  other = try runs.first_where(run => run.orientation.degrees_from(first.orientation) > bin_degrees)
+  "has one set of rates, but its runs {first.name} and {other.name} point over a bin apart."
+}
