@@ -3,6 +3,7 @@ import cli
 import io
 import system
 import ./analysis { Analysis }
+import ./bin_table
 import ./findings { Criteria }
 import ./rates
 import ./report
@@ -22,6 +23,7 @@ data Options {
   margin: Percent = 0.0,  // how far the expected rates may be too low
   tolerance: Percent = 5.0,  // how much a steady run's rate may vary
   others: Size = 5,  // how many regions to list that may be chance
+  bins: Bool,  // print every bin as CSV, in place of the report
 }
 
 type TrackFiles = List<cli.File> where it.size > 0
@@ -104,7 +106,8 @@ fn message_line(message: Str) -> LogLine { "muon-survey: {system.unquoted_line(m
 fn main() -> u8 {
   options = cli.read<Options>("muon-survey") catch e { return cli.report(e) }
   outcome = analyze(options) catch refusal { return io.report(2, message_line(refusal.message)) }
-  io.with_stdout(print => print(report.text(outcome, options.others))) catch e {
+  output = if options.bins { bin_table.text(outcome) } else { report.text(outcome, options.others) }
+  io.with_stdout(print => print(output)) catch e {
     return io.report(3, message_line("the output is incomplete: {e.text()}"))
   }
 

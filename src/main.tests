@@ -138,6 +138,17 @@ test "the whole report on a survey with a chamber" with scenarios {
   })
 }
 
+test "the bins can be printed for plotting" with scenarios {
+  with_tool(() => {
+    write_chamber_survey()
+    expect run_command("{inputs} tracks --bins").stdout.lines() == [
+      "east_from,east_to,north_from,north_to,early_observed,early_expected,late_observed,late_expected,log10_p,region",
+      "0,10,0,10,40,40,40,40,-0.288,",
+      "10,20,0,10,100,40,100,40,-28.803,1",
+    ]
+  })
+}
+
 test "the criteria can be set" with scenarios {
   with_tool(() => {
     write_chamber_survey()
