@@ -1,0 +1,31 @@
+#!/bin/sh
+# Analyzes the made-up survey of README.md, with its chamber and without.
+set -eu
+simulate="$(dirname "$0")/../example/simulate.py"
+
+analyze() {
+  "$PROGRAM" --rates "$1/rates.csv" --runs "$1/runs.csv" --working "$1/working.csv" "$1/tracks.csv"
+}
+
+expect_line() {
+  grep -qE -- "$2" "$1" || { echo "expected '$2' in:"; cat "$1"; exit 1; }
+}
+
+python3 "$simulate" hollow
+analyze hollow > hollow.txt
+expect_line hollow.txt '^1 candidate among 692 directions'
+expect_line hollow.txt '^ +1 +8 to 14 +4 to 8 +6 .* CANDIDATE$'
+
+python3 "$simulate" solid --solid
+analyze solid > solid.txt
+expect_line solid.txt '^0 candidates among 692 directions'
+
+for survey in hollow solid; do
+  expect_line $survey.txt ' -12 to -10 +-8 to -6 +1 .* unconfirmed$'
+  expect_line $survey.txt '^april .* rejected: '
+  test "$(grep -c ' kept$' $survey.txt)" = 4
+
+  # The bins and the rejections add up to the rows of the file, less its header.
+  counted=$(tr -d , < $survey.txt | awk '/^(in a direction bin|rejected:)/ { n += $NF } END { print n }')
+  test "$counted" = $(($(wc -l < $survey/tracks.csv) - 1))
+done
