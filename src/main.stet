@@ -63,15 +63,16 @@ fn read_survey(options: Options) -> Survey {
 
 // A file that was given twice would double its tracks, but not their working time.
 fn refuse_repeats(files: [cli.File]) {
-  for place, file in files {
-    reading(
-      file,
-      path => for earlier in files[..place] {
-        if io.is_same_file(earlier.path(), path) {
-          fail BadInput { message: "this file was already given, as {earlier.text()}" }
-        }
-      },
-    )
+  var names = Map<(Int, Int), Text>()
+  for file in files {
+    reading(file, path => {
+      stat = io.stat(path) else fail io.error(path, :missing)
+      if names.get((stat.device, stat.inode)) is some(earlier) {
+        fail BadInput { message: "this file was already given, as {earlier}" }
+      }
+
+      names[(stat.device, stat.inode)] = file.text()
+    })
   }
 }
 
