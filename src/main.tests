@@ -172,3 +172,63 @@ test "a survey with no usable run says so, and exits with 1" with scenarios {
     expect result.stdout.starts_with("No direction could be examined")
   })
 }
+
+// Run `up` works in hours 0 and 2, and `turned`, which faces south, in hours 3 and 4.
+table Source | run: Str   | hours: [Int] | sign: Int {
+  up         | "up"       | [0, 2]       | 1
+  turned     | "turned"   | [3, 4]       | -1
+  stranger   | "stranger" | []           | 1
+}
+
+type Hour = Int where 0 <= it <= 5
+type Tens = Int where -1 <= it <= 2
+data ModelTrack { source: Source, hour: Hour, east_tens: Tens, is_damaged: Bool }
+
+// So few tracks can't show that a run is unstable.
+type ModelTracks = List<ModelTrack> where it.size <= 16
+
+fn ModelTrack.fate(self) -> Text {
+  if @is_damaged { return "rejected: unreadable row" }
+  if @source == :stranger { return "rejected: unknown run" }
+  if not @source.hours.has(@hour) { return "rejected: detector off" }
+  if @east_tens is 0 | 1 { "in a direction bin" } else { "rejected: no expected rate" }
+}
+
+test "the tracks and bins match a plain model" (given: ModelTracks) with scenarios {
+  with_tool(() => {
+    write_file("runs", runs_table + "turned,a,180,0,0\n")
+    write_file(
+      "working",
+      """
+        run,start,end
+        turned,2026-03-01T03:00:00Z,2026-03-01T05:00:00Z
+        up,2026-03-01T02:00:00Z,2026-03-01T03:00:00Z
+        up,2026-03-01T00:00:00Z,2026-03-01T01:00:00Z
+        """,
+    )
+    var rows = "run,time,x_angle,y_angle\n"
+    for track in given {
+      if track.is_damaged { rows.add("\"") }
+      sign = track.source.sign
+      rows += hour_of(track.source.run, track.hour, 1, "{sign * 10 * track.east_tens},{sign * 5}")
+    }
+
+    write_file("tracks", rows)
+
+    (_, some(accounts)) = run_command("{inputs} tracks").stdout.cut_text("TRACKS\n")
+      else panic("a report accounts for its tracks")
+    for line in accounts.lines() {
+      (label, count) = line.cut_last(' ')
+      matching = given.count(track => label.trim() == "total read" or label.trim() == track.fate())
+      expect count == "{matching}"
+    }
+
+    bins = run_command("{inputs} tracks --bins").stdout
+    for tens in 0..2 {
+      inside =
+        given.filter(track => track.fate() == "in a direction bin" and track.east_tens == tens)
+      early = inside.count(track => track.source == :up)
+      expect bins.contains("\n{10 * tens},{10 * tens + 10},0,10,{early},2,{inside.size - early},2,")
+    }
+  })
+}

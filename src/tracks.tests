@@ -61,6 +61,13 @@ test "a stray quote costs only its own line" {
   expect first_unreadable == 3
 }
 
+test "a huge line is one unreadable track" {
+  huge = each("", "\"") + "x".repeat(1_100_000)
+  (counts, _) = read_lines([header, huge, "up,2026-03-01T00:00:00Z,0.5,0.5"])
+  expect counts.rejections.count(:unreadable) == 1
+  expect counts.runs[0].first_half == [1, 0]
+}
+
 test "a file needs a header with each column once" {
   expect read_lines([""]) fails BadInput { message: "there is no header" }
   expect read_lines(["\"run"]) fails BadInput { message: "the header isn't valid CSV, on line 1" }
