@@ -20,3 +20,26 @@
    solid pyramid gives a candidate no more often than the false alarm rate that was asked for.
 5. The two halves share no track and no working time, and together they are all of the kept data.
 6. Tracks from one direction land in one bin, however their detectors were turned.
+
+## Other rules that a user would notice
+- A track with several faults is counted under the first, in the order that the report lists them.
+  So a rejected run's `unstable run` count has only the tracks that would have been in a bin.
+- A row of tracks that can't be read is a rejected track, and doesn't change the exit code. Standard
+  error names the first in each file. Empty lines aren't tracks, and a cell can't span lines.
+- A mistake in the rates, the runs or the working periods stops the command, and so does a file of
+  tracks that has no header or is given twice. Identical rows of tracks are all counted.
+- A working period or a bin includes its start and not its end. Directions are rounded to a millionth
+  of a degree first. A run's periods may come in any order and may touch, but can't overlap.
+- A rate of 0 means that the setup doesn't see the bin. Any other is from 1e-100 to 1e100.
+- The rates are used as given, and are never scaled to fit the data.
+- A direction is examined if a kept run has a rate for it.
+- A run with no tracks in view is rejected only if at least 15 were expected.
+- A run's steadiness is judged on 2 to 1,024 equal slices of its working time, of an hour or more
+  where it's long enough, and on their pairs, fours and so on. It's rejected whole.
+- A setup's median run goes by working time, among the runs that are steady by themselves. In a tie
+  it's the one with the lower rate. A setup's only run has nothing to be compared with.
+- The halves are cut between runs or in the middle of one, with runs in the order that they began.
+- Regions that tie are ranked by their first bins, from south to north and then from west to east.
+- The report warns if a setup's whole view is five standard deviations further from its rates than
+  the margin plus 1%, or if a kept run's axis is more than a bin from that of its setup's first.
+  `--bins` prints no such warnings.
