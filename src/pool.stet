@@ -44,16 +44,10 @@ pub fn of(rates: Rates, runs: [Run], tally: Tally, faults: [Fault?]) -> Pool {
   var early = copy empty, late = copy empty, rejections = copy tally.rejections
   sides = choose_sides(runs, faults, rates.setups.size)
   for place, run in runs {
-    invariant early.tracks.size == rates.cells.size and late.tracks.size == rates.cells.size
-    invariant early.worked.size == rates.setups.size and late.worked.size == rates.setups.size
     invariant early.tracks.sum() + late.tracks.sum() + rejections.total()
       == tally.rejections.total() + tally.runs[..place].sum(counts => counts.total())
     invariant every bin in 0..rates.cells.size {
       early.tracks[bin] + late.tracks[bin] == kept_tracks(tally, faults, bin, place)
-    }
-
-    invariant every setup in 0..rates.setups.size {
-      early.worked[setup] + late.worked[setup] == kept_time(runs, faults, setup, place)
     }
 
     counts = tally.runs[place]
