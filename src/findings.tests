@@ -44,10 +44,21 @@ test "a region pays for its size and its shapes" {
 }
 
 test "the table of shapes agrees with growing them a bin at a time" {
+  set_time_limit(120s)
   var shapes: List<List<(Int, Int)>> = [[(0, 0)]]
-  for size in 1..=8 {
+  for size in 1..=shape_counts.size {
+    if size > 1 { shapes = grown(shapes) }
     expect shapes.size == shape_counts[size - 1]
-    if size < 8 { shapes = grown(shapes) }
+    expect ln_shape_allowance(size).is_near(F64(shapes.size * size * (size + 1)).ln(), 1e-9)
+  }
+}
+
+// Nobody has counted the shapes of large regions, so the allowance has to cover a proved bound.
+// This is Klarner and Rivest's, to the digits that they published.
+test "past the table, a region pays for as many shapes as there could be, and hardly more" {
+  for size in shape_counts.size + 1..=100_000 {
+    ln_shapes = ln_shape_allowance(size) - F64(size * (size + 1)).ln()
+    expect 4.649551 <= (ln_shapes / F64(size)).exp() <= 4.651
   }
 }
 
