@@ -15,8 +15,12 @@ fn row_of(size: Size, counts: [(Int, Int)]) -> List<Bin> {
   })
 }
 
-fn outcomes(size: Size, counts: [(Int, Int)]) -> List<(Verdict, Halves)> {
-  ranked(row_of(size, counts), usual).map(finding => (finding.verdict, finding.halves))
+fn outcomes(
+  size: Size,
+  counts: [(Int, Int)],
+  criteria: Criteria = usual,
+) -> List<(Verdict, Halves)> {
+  ranked(row_of(size, counts), criteria).map(finding => (finding.verdict, finding.halves))
 }
 
 test "the same excess is a candidate among 10 directions, and not among 10,000" {
@@ -27,6 +31,44 @@ test "the same excess is a candidate among 10 directions, and not among 10,000" 
 test "an excess that comes and goes isn't a candidate, however strong" {
   expect outcomes(10, [each((900, 100), (100, 900))]) == [(:unconfirmed, :one_weak)]
   expect outcomes(10, [each((900, 140), (140, 900))]) == [(:unconfirmed, :differ)]
+}
+
+// The right answers were summed term by term, in 80-digit arithmetic, for 220 tracks in a bin.
+test "a region's chance is measured from its rates plus the margin" {
+  criteria = Criteria { ..usual, margin: 0.1 }
+  found = ranked(row_of(10, [(150, 150), (100, 100), (150, 150), (140, 140)]), criteria)
+  expect found.size == 2
+  expect found[0].ln_chance_here.is_near(-22.371585254109816, 1e-9)
+  expect found[1].ln_chance_here.is_near(-15.527329688663236, 1e-9)
+  expect outcomes(10, [(133, 133)], criteria) == [(:insignificant, :agree)]
+  expect outcomes(10, [(122, 122)], criteria) == []
+}
+
+// Chance gives 131 tracks for 110 with probability 0.0278, and 132 with 0.0226.
+test "each half has to clear the margin by itself" {
+  criteria = Criteria { ..usual, margin: 0.1 }
+  expect outcomes(10, [each((170, 131), (131, 170))], criteria) == [(:unconfirmed, :one_weak)]
+  expect outcomes(10, [each((170, 132), (132, 170))], criteria) == [(:candidate, :agree)]
+}
+
+// Beside 200 tracks, `most` is 2.96 to 3 standard deviations beyond the tolerance, and one more
+// track makes it 3 to 3.03.
+test "the halves differ from three standard deviations beyond the tolerance" {
+  (tolerance, most) = each((0.0, 264), (0.05, 276), (0.5, 388))
+  criteria = Criteria { ..usual, tolerance }
+  expect outcomes(10, [each((200, most), (most, 200))], criteria) == [(:candidate, :agree)]
+  expect outcomes(10, [each((200, most + 1), (most + 1, 200))], criteria)
+    == [(:unconfirmed, :differ)]
+}
+
+test "halves of unequal length are compared by their rates, over the whole region" {
+  bins = [(0, 200, 350), (1, 100, 550)].map(((column, early, late)) => Bin {
+    cell: Cell { column, row: 0 },
+    early: Count { observed: early, expected: 100.0 },
+    late: Count { observed: late, expected: 300.0 },
+  })
+
+  expect ranked(bins, usual).map(finding => finding.verdict) == [:candidate]
 }
 
 test "a broad region outranks a sharper bin, and ties keep the grid's order" {

@@ -164,6 +164,38 @@ test "the criteria can be set" with scenarios {
   })
 }
 
+// With the margin, a bin may expect 96 tracks. The chances were summed in 80-digit arithmetic.
+test "the margin is in every chance that's printed, and in no expected count" with scenarios {
+  with_tool(() => {
+    write_chamber_survey()
+    expect run_command("{inputs} tracks --margin 20").stdout
+      .contains("200      80.0  +150.0%  1.4e-20     5.6e-20  CANDIDATE")
+    expect run_command("{inputs} tracks --margin 20 --bins").stdout.lines()[1..] == [
+      "0,10,0,10,40,40,40,40,-0.019,",
+      "10,20,0,10,100,40,100,40,-19.855,1",
+    ]
+  })
+}
+
+// The run is steady, with 500 tracks in each hour, but the eastern bin goes from 100 to 160.
+test "the tolerance decides whether unequal halves confirm a region" with scenarios {
+  with_tool(() => {
+    write_file(
+      "rates",
+      "setup,east_from,east_to,north_from,north_to,per_hour\na,0,10,0,10,400\na,10,20,0,10,50",
+    )
+    var rows = "run,time,x_angle,y_angle\n"
+    rows += hour_of("up", 0, 400, "5,5") + hour_of("up", 0, 100, "15,5")
+    rows += hour_of("up", 1, 340, "5,5") + hour_of("up", 1, 160, "15,5")
+    write_file("tracks", rows)
+
+    strict = run_command("{inputs} tracks --others 0").stdout
+    expect strict.starts_with("0 candidates") and strict.contains("  unconfirmed\n")
+    expect strict.contains("100      50.0  +100.0%   160      50.0  +220.0%  unequal\n")
+    expect run_command("{inputs} tracks --tolerance 20").stdout.starts_with("1 candidate")
+  })
+}
+
 test "a survey with no usable run says so, and exits with 1" with scenarios {
   with_tool(() => {
     write_file("working", "run,start,end\n")
