@@ -43,12 +43,38 @@ pub fn ranked(examined: [Bin], criteria: Criteria) -> List<Finding> {
           <= criteria.false_alarm.ln())
   }
 
-  var findings = List<Finding>()
-  for region in regions.join(examined, criteria.margin) {
-    findings.push(judge(region, examined.size, criteria))
+  // Its chances and its halves come from its own region's counts, by the criteria that were given.
+  claim every finding in result {
+    identical(finding.ln_chance_here, finding.region.ln_chance_here(criteria.margin))
+      and identical(
+        finding.ln_chance_anywhere,
+        finding.ln_chance_here
+          + F64(examined.size).ln()
+          + ln_shape_allowance(finding.region.bins.size),
+      )
+      and finding.halves == compare_halves(finding.region.early(), finding.region.late(), criteria)
   }
 
+  // They're ranked by their chance anywhere.
+  claim every later in 0..result.size {
+    every earlier in 0..later {
+      not (result[later].ln_chance_anywhere < result[earlier].ln_chance_anywhere)
+    }
+  }
+
+  // Each region is judged once.
+  claim is_permutation(
+    result.map(finding => finding.region),
+    regions.join(examined, criteria.margin),
+  )
+
+  joined = regions.join(examined, criteria.margin)
+  var findings = joined.map(region => judge(region, examined.size, criteria))
+  spec unsorted = findings
+  prove identical(unsorted.map(finding => finding.region), joined)
+
   findings.sort_by(finding => finding.ln_chance_anywhere)
+  proof permutation_map(findings, unsorted, finding => finding.region)
   findings
 }
 
@@ -57,7 +83,7 @@ pub fn ranked(examined: [Bin], criteria: Criteria) -> List<Finding> {
 fn judge(region: Region, directions: Size, criteria: Criteria) -> Finding {
   ln_chance_here = region.ln_chance_here(criteria.margin)
   ln_chance_anywhere = ln_chance_here + F64(directions).ln() + ln_shape_allowance(region.bins.size)
-  halves = compare_halves(region.total(bin => bin.early), region.total(bin => bin.late), criteria)
+  halves = compare_halves(region.early(), region.late(), criteria)
   verdict = verdict_for(ln_chance_anywhere <= criteria.false_alarm.ln(), halves)
   Finding { region, ln_chance_here, ln_chance_anywhere, halves, verdict }
 }
@@ -90,8 +116,12 @@ const unequal_sigmas = 3.0
 
 // A chamber is there all the time, so it should be an excess in each half, and about as large.
 fn compare_halves(early: Count, late: Count, criteria: Criteria) -> Halves {
-  claim if result == :agree {
-    regions.is_excess(early, criteria.margin) and regions.is_excess(late, criteria.margin)
+  claim (result != :one_weak)
+    == (regions.is_excess(early, criteria.margin) and regions.is_excess(late, criteria.margin))
+
+  // The 3 is README.md's, and is written out so that it doesn't follow a change to the constant.
+  claim if result != :one_weak {
+    (result == :agree) == (chance.sigmas_apart(early.rate(), late.rate(), criteria.tolerance) < 3.0)
   }
 
   if not (regions.is_excess(early, criteria.margin) and regions.is_excess(late, criteria.margin)) {

@@ -19,7 +19,25 @@ pub fn is_excess(count: Count, margin: F64) -> Bool {
 
 pub data Region { bins: List<Bin> }
 
-pub fn Region.total(self, part: fn(Bin) -> Count) -> Count {
+pub fn Region.early(self) -> Count {
+  claim result.observed == @bins.sum(bin => bin.early.observed)
+
+  @total(bin => bin.early)
+}
+
+pub fn Region.late(self) -> Count {
+  claim result.observed == @bins.sum(bin => bin.late.observed)
+
+  @total(bin => bin.late)
+}
+
+pub fn Region.whole(self) -> Count {
+  claim result.observed == @bins.sum(bin => bin.early.observed + bin.late.observed)
+
+  @total(bin => bin.whole())
+}
+
+fn Region.total(self, part: fn(Bin) -> Count) -> Count {
   var total = Count {}
   for bin in @bins { total = total.plus(part(bin)) }
   total
@@ -27,16 +45,52 @@ pub fn Region.total(self, part: fn(Bin) -> Count) -> Count {
 
 // Returns the groups of excess bins that share edges, in the order of their first bins.
 pub fn join(bins: [Bin], margin: F64) -> List<Region> {
+  // A region is made of excesses, with just the counts that were given for them.
+  claim every region in result {
+    region.bins.size > 0
+      and every bin in region.bins { is_among(bin, bins) and is_excess(bin.whole(), margin) }
+  }
+
+  // Every excess is in a region, and no direction is there twice.
+  claim every bin in bins {
+    if is_excess(bin.whole(), margin) { times_in(result, bin.cell) == 1 }
+  }
+
   excesses = bins.filter(bin => is_excess(bin.whole(), margin))
   var unclaimed = Map<Cell, Bin>(), regions = List<Region>()
-  for bin in excesses { unclaimed[bin.cell] = bin }
+  for at, bin in excesses {
+    invariant every cell, left in unclaimed { left.cell == cell and is_among(left, excesses) }
+    invariant every done in excesses[..at] { unclaimed.has(done.cell) }
 
-  for bin in excesses {
+    unclaimed[bin.cell] = bin
+  }
+
+  for at, bin in excesses {
+    invariant every cell, left in unclaimed { left.cell == cell and is_among(left, excesses) }
+    invariant every done in excesses[..at] { not unclaimed.has(done.cell) }
+    invariant every region in regions {
+      region.bins.size > 0 and every member in region.bins { is_among(member, excesses) }
+    }
+
+    invariant is_each_once(excesses, regions, [], unclaimed)
+
     seed = unclaimed.swap_remove(bin.cell) else continue
     var members: List<Bin> = [seed], visited = 0
     while visited < members.size {
+      invariant every key, left in unclaimed { left.cell == key and is_among(left, excesses) }
+      invariant every done in excesses[..at + 1] { not unclaimed.has(done.cell) }
+      invariant members.size > 0
+      invariant every member in members { is_among(member, excesses) }
+      invariant is_each_once(excesses, regions, members, unclaimed)
+
       cell = members[visited].cell
       for neighbor in cell.neighbors() {
+        invariant every key, left in unclaimed { left.cell == key and is_among(left, excesses) }
+        invariant every done in excesses[..at + 1] { not unclaimed.has(done.cell) }
+        invariant members.size > 0
+        invariant every member in members { is_among(member, excesses) }
+        invariant is_each_once(excesses, regions, members, unclaimed)
+
         if unclaimed.swap_remove(neighbor) is some(joined) { members.push(joined) }
       }
 
@@ -47,6 +101,27 @@ pub fn join(bins: [Bin], margin: F64) -> List<Region> {
   }
 
   regions
+}
+
+spec fn is_among(bin: Bin, bins: [Bin]) -> Bool {
+  any other in bins { identical(other, bin) }
+}
+
+spec fn times_in(regions: [Region], cell: Cell) -> Int {
+  regions.sum(region => region.bins.count(bin => bin.cell == cell))
+}
+
+// Each excess is in one place: in a finished region, in the one that's growing, or unclaimed.
+spec fn is_each_once(
+  excesses: [Bin],
+  regions: [Region],
+  growing: [Bin],
+  unclaimed: Map<Cell, Bin>,
+) -> Bool {
+  every bin in excesses {
+    times_in(regions, bin.cell) + growing.count(member => member.cell == bin.cell)
+      == if unclaimed.has(bin.cell) { 0 } else { 1 }
+  }
 }
 
 // The chance that solid stone makes every one of these very bins an excess, with a product of their

@@ -64,7 +64,7 @@ fn regions_section(analysis: Analysis, shown: [Finding]) -> Text {
         extent(grid.north, bins.map(bin => bin.cell.row)),
         "{bins.size}",
       ]
-        + count_cells(finding.region.total(bin => bin.whole()))
+        + count_cells(finding.region.whole())
         + [
           probability(finding.ln_chance_here),
           probability(finding.ln_chance_anywhere),
@@ -82,8 +82,8 @@ fn halves_section(shown: [Finding]) -> Text {
   ]
   for place, finding in shown {
     var row: List<Text> = ["{place + 1}"]
-    row += count_cells(finding.region.total(bin => bin.early))
-    row += count_cells(finding.region.total(bin => bin.late))
+    row += count_cells(finding.region.early())
+    row += count_cells(finding.region.late())
     row.push(finding.halves.label)
     rows.push(row)
   }
