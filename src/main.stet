@@ -55,6 +55,15 @@ fn reading<T: Owned>(file: cli.File, work: fn(Path) -> T fails BadInput | io.Err
 }
 
 fn read_survey(options: Options) -> Survey {
+  // Each run has just the working time that the file of --working gives it.
+  claim if succeeds {
+    any io.read_text(path, _) returned text {
+      path == options.working.path()
+        and sheet.rows<runs.WorkingRow>(text) returns rows
+        and every run in result.runs { run.works_as_in(rows) }
+    }
+  }
+
   solid = reading(options.rates, path => rates.parse(io.read_text(path)))
   var listed = reading(options.runs, path => runs.parse(io.read_text(path), solid))
   reading(options.working, path => runs.add_working_time(edit listed, io.read_text(path)))

@@ -50,3 +50,33 @@ test "working time that's too long to add up is refused" {
   expect refusal(run_rows, working_rows)
     == "the working time adds up to more than 290,000 years, on line 31"
 }
+
+type Hour = Int where 0 <= it <= 12
+type Length = Int where 1 <= it <= 3
+data ModelRow { is_second_run: Bool, start: Hour, length: Length }
+type ModelRows = List<ModelRow> where it.size <= 6
+
+fn timestamp(hour: Int) -> Text { "1970-01-01T{hour.zero_pad(2)}:00:00Z" }
+
+// The proofs say what an accepted table gives, and not which tables are accepted.
+test "a table is accepted unless it gives a run some hour twice" (given: ModelRows) {
+  var rows = "", worked = Set<(Int, Int)>()
+  for row in given {
+    run = if row.is_second_run { 1 } else { 0 }
+    rows.add("r{run},{timestamp(row.start)},{timestamp(row.start + row.length)}\n")
+    for hour in row.start..row.start + row.length { worked.add((run, hour)) }
+  }
+
+  listed = "r0,a,0,0,0\nr1,b,0,0,0"
+  if worked.size < given.sum(row => Int(row.length)) {
+    expect refusal(listed, rows).starts_with("two periods of run")
+    return
+  }
+
+  for place, run in load(listed, rows) {
+    expect run.uptime.total == worked.count(((owner, _)) => owner == place) * (1h).micros()
+    for hour in 0..16 {
+      expect (run.uptime.worked_by(hour * (1h).micros()) is not none) == worked.has((place, hour))
+    }
+  }
+}
