@@ -87,20 +87,35 @@ fn refuse_repeats(files: [cli.File]) {
 
 // Returns the tally, and a warning for each file that has unreadable rows.
 fn count_tracks(files: [cli.File], survey: Survey) -> (Tally, List<Text>) {
+  claim if succeeds { tracks.is_in_view(result.0, survey.rates, survey.runs) }
+
   var tally = survey.empty_tally(), warnings = List<Text>()
   for file in files {
-    var state = TrackFile.new()
-    reading(file, path => {
-      io.reader(path).each_line(line => state.add_line(line, survey, edit tally))
-      state.finish()
-    })
+    invariant tracks.is_in_view(tally, survey.rates, survey.runs)
 
+    state = reading(file, path => count_file(path, survey, edit tally))
     if state.first_unreadable_line is some(line) {
       warnings.push("{file.text()} has unreadable rows, the first on line {line}")
     }
   }
 
   (tally, warnings)
+}
+
+fn count_file(path: Path, survey: Survey, edit counts: Tally) -> TrackFile {
+  proved require tracks.is_in_view(counts, survey.rates, survey.runs)
+
+  claim tracks.is_in_view(counts, survey.rates, survey.runs)
+
+  var state = TrackFile.new()
+  io.reader(path).each_line(line => {
+    invariant tracks.is_in_view(counts, survey.rates, survey.runs)
+
+    state.add_line(line, survey, edit counts)
+  })
+
+  state.finish()
+  state
 }
 
 fn analyze(options: Options) -> Analysis {

@@ -17,11 +17,30 @@ pub type Rates {
   pub readonly setups: List<Setup> = [],
   bins: Map<Cell, Size> = Map(),
 }
+  // Each cell has one number, and each number has one cell.
+  claim every cell, bin in @bins { bin < @cells.size and @cells[bin] == cell }
+  claim every bin, cell in @cells { @bins.get(cell) is some(number) and number == bin }
+  claim every setup in @setups {
+    every rate in setup.per_hour { is_rate(rate) }
+  }
 
 pub fn Rates.bin_at(self, cell: Cell) -> Size? { @bins.get(cell) }
 
+pub spec fn Rates.per_hour(self, setup: Int, bin: Int) -> F64 {
+  given = @setups.get(setup) else return 0.0
+  given.per_hour.get(bin) else 0.0
+}
+
+pub spec fn Rates.sees(self, setup: Int, bin: Int) -> Bool { @per_hour(setup, bin) > 0.0 }
+
 // Returns the bin that a direction falls in, unless the setup has no rate there.
 pub fn Rates.bin_in_view(self, setup: Size, direction: Direction) -> Size? {
+  claim if result is some(found) { found < @cells.size }
+  claim every number, cell in @cells {
+    (result is some(found) and found == number)
+      == (cell == @grid.cell_of(direction) and @sees(setup, number))
+  }
+
   bin = try @bin_at(@grid.cell_of(direction))
   if @setups[setup].per_hour[bin] > 0.0 { bin } else { none }
 }
@@ -58,6 +77,10 @@ pub fn parse(text: Str) -> Rates {
   var rates = Rates { grid: Grid { east: first_east, north: first_north } }
   var given = Map<Text, Map<Size, F64>>()
   for (line, row) in rows {
+    invariant every _, by_bin in given {
+      every _, rate in by_bin { is_rate(rate) }
+    }
+
     (east, north) = row.edges(line)
     cell = rates.grid.cell_with_edges(east, north)
       else fail bad_line(line, "the bin must have the first bin's size, and line up with it")

@@ -52,10 +52,20 @@ pub type Tally {
   pub readonly runs: List<RunCounts>,
 }
   claim @tracks_read == @rejections.total() + @runs.sum(run => run.total())
+  // A run's steadiness is judged on the very tracks that are in its bins.
+  claim every run in @runs { run.slices.sum() == run.total() }
+
+pub spec fn Tally.tracks_in(self, run: Int, bin: Int) -> Int {
+  counts = @runs.get(run) else return 0
+  (counts.first_half.get(bin) else 0) + (counts.second_half.get(bin) else 0)
+}
 
 // `slice_counts` has the number of slices for each run.
 pub fn Tally.new(bin_count: Size, slice_counts: [Size]) -> Tally {
   claim result.tracks_read == 0
+  claim every run: Int {
+    every bin: Int { result.tracks_in(run, bin) == 0 }
+  }
 
   runs = slice_counts.map(slice_count => RunCounts {
     first_half: List.filled(bin_count, 0),
@@ -68,6 +78,20 @@ pub fn Tally.new(bin_count: Size, slice_counts: [Size]) -> Tally {
 
 pub fn Tally.add(edit self, fate: Fate) {
   claim @tracks_read == old @tracks_read + 1
+
+  // It's counted where its fate says, and nowhere else.
+  claim every run: Int {
+    every bin: Int {
+      @tracks_in(run, bin)
+        == (old self).tracks_in(run, bin)
+          + if fate is :binned(seen) and seen.run == run and seen.bin == bin { 1 } else { 0 }
+    }
+  }
+
+  claim every reason: Reason {
+    @rejections.count(reason)
+      == (old @rejections).count(reason) + if fate == :rejected(reason) { 1 } else { 0 }
+  }
 
   match fate {
     :rejected(reason) => @rejections.add(reason, 1)

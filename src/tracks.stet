@@ -10,13 +10,25 @@ import ./uptime { Instant }
 
 // All that's known before the tracks are read.
 pub type Survey { pub readonly rates: Rates, pub readonly runs: List<Run>, places: Map<Text, Size> }
+  claim every name, place in @places { place < @runs.size and @runs[place].name == name }
 
 pub fn Survey.new(take rates_given: Rates, take runs_given: List<Run>) -> Survey {
   Survey { places: runs.places(runs_given), rates: rates_given, runs: runs_given }
 }
 
 pub fn Survey.empty_tally(self) -> Tally {
+  claim result.tracks_read == 0 and is_in_view(result, @rates, @runs)
+
   Tally.new(@rates.cells.size, @runs.map(run => slice_count(run.uptime.total)))
+}
+
+// A run has tracks only where it expects some: in bins that its setup sees, and only if it worked.
+pub spec fn is_in_view(counts: Tally, solid: Rates, listed: [Run]) -> Bool {
+  every place, run in listed {
+    every bin in 0..solid.cells.size {
+      counts.tracks_in(place, bin) == 0 or (run.uptime.total > 0 and solid.sees(run.setup, bin))
+    }
+  }
 }
 
 const max_slices = 1024
@@ -34,6 +46,16 @@ data Track { run: Str, instant: Instant, x: F64, y: F64 }
 fn Survey.fate_of(self, track: Track) -> Fate {
   // No track reaches a bin from a time when its detector was off.
   claim if result is :binned(sighting) { @runs[sighting.run].uptime.is_on(track.instant) }
+
+  // It goes to the run that it names, and to the bin of its direction, which that run sees.
+  claim if result is :binned(sighting) {
+    @runs.get(sighting.run) is some(named)
+      and named.name == track.run
+      and named.uptime.total > 0
+      and @rates.sees(named.setup, sighting.bin)
+      and named.orientation.direction_of(Lean { x: track.x, y: track.y }) is some(toward)
+      and @rates.cells.get(sighting.bin) == @rates.grid.cell_of(toward)
+  }
 
   lean = Lean.of(track.x, track.y) else return :rejected(:impossible_angle)
   place = @places.get(track.run) else return :rejected(:unknown_run)
@@ -90,6 +112,9 @@ pub fn TrackFile.add_line(edit self, line: [u8], survey: Survey, edit counts: Ta
   // After the header, every line that isn't empty is counted once, whatever it holds.
   claim counts.tracks_read
     == old counts.tracks_read + if (old @columns) is none or line.is_empty() { 0 } else { 1 }
+  claim if is_in_view(old counts, survey.rates, survey.runs) {
+    is_in_view(counts, survey.rates, survey.runs)
+  }
 
   @line += 1
   if line.is_empty() { return }
