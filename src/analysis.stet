@@ -18,6 +18,8 @@ pub data Analysis {
 }
 
 pub fn of(take survey: Survey, take tally: Tally, criteria: Criteria) -> Analysis {
+  proved require tracks.is_in_view(tally, survey.rates, survey.runs)
+
   faults = stability.faults(survey, tally, criteria.tolerance)
   pooled = pool.of(survey.rates, survey.runs, tally, faults)
   examined = pooled.examined(survey.rates)

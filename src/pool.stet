@@ -5,6 +5,7 @@ import ./rates { Rates }
 import ./runs { Run }
 import ./stability { Fault }
 import ./tally { Rejections, Tally }
+import ./tracks { is_in_view }
 import ./uptime { hours }
 
 pub data Half {
@@ -34,6 +35,18 @@ pub fn of(rates: Rates, runs: [Run], tally: Tally, faults: [Fault?]) -> Pool {
   claim every setup in 0..rates.setups.size {
     result.early.worked[setup] + result.late.worked[setup]
       == kept_time(runs, faults, setup, runs.size)
+  }
+
+  claim result.early.worked.all(worked => worked >= 0)
+    and result.late.worked.all(worked => worked >= 0)
+
+  // If the runs have tracks only where they expect some, so does the pool.
+  claim if is_in_view(tally, rates, runs) { result.watches_its_tracks(rates) } by {
+    prove every bin in 0..rates.cells.size {
+      if not result.watches(bin, rates) { kept_tracks(tally, faults, bin, runs.size) == 0 }
+    } by {
+      no_tracks_without_time(rates, runs, tally, faults, bin, runs.size)
+    }
   }
 
   empty = Half {
@@ -83,10 +96,32 @@ spec fn kept_tracks(tally: Tally, faults: [Fault?], bin: Int, end: Int) -> Int {
 
 // A setup's working time, in the runs before `end` that were kept.
 spec fn kept_time(runs: [Run], faults: [Fault?], setup: Int, end: Int) -> Int {
+  claim result >= 0
+
   if end <= 0 { return 0 }
   before = kept_time(runs, faults, setup, end - 1)
   (some(run), some(none)) = (runs.get(end - 1), faults.get(end - 1)) else return before
   if run.setup == setup { before + run.uptime.total } else { before }
+}
+
+proof fn no_tracks_without_time(
+  rates: Rates,
+  runs: [Run],
+  tally: Tally,
+  faults: [Fault?],
+  bin: Int,
+  end: Int,
+) {
+  require is_in_view(tally, rates, runs), 0 <= bin < rates.cells.size, end <= runs.size
+  require every setup in 0..rates.setups.size {
+    if rates.sees(setup, bin) { kept_time(runs, faults, setup, end) == 0 }
+  }
+
+  claim kept_tracks(tally, faults, bin, end) == 0
+
+  if end > 0 {
+    no_tracks_without_time(rates, runs, tally, faults, bin, end - 1)
+  }
 }
 
 // The middle microsecond of an odd working time is in the first half, as its tracks are.
@@ -151,18 +186,109 @@ pub data Bin { cell: Cell, early: Count, late: Count }
 
 pub fn Bin.whole(self) -> Count { @early.plus(@late) }
 
+// What the setups before `end` expect in a bin: each one's rate there, times the hours it worked.
+spec fn Half.expected_in(self, bin: Int, rates: Rates, end: Int) -> F64 {
+  if end <= 0 { return 0.0 }
+  worked_hours = F64(@worked.get(end - 1) else 0) / 3.6e9
+  @expected_in(bin, rates, end - 1) + rates.per_hour(end - 1, bin) * worked_hours
+}
+
+spec fn Half.has_count(self, bin: Int, rates: Rates, count: Count) -> Bool {
+  @tracks.get(bin) == count.observed
+    and identical(count.expected, @expected_in(bin, rates, rates.setups.size))
+}
+
+// Whether any setup that sees the bin worked in this half.
+spec fn Half.watches(self, bin: Int, rates: Rates) -> Bool {
+  any setup in 0..rates.setups.size { rates.sees(setup, bin) and (@worked.get(setup) else 0) != 0 }
+}
+
 fn Half.count_in(self, bin: Size, rates: Rates) -> Count {
+  claim @has_count(bin, rates, result)
+
+  // Nothing is expected where no detector was on.
+  claim @watches(bin, rates) or result.expected == 0.0
+
   var expected = 0.0
-  for place, setup in rates.setups { expected += setup.per_hour[bin] * hours(@worked[place]) }
+  for place, setup in rates.setups {
+    invariant identical(expected, @expected_in(bin, rates, place))
+    invariant @watches(bin, rates) or expected == 0.0
+
+    expected += expected_tracks(setup.per_hour[bin], @worked[place])
+  }
+
   Count { observed: @tracks[bin], expected }
+}
+
+fn expected_tracks(per_hour: F64, worked: Int) -> F64 {
+  claim if per_hour == 0.0 { result == 0.0 }
+  claim if worked == 0 and 0.0 <= per_hour <= 1e100 { result == 0.0 }
+
+  per_hour * hours(worked)
+}
+
+spec fn Pool.watches(self, bin: Int, rates: Rates) -> Bool {
+  @early.watches(bin, rates) or @late.watches(bin, rates)
+}
+
+fn Pool.is_examined(self, bin: Size, rates: Rates) -> Bool {
+  claim result == @watches(bin, rates)
+
+  for place, setup in rates.setups {
+    has_worked = @early.worked[place] != 0 or @late.worked[place] != 0
+    if has_worked and setup.per_hour[bin] > 0.0 { return true }
+  }
+
+  false
+}
+
+// The list has each watched bin once and no other, with that bin's counts in both halves.
+pub spec fn Pool.is_mapped_by(self, bins: [Bin], rates: Rates) -> Bool {
+  (every number, cell in rates.cells {
+    bins.count(bin => bin.cell == cell) == if @watches(number, rates) { 1 } else { 0 }
+  }) and every bin in bins { @has_counts(bin, rates) }
+}
+
+spec fn Pool.has_counts(self, bin: Bin, rates: Rates) -> Bool {
+  rates.bin_at(bin.cell) is some(number)
+    and @early.has_count(number, rates, bin.early)
+    and @late.has_count(number, rates, bin.late)
+}
+
+// No track is in a bin that nothing watched.
+pub spec fn Pool.watches_its_tracks(self, rates: Rates) -> Bool {
+  @early.tracks.size == rates.cells.size
+    and @late.tracks.size == rates.cells.size
+    and every bin in 0..rates.cells.size {
+      @watches(bin, rates) or @early.tracks[bin] + @late.tracks[bin] == 0
+    }
 }
 
 // The directions examined, which are the bins that some kept run could see, row by row.
 pub fn Pool.examined(self, rates: Rates) -> List<Bin> {
+  proved require @watches_its_tracks(rates)
+
+  claim @is_mapped_by(result, rates)
+  claim result.sum(bin => bin.early.observed + bin.late.observed)
+    == @early.tracks.sum() + @late.tracks.sum()
+
   var bins = List<Bin>()
   for number, cell in rates.cells {
-    bin = Bin { cell, early: @early.count_in(number, rates), late: @late.count_in(number, rates) }
-    if bin.whole().expected > 0.0 { bins.push(bin) }
+    invariant every bin in bins { @has_counts(bin, rates) }
+    invariant every at, other in rates.cells {
+      bins.count(bin => bin.cell == other)
+        == if at < number and @watches(at, rates) { 1 } else { 0 }
+    }
+
+    invariant bins.sum(bin => bin.early.observed + bin.late.observed)
+      == @early.tracks[..number].sum() + @late.tracks[..number].sum()
+
+    if not @is_examined(number, rates) { continue }
+    bins.push(Bin {
+      cell,
+      early: @early.count_in(number, rates),
+      late: @late.count_in(number, rates),
+    })
   }
 
   bins.sort_by(bin => (bin.cell.row, bin.cell.column))

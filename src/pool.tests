@@ -39,3 +39,18 @@ test "a rejected run adds neither tracks nor time" {
   expect bins.map(bin => bin.whole()) == [count(3, 20)]
   expect pool.rejections.count(:unstable_run) == 30
 }
+
+test "the smallest rate for a microsecond, and the largest for ages, give usable expected counts" {
+  expect expected_tracks(1e-100, 1).is_near(1e-100 / 3.6e9, 1e-120)
+  expect expected_tracks(1e100, Int.max_value()) < 1e110
+}
+
+test "a bin is examined even if it was watched in only one half" {
+  idle = Half { tracks: [0, 0], worked: [0, 0] }
+  busy = Half { tracks: [7, 0], worked: [(1h).micros(), 0] }
+  pool = each(
+    Pool { early: idle, late: busy, rejections: Rejections.new() },
+    Pool { early: busy, late: idle, rejections: Rejections.new() },
+  )
+  expect pool.examined(survey_of([]).rates).map(bin => bin.whole()) == [count(7, 10)]
+}

@@ -65,4 +65,10 @@ pub fn Uptime.worked_by(self, instant: Instant) -> Int? {
   entry.worked_before + (instant - entry.period.start)
 }
 
-pub fn hours(micros: Int) -> F64 { F64(micros) / F64((1h).micros()) }
+pub fn hours(micros: Int) -> F64 {
+  claim -3e9 <= result <= 3e9  // It's finite, so a rate of 0 times it is 0.
+
+  // The prover only bounds a conversion to a float if it's given a range narrower than Int's.
+  prove -1e19 <= F64(micros) <= 1e19 by { cases Int.min_value() < micros < Int.max_value() }
+  F64(micros) / F64((1h).micros())
+}
