@@ -7,18 +7,33 @@ import ./tally { Tally }
 import ./tracks { Survey }
 import ./uptime { hours }
 
-pub data Analysis {
-  survey: Survey,
-  tally: Tally,
-  criteria: Criteria,
-  faults: List<Fault?>,  // For each run.
-  pool: Pool,
-  examined: List<Bin>,
-  findings: List<Finding>,
+// All that's printed comes from one of these, so its claims join up those of the steps.
+pub type Analysis {
+  pub readonly survey: Survey,
+  pub readonly tally: Tally,
+  pub readonly criteria: Criteria,
+  pub readonly faults: List<Fault?>,  // For each run.
+  pub readonly pool: Pool,
+  pub readonly examined: List<Bin>,
+  pub readonly findings: List<Finding>,
 }
+  // Every track that was read is in an examined bin, or under a rejection reason.
+  claim @tally.tracks_read
+    == @examined.sum(bin => bin.early.observed + bin.late.observed) + @pool.rejections.total()
+
+  // The examined bins have the tracks and the working time of the kept runs, and no others.
+  claim @pool.has_just_kept(@survey.rates, @survey.runs, @tally, @faults)
+  claim @pool.is_mapped_by(@examined, @survey.rates)
 
 pub fn of(take survey: Survey, take tally: Tally, criteria: Criteria) -> Analysis {
   proved require tracks.is_in_view(tally, survey.rates, survey.runs)
+
+  claim identical(result.survey, survey)
+    and identical(result.tally, tally)
+    and identical(result.criteria, criteria)
+
+  // The regions are found among all of the examined bins.
+  claim identical(result.findings, findings.ranked(result.examined, criteria))
 
   faults = stability.faults(survey, tally, criteria.tolerance)
   pooled = pool.of(survey.rates, survey.runs, tally, faults)

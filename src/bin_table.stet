@@ -2,6 +2,7 @@
 import csv
 import ./analysis { Analysis }
 import ./grid { Cell }
+import ./pool { Count }
 import ./regions
 import ./sky { to_degrees }
 
@@ -20,33 +21,52 @@ data Row {
 
 Row is csv.Csv
 
-// Has a row for each direction examined.
 pub fn text(analysis: Analysis) -> Text {
+  var writer = csv.Writer.for_programs(',', line_ending: :lf)
+  writer.write_header<Row>()
+  for row in rows_of(analysis) {
+    writer.write_record(row) catch _ { panic("a row of finite numbers can be written") }
+  }
+
+  writer.take_text()
+}
+
+fn rows_of(analysis: Analysis) -> List<Row> {
+  // Each direction examined has a row, with its counts and with a chance that allows for the
+  // margin.
+  claim result.size == analysis.examined.size
+  claim every at, bin in analysis.examined {
+    result.get(at) is some(row)
+      and identical(bin.early, Count { observed: row.early_observed, expected: row.early_expected })
+      and identical(bin.late, Count { observed: row.late_observed, expected: row.late_expected })
+      and identical(
+        row.log10_p,
+        rounded_log10(regions.ln_chance_of(bin.whole(), analysis.criteria.margin)),
+      )
+  }
+
+  // Every track that was read is in a row, or under a rejection reason.
+  claim analysis.tally.tracks_read
+    == result.sum(row => row.early_observed + row.late_observed) + analysis.pool.rejections.total()
+
   var ranks = Map<Cell, Int>()
   for place, finding in analysis.findings {
     for bin in finding.region.bins { ranks[bin.cell] = place + 1 }
   }
 
   grid = analysis.survey.rates.grid
-  var writer = csv.Writer.for_programs(',', line_ending: :lf)
-  writer.write_header<Row>()
-  for bin in analysis.examined {
-    ln_chance = regions.ln_chance_of(bin.whole(), analysis.criteria.margin)
-    row = Row {
-      east_from: to_degrees(grid.east.edge(bin.cell.column)),
-      east_to: to_degrees(grid.east.edge(bin.cell.column + 1)),
-      north_from: to_degrees(grid.north.edge(bin.cell.row)),
-      north_to: to_degrees(grid.north.edge(bin.cell.row + 1)),
-      early_observed: bin.early.observed,
-      early_expected: bin.early.expected,
-      late_observed: bin.late.observed,
-      late_expected: bin.late.expected,
-      log10_p: (ln_chance / (10.0).ln()).round_to(3),
-      region: ranks.get(bin.cell),
-    }
-
-    writer.write_record(row) catch _ { panic("a row of finite numbers can be written") }
-  }
-
-  writer.take_text()
+  analysis.examined.map(bin => Row {
+    east_from: to_degrees(grid.east.edge(bin.cell.column)),
+    east_to: to_degrees(grid.east.edge(bin.cell.column + 1)),
+    north_from: to_degrees(grid.north.edge(bin.cell.row)),
+    north_to: to_degrees(grid.north.edge(bin.cell.row + 1)),
+    early_observed: bin.early.observed,
+    early_expected: bin.early.expected,
+    late_observed: bin.late.observed,
+    late_expected: bin.late.expected,
+    log10_p: rounded_log10(regions.ln_chance_of(bin.whole(), analysis.criteria.margin)),
+    region: ranks.get(bin.cell),
+  })
 }
+
+fn rounded_log10(ln_chance: F64) -> F64 { (ln_chance / (10.0).ln()).round_to(3) }

@@ -119,6 +119,17 @@ fn count_file(path: Path, survey: Survey, edit counts: Tally) -> TrackFile {
 }
 
 fn analyze(options: Options) -> Analysis {
+  // The analysis is of the survey and the tracks that were read, by the user's criteria.
+  claim if succeeds {
+    last read_survey returned given and identical(result.survey, given)
+  }
+
+  claim if succeeds {
+    last count_tracks returned counted and identical(result.tally, counted.0)
+  }
+
+  claim if succeeds { identical(result.criteria, options.criteria()) }
+
   survey = read_survey(options)
   refuse_repeats(options.tracks)
   (tally, warnings) = count_tracks(options.tracks, survey)

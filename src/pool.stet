@@ -23,22 +23,7 @@ pub fn of(rates: Rates, runs: [Run], tally: Tally, faults: [Fault?]) -> Pool {
   claim tally.tracks_read
     == result.early.tracks.sum() + result.late.tracks.sum() + result.rejections.total()
 
-  // A bin has its tracks from the kept runs, and no others.
-  claim result.early.tracks.size == rates.cells.size and result.late.tracks.size == rates.cells.size
-  claim every bin in 0..rates.cells.size {
-    result.early.tracks[bin] + result.late.tracks[bin] == kept_tracks(tally, faults, bin, runs.size)
-  }
-
-  // A setup has the working time of its kept runs, and no other time.
-  claim result.early.worked.size == rates.setups.size
-  claim result.late.worked.size == rates.setups.size
-  claim every setup in 0..rates.setups.size {
-    result.early.worked[setup] + result.late.worked[setup]
-      == kept_time(runs, faults, setup, runs.size)
-  }
-
-  claim result.early.worked.all(worked => worked >= 0)
-    and result.late.worked.all(worked => worked >= 0)
+  claim result.has_just_kept(rates, runs, tally, faults)
 
   // If the runs have tracks only where they expect some, so does the pool.
   claim if is_in_view(tally, rates, runs) { result.watches_its_tracks(rates) } by {
@@ -63,6 +48,12 @@ pub fn of(rates: Rates, runs: [Run], tally: Tally, faults: [Fault?]) -> Pool {
       early.tracks[bin] + late.tracks[bin] == kept_tracks(tally, faults, bin, place)
     }
 
+    invariant every setup in 0..rates.setups.size {
+      early.worked[setup] + late.worked[setup] == kept_time(runs, faults, setup, place)
+    }
+
+    invariant early.fits(rates) and late.fits(rates)
+
     counts = tally.runs[place]
     if faults[place] is not none {
       rejections.add(:unstable_run, counts.first_half.sum() + counts.second_half.sum())
@@ -84,6 +75,31 @@ pub fn of(rates: Rates, runs: [Run], tally: Tally, faults: [Fault?]) -> Pool {
   }
 
   Pool { early, late, rejections }
+}
+
+// Between the two halves, a bin has its tracks from the kept runs and no others, and a setup has
+// the working time of its kept runs and no other time.
+pub spec fn Pool.has_just_kept(
+  self,
+  rates: Rates,
+  runs: [Run],
+  tally: Tally,
+  faults: [Fault?],
+) -> Bool {
+  @early.fits(rates)
+    and @late.fits(rates)
+    and (every bin in 0..rates.cells.size {
+      @early.tracks[bin] + @late.tracks[bin] == kept_tracks(tally, faults, bin, runs.size)
+    })
+    and every setup in 0..rates.setups.size {
+      @early.worked[setup] + @late.worked[setup] == kept_time(runs, faults, setup, runs.size)
+    }
+}
+
+spec fn Half.fits(self, rates: Rates) -> Bool {
+  @tracks.size == rates.cells.size
+    and @worked.size == rates.setups.size
+    and every time in @worked { time >= 0 }
 }
 
 // The tracks in a bin, from the runs before `end` that were kept.

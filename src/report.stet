@@ -135,7 +135,7 @@ fn setups_section(analysis: Analysis) -> Text {
 }
 
 fn tracks_section(analysis: Analysis) -> Text {
-  binned = analysis.pool.early.tracks.sum() + analysis.pool.late.tracks.sum()
+  binned = analysis.examined.sum(bin => bin.whole().observed)
   var rows: List<List<Text>> = [["in a direction bin", binned.with_commas()]]
   for reason in Reason.all {
     rows.push(["rejected: {reason.label}", analysis.pool.rejections.count(reason).with_commas()])
