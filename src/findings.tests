@@ -150,3 +150,51 @@ test "solid pyramids raise an alarm no more often than the limit, but nearly as 
 
   expect 50 <= alarms <= 200
 }
+
+// The chance that solid stone makes one given row of bins a significant region. That's far too rare
+// to wait for, so each count is drawn from the excesses alone, and weighted by its true chance over
+// the chance of drawing it (importance sampling).
+fn alarm_chance(size: Size, expected: F64, directions: Size, criteria: Criteria) -> F64 {
+  mean = expected * (1.0 + criteria.margin)  // The rates are as far too low as they may be.
+  var exactly: List<F64> = [(-mean).exp()], least = 0
+  for count in 1..4000 { exactly.push(exactly[count - 1] * mean / F64(count)) }
+  while not regions.is_excess(Count { observed: least, expected }, criteria.margin) { least += 1 }
+
+  // Each count is drawn `ratio` times as often as the one below. Small regions need higher ones.
+  ratio = (-1.0 / (mean.sqrt() * max(3.0 / F64(size), 0.4))).exp()
+  draws = 10_000
+  var rng = random.new(1), sum = 0.0
+  for _ in 0..draws {
+    var bins = List<Bin>(), weight = 1.0
+    for column in 0..size {
+      above = ((1.0 - rng.float()).ln() / ratio.ln()).floor()
+      observed = least + (above.to_int() else panic("the draw is finite"))
+      weight *= exactly[observed] / ((1.0 - ratio) * ratio.pow(above))
+      bins.push(Bin {
+        cell: Cell { column, row: 0 },
+        early: Count { observed, expected },
+        late: Count {},
+      })
+    }
+
+    if judge(Region { bins }, directions, criteria).verdict != :insignificant { sum += weight }
+  }
+
+  sum / F64(draws)
+}
+
+// test/false_alarms.stet counts whole pyramids, whose few alarms come mostly from single bins. This
+// stops at 8 bins, since chance makes such regions too seldom to matter even if all are
+// significant.
+test "at 0.001 on 10,000 bins, regions of each size keep within their share of false alarms" {
+  set_time_limit(120s)
+  (size, shapes) = each((1, 1), (2, 2), (3, 6), (4, 19), (5, 63), (6, 216), (7, 760), (8, 2725))
+  (expected, margin) = each((150.0, 0.0), (500.0, 0.03))
+  alarms =
+    10_000.0 * F64(shapes) * alarm_chance(size, expected, 10_000, Criteria { ..usual, margin })
+  share = 0.001 / F64(size * (size + 1))
+  expect alarms <= share
+
+  // Counts are whole numbers, so some of a share goes unused, and more of it with each bin.
+  if size <= 3 { expect alarms >= share / 2.0 }
+}
