@@ -1,5 +1,7 @@
 import ./fixtures { add_tracks, run_of, survey_of }
 import ./tally { Sighting }
+import ./tracks { TrackFile }
+import ./uptime { Period }
 
 // Run number n has 10^n tracks in its first half and twice that in its second, all in the first
 // bin.
@@ -53,4 +55,45 @@ test "a bin is examined even if it was watched in only one half" {
     Pool { early: busy, late: idle, rejections: Rejections.new() },
   )
   expect pool.examined(survey_of([]).rates).map(bin => bin.whole()) == [count(7, 10)]
+}
+
+test "a piece with as much working time before it as after it is late" {
+  (pool, _) = pooled(each([run_of(0, 0, 2), run_of(0, 9, 4)], [run_of(0, 0, 4), run_of(0, 9, 2)]), [
+    none,
+    none,
+  ])
+  expect (hours(pool.early.worked[0]), hours(pool.late.worked[0])) == (2.0, 4.0)
+}
+
+type Ticks = List<Bool> where it.size <= 9
+data ModelRun { was_on: Ticks, is_rejected: Bool }
+type ModelRuns = List<ModelRun> where it.size <= 4
+
+// There's one track in every microsecond, so a half should have as many tracks as microseconds.
+test "a track is in the same half as the microsecond that it came in" (given: ModelRuns) {
+  var listed = List<Run>()
+  var faults = List<Fault?>()
+  var lines: List<Text> = ["run,time,x_angle,y_angle"]
+  for place, model in given {
+    var run = run_of(0, place, 0)
+    for tick, is_on in model.was_on {
+      start = 10 * place + tick
+      if is_on { expect run.uptime.append(Period { start, end: start + 1 }) }
+      lines.push("{run.name},1970-01-01T00:00:00.{start.zero_pad(6)}Z,0.5,0.5")
+    }
+
+    faults.push(if model.is_rejected or run.uptime.total == 0 { :no_tracks } else { none })
+    listed.push(run)
+  }
+
+  survey = survey_of(listed)
+  var file = TrackFile.new(), tally = survey.empty_tally()
+  for line in lines { file.add_line(line, survey, edit tally) }
+
+  pool = of(survey.rates, survey.runs, tally, faults)
+  kept =
+    given.filter(model => not model.is_rejected).sum(model => model.was_on.count(is_on => is_on))
+  expect pool.early.tracks[0] == pool.early.worked[0]
+  expect pool.late.tracks[0] == pool.late.worked[0]
+  expect pool.early.tracks[0] + pool.late.tracks[0] == kept
 }
