@@ -27,6 +27,32 @@ test "an empty run is only a fault if tracks were to be expected" {
   expect own_fault([0, 0], 0.0, 10.0, 0.05) == :never_on
 }
 
+test "an empty run is rejected from 15 expected tracks, by its own setup's rates" {
+  expect own_fault([0, 0], 1.0, 14.99, 0.05) is none
+  expect own_fault([0, 0], 1.0, 15.0, 0.05) == :no_tracks
+  expect together([(0, 4, 0), (1, 4, 0), (1, 5, 0)]) == ["no tracks", "kept", "no tracks"]
+}
+
+// Beside 1,000 tracks, `most` is 4.99 to 5 standard deviations beyond the tolerance, and one more
+// track makes it 5.01 to 5.02.
+test "a run is unsteady from five standard deviations beyond the tolerance" {
+  (tolerance, most) = each((0.0, 1236), (0.05, 1295), (0.5, 1823))
+  expect own_fault([1000, most], 2.0, 10.0, tolerance) is none
+  expect own_fault([1000, most + 1], 2.0, 10.0, tolerance) is some(:unsteady(_))
+}
+
+test "a run is off its setup's level from five standard deviations beyond the tolerance" {
+  expect together([(0, 2, 500), (0, 2, 647)]) == ["kept", "kept"]
+  expect together([(0, 2, 500), (0, 2, 648)]) == ["kept", "648 for 500"]
+}
+
+test "a burst is found at each width and place" {
+  width = each(1, 2, 4)
+  from = width * each(0..16 / width)
+  slices = List.filled_by(16, hour => if from <= hour < from + width { 1300 } else { 1000 })
+  expect alone(slices) == "hours {from} to {from + width}"
+}
+
 // Judges steady runs, each given as its setup, its hours and its tracks per hour.
 fn together(given: [(Size, Int, Int)]) -> List<Text> {
   survey = survey_of(given.map(((setup, worked, _)) => run_of(setup, 0, worked)))
