@@ -149,6 +149,61 @@ test "the bins can be printed for plotting" with scenarios {
   })
 }
 
+// Setup `b` leans 30 degrees to the east, and its second run is rolled. It sees a chamber of two
+// bins, and setup `a` sees a weaker one. Both see the bin from 10 to 20 east. Setup `c` never
+// worked.
+fn write_mixed_survey() {
+  write_file(
+    "rates",
+    """
+      setup,east_from,east_to,north_from,north_to,per_hour
+      a,10,20,0,5,20
+      a,0,10,0,5,20
+      b,30,40,5,10,30
+      b,30,40,0,5,30
+      b,10,20,0,5,10
+      c,-10,0,0,5,10
+      c,0,10,0,5,10
+      """,
+  )
+  write_file("runs", runs_table + "leaning,b,90,30,0\nrolled,b,90,30,90\nidle,c,0,0,0\n")
+  write_file(
+    "working",
+    working_table
+      + "leaning,2026-03-01T00:00:00Z,2026-03-01T02:00:00Z\n"
+      + "rolled,2026-03-01T05:00:00Z,2026-03-01T09:00:00Z\n",
+  )
+  var rows = "run,time,x_angle,y_angle\n"
+  for hour in 0..2 {
+    rows += hour_of("up", hour, 50, "5,2") + hour_of("up", hour, 20, "15,2")
+    rows += hour_of("leaning", hour, 60, "-2,5") + hour_of("leaning", hour, 55, "-6,5")
+    rows += hour_of("leaning", hour, 10, "-2,-15")
+  }
+
+  for hour in 5..9 {
+    rows += hour_of("rolled", hour, 60, "-5,-2") + hour_of("rolled", hour, 55, "-5,-6")
+    rows += hour_of("rolled", hour, 10, "15,-2")
+  }
+
+  // Each of these is in a bin that only other setups see.
+  write_file("tracks", rows + hour_of("up", 0, 1, "35,2") + hour_of("up", 0, 1, "-5,2"))
+}
+
+const mixed_report: [u8] = embed "../test/golden/mixed.txt"
+
+test "the whole report and the bins of setups that point different ways" with scenarios {
+  with_tool(() => {
+    write_mixed_survey()
+    expect run_command("{inputs} tracks").stdout == mixed_report.utf8_lossy()
+    expect run_command("{inputs} tracks --bins").stdout.lines()[1..] == [
+      "0,10,0,5,50,20,50,20,-14.919,2",
+      "10,20,0,5,40,40,60,60,-0.29,",
+      "30,40,0,5,120,60,240,120,-31.576,1",
+      "30,40,5,10,110,60,220,120,-23.045,1",
+    ]
+  })
+}
+
 test "the criteria can be set" with scenarios {
   with_tool(() => {
     write_chamber_survey()
