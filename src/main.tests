@@ -204,6 +204,38 @@ test "the whole report and the bins of setups that point different ways" with sc
   })
 }
 
+// Run `rolled` now leans 7 degrees further, which is more than the shorter side of a bin. The idle
+// run points elsewhere too, but isn't kept.
+test "warnings allow for the margin, and compare the kept runs of each setup" with scenarios {
+  with_tool(() => {
+    write_mixed_survey()
+    expect not run_command("{inputs} tracks --margin 80").stdout.contains("WARNINGS")
+
+    write_file("runs", runs_table + "leaning,b,90,27,0\nrolled,b,90,34,90\nidle,a,0,45,0\n")
+    expect run_command("{inputs} tracks --margin 80").stdout.contains("""
+      WARNINGS
+      setup b has one set of rates, but its runs leaning and rolled point over a bin apart.
+
+
+      """)
+  })
+}
+
+test "five regions that may be chance are listed by default" with scenarios {
+  with_tool(() => {
+    var solid = "setup,east_from,east_to,north_from,north_to,per_hour\n"
+    var rows = "run,time,x_angle,y_angle\n"
+    for east in 0..14 by 2 {
+      solid.add("a,{east},{east + 1},0,1,1\n")
+      for hour in 0..2 { rows += hour_of("up", hour, 3, "{east},0") }
+    }
+
+    write_file("rates", solid)
+    write_file("tracks", rows)
+    expect run_command("{inputs} tracks").stdout.contains("REGIONS, 5 of 7\n")
+  })
+}
+
 test "the criteria can be set" with scenarios {
   with_tool(() => {
     write_chamber_survey()

@@ -15,6 +15,12 @@ test level {
   970_000, 1e6, 0.0    => "below"
 }
 
+// By exact sums, the chances of these counts are 3.0e-7 and 2.86e-7, and then 3.0e-7 and 2.868e-7.
+test "a view is off from five standard deviations beyond 1%" {
+  expect [10_606, 10_607, 9408, 9407].map(observed => level(observed, 1e4, 0.0))
+    == ["fits", "above", "fits", "below"]
+}
+
 test "runs that share rates should point the same way" {
   listed = [run_of(0, 0, 2), Run { ..run_of(0, 5, 2), orientation: Orientation.new(0.0, 3.0, 0.0) }]
   expect pointing_warning([], 2.0) is none

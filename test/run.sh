@@ -12,3 +12,12 @@ printf 'run,time,x_angle,y_angle\nup,2026-03-01T00:10:00Z,5,5\nup,2026-03-01T03:
 grep -q '^in a direction bin  *1$' report
 grep -q '^rejected: detector off  *1$' report
 grep -q '^total read  *2$' report
+
+# A report that was lost mustn't pass for one that was written.
+if [ -c /dev/full ]; then
+  code=0
+  echo run,time,x_angle,y_angle |
+    "$PROGRAM" --rates rates.csv --runs runs.csv --working working.csv /dev/stdin > /dev/full 2> errors || code=$?
+  test "$code" = 3
+  grep -q '^muon-survey: the output is incomplete' errors
+fi
