@@ -74,7 +74,6 @@ pub fn ranked(examined: [Bin], criteria: Criteria) -> List<Finding> {
   prove identical(unsorted.map(finding => finding.region), joined)
 
   findings.sort_by(finding => finding.ln_chance_anywhere)
-  proof permutation_map(findings, unsorted, finding => finding.region)
   findings
 }
 

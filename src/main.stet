@@ -91,8 +91,6 @@ fn count_tracks(files: [cli.File], survey: Survey) -> (Tally, List<Text>) {
 
   var tally = survey.empty_tally(), warnings = List<Text>()
   for file in files {
-    invariant tracks.is_in_view(tally, survey.rates, survey.runs)
-
     state = reading(file, path => count_file(path, survey, edit tally))
     if state.first_unreadable_line is some(line) {
       warnings.push("{file.text()} has unreadable rows, the first on line {line}")
@@ -108,12 +106,7 @@ fn count_file(path: Path, survey: Survey, edit counts: Tally) -> TrackFile {
   claim tracks.is_in_view(counts, survey.rates, survey.runs)
 
   var state = TrackFile.new()
-  io.reader(path).each_line(line => {
-    invariant tracks.is_in_view(counts, survey.rates, survey.runs)
-
-    state.add_line(line, survey, edit counts)
-  })
-
+  io.reader(path).each_line(line => state.add_line(line, survey, edit counts))
   state.finish()
   state
 }

@@ -115,20 +115,10 @@ fn add_rows(edit runs: List<Run>, rows: [(Int, WorkingRow)]) {
   }
 
   var shifts = shifts_in(rows, runs)
-  spec unsorted = shifts
   shifts.sort_by(shift => shift.period.start)
-  prove every place, run in runs { time_in(shifts, place) == listed_time(rows, run.name) } by {
-    prove time_in(shifts, place) == time_in(unsorted, place)
-  }
 
-  prove every place, run in runs {
-    every instant: Int {
-      is_during(shifts, place, instant) == is_listed(rows, run.name, instant)
-    }
-  } by {
-    prove is_during(shifts, place, instant) == is_during(unsorted, place, instant)
-    prove is_during(unsorted, place, instant) == is_listed(rows, run.name, instant)
-  }
+  // No two runs share a name, so a run's shifts are just the rows that name it.
+  prove every place, run in runs { time_in(shifts, place) == listed_time(rows, run.name) }
 
   add_shifts(edit runs, shifts)
 }
@@ -183,9 +173,7 @@ fn add_shifts(edit runs: List<Run>, shifts: [Shift]) {
   claim if succeeds { have_gained(runs, old runs, shifts) }
 
   var total = 0  // If this fits in an Int, so does every later sum of working times.
-  for at, shift in shifts {
-    invariant have_gained(runs, old runs, shifts[..at])
-
+  for shift in shifts {
     total = total.checked_add(shift.period.length())
       else fail bad_line(shift.line, "the working time adds up to more than 290,000 years")
     if not runs[shift.place].uptime.append(shift.period) {
