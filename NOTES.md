@@ -11,6 +11,9 @@
   that are far apart see one chamber in different directions, and should be surveyed one at a time.
 - **Must a candidate show in both halves?** The spec only says that regions are checked there. The
   program takes the safer reading, and a region that fails that check isn't a candidate.
+- **May two runs of one setup overlap in time?** No, since a setup is one detector. Otherwise a run
+  that was entered under two names would be in both halves, and could give a false candidate. Twin
+  detectors that work side by side each need a setup, even if their rates are the same.
 
 ## Rules that must always hold
 1. Every track is counted once, in one direction bin or under one rejection reason.
@@ -29,7 +32,8 @@
 - A mistake in the rates, the runs or the working periods stops the command, and so does a file of
   tracks that has no header or is given twice. Identical rows of tracks are all counted.
 - A working period or a bin includes its start and not its end. Directions are rounded to a millionth
-  of a degree first. A run's periods may come in any order and may touch, but can't overlap.
+  of a degree first. A run's periods may come in any order and may touch, but can't overlap each
+  other or those of another run of its setup.
 - A rate of 0 means that the setup doesn't see the bin. Any other is from 1e-100 to 1e100.
 - The rates are used as given, and are never scaled to fit the data.
 - A direction is examined if a kept run has a rate for it.

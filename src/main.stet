@@ -64,6 +64,8 @@ fn read_survey(options: Options) -> Survey {
     }
   }
 
+  claim if succeeds { runs.take_turns(result.runs) }
+
   solid = reading(options.rates, path => rates.parse(io.read_text(path)))
   var listed = reading(options.runs, path => runs.parse(io.read_text(path), solid))
   reading(options.working, path => runs.add_working_time(edit listed, io.read_text(path)))

@@ -85,6 +85,17 @@ spec fn is_listed(rows: [(Int, WorkingRow)], run: Str, instant: Int) -> Bool {
   }
 }
 
+// No two runs of one setup are on at once, so no instant of a detector's time is counted twice.
+pub spec fn take_turns(runs: [Run]) -> Bool {
+  every later, run in runs {
+    every earlier in 0..later {
+      runs[earlier].setup != run.setup or every instant: Int {
+        not (runs[earlier].uptime.is_on(instant) and run.uptime.is_on(instant))
+      }
+    }
+  }
+}
+
 fn WorkingRow.period(self, line: Int) -> Period {
   claim if succeeds {
     result.start == micros_of(@start) and result.end == micros_of(@end)
@@ -104,6 +115,8 @@ pub fn add_working_time(edit runs: List<Run>, text: Str) {
     every run in runs { run.works_as_in(rows) }
   }
 
+  claim if succeeds { take_turns(runs) }
+
   add_rows(edit runs, sheet.rows<WorkingRow>(text))
 }
 
@@ -114,6 +127,8 @@ fn add_rows(edit runs: List<Run>, rows: [(Int, WorkingRow)]) {
     every run in runs { run.works_as_in(rows) }
   }
 
+  claim if succeeds { take_turns(runs) }
+
   var shifts = shifts_in(rows, runs)
   shifts.sort_by(shift => shift.period.start)
 
@@ -121,6 +136,7 @@ fn add_rows(edit runs: List<Run>, rows: [(Int, WorkingRow)]) {
   prove every place, run in runs { time_in(shifts, place) == listed_time(rows, run.name) }
 
   add_shifts(edit runs, shifts)
+  refuse_shared_time(runs, shifts)
 }
 
 // A row of the table, with its run's place in the list.
@@ -178,6 +194,39 @@ fn add_shifts(edit runs: List<Run>, shifts: [Shift]) {
       else fail bad_line(shift.line, "the working time adds up to more than 290,000 years")
     if not runs[shift.place].uptime.append(shift.period) {
       fail bad_line(shift.line, "two periods of run {runs[shift.place].name} overlap")
+    }
+  }
+}
+
+// A setup is one detector, so runs that share its time would share its tracks too. The shifts have
+// to be in order of time.
+fn refuse_shared_time(runs: [Run], shifts: [Shift]) {
+  claim if succeeds { are_apart(runs, shifts) }
+
+  var latest = Map<Size, Shift>()  // By setup.
+  for at, shift in shifts {
+    invariant are_apart(runs, shifts[..at])
+    invariant every done in shifts[..at] {
+      runs.get(done.place) is some(owner)
+        and latest.get(owner.setup) is some(last)
+        and done.period.end <= last.period.end
+    }
+
+    run = runs[shift.place]
+    if latest.get(run.setup) is some(before) and shift.period.start < before.period.end {
+      other = runs[before.place]
+      fail bad_line(shift.line, "runs {other.name} and {run.name} overlap, and have the same setup")
+    }
+
+    latest[run.setup] = shift
+  }
+}
+
+spec fn are_apart(runs: [Run], shifts: [Shift]) -> Bool {
+  every later, shift in shifts {
+    every earlier in 0..later {
+      runs.get(shifts[earlier].place)?.setup != runs.get(shift.place)?.setup
+        or shifts[earlier].period.end <= shift.period.start
     }
   }
 }

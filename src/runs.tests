@@ -40,6 +40,18 @@ test "mistakes in the working periods" {
     == "a period must end after it starts, on line 2"
 }
 
+// A survey with each run entered under two names once gave a candidate in a solid pyramid.
+test "runs may work at the same time only if they have different setups" {
+  day = "2026-03-01T00:00:00Z,2026-03-02T00:00:00Z"
+  listed = "r,a,0,0,0\nother,b,0,0,0\ncopy,a,0,0,0"
+  expect refusal(listed, "r,{day}\nother,{day}\ncopy,{day}")
+    == "runs r and copy overlap, and have the same setup, on line 4"
+  expect refusal(listed, "copy,2026-03-01T23:59:59.999999Z,2026-03-03T00:00:00Z\nr,{day}")
+    == "runs r and copy overlap, and have the same setup, on line 2"
+  expect refusal(listed, "copy,2026-03-02T00:00:00Z,2026-03-03T00:00:00Z\nr,{day}\nother,{day}")
+    == "accepted"
+}
+
 test "working time that's too long to add up is refused" {
   var run_rows = "", working_rows = ""
   for number in 0..30 {
