@@ -52,7 +52,7 @@ All are CSV with a header, and other columns are ignored. Angles are in degrees,
   have to be one size and line up.
 - A **setup** is one detector in one place, pointing one way. `per_hour` is the tracks that it would
   record in that bin in a working hour if the pyramid were solid, with its acceptance and efficiency
-  included. List only bins that it sees.
+  included. List only bins that it sees. Its runs can't work at the same time.
 - A track's **angles** point back to where the muon came from: atan(x / z) and atan(y / z), where z
   is the detector's axis.
 - For its **orientation**, a detector starts with z up, x east and y north. It's rolled clockwise as
@@ -82,19 +82,49 @@ run, so 2,000 runs on 10,000 bins take 320 MB.
 
 ## What's proved, and what's only tested
 
-Proved for every input:
-- Each line after a track file's header that isn't empty is counted once, and after pooling the bins
-  and the rejection reasons add up to that count. Choosing the right bin or reason is only tested,
-  apart from this: a direction lies within the edges of its bin, and no track is put in a bin from a
-  time outside its run's working periods.
-- A run's working time is the sum of periods that don't overlap. Each setup is credited with just the
-  working time of its kept runs, and each bin with just their tracks, with nothing lost or doubled
-  between the halves. Reading the periods, and multiplying the time by the rates, are only tested.
-- A region is a candidate exactly when its halves are found to agree, and its chance is within the
-  false alarm rate after it's multiplied by the number of directions examined and the allowance for
-  its shape. Working out that chance, that allowance and that agreement is only tested.
+Each of these is proved for every input, and is followed by where its proof stops.
 
-Only tested: the rotations (against the reverse calculation), the Poisson chances (against exact
-sums), joining regions and the printed accounts (against plain models), which runs are rejected,
-where the halves are cut, and the false alarm rate (on 1,000 simulated solid pyramids, at a limit of
-0.2). No real detector's data has been tried. Indexes and sums are checked at run time.
+- **Every track is counted once.** Each line after a track file's header that isn't empty is one
+  track, and the examined bins and the rejection reasons add up to the tracks read. A track that's put
+  in a bin is counted for the run that it names, came in that run's working periods, and has a
+  direction within the edges of that bin.
+  *Only tested:* reading every line of every file and the cells in it, turning angles into a
+  direction, that a good track isn't rejected, and which reason a bad one gets.
+- **Time off never adds to expected counts.** A run is on during its rows of the `--working` file and
+  at no other time. Its working time is their sum, and they overlap neither each other nor another run
+  of its setup. In each half, a bin's expected count is each setup's rate there times the hours that
+  it worked, added up in floating point. It's exactly 0 if no setup that sees the bin worked then.
+  *Only tested:* reading CSV, timestamps and the rates, and which files are accepted.
+- **A rejected run adds nothing.** Each setup is credited with just the working time of its kept runs,
+  and each bin with just their tracks, with nothing lost or doubled between the halves. The examined
+  bins are those that a kept run saw while it worked, each once and with those counts.
+  *Only tested:* which runs are rejected, where the halves are cut, and that a track is in the same
+  half as its time.
+- **Regions come from those bins.** Each excess is in one region, and regions hold nothing else. Each
+  region is ranked once, by its `p anywhere`. Its chances and halves are worked out from its own bins,
+  with the margin and the tolerance of the analysis.
+  *Only tested:* reading the options, and that a region is the excesses that share edges.
+- **A candidate allows for the directions examined.** A region is a candidate exactly when its halves
+  agree, and its chance is within the false alarm rate after it's multiplied by the number of
+  directions examined and the allowance for its shape. The halves agree exactly when each is an excess,
+  and they're less than three standard deviations further apart than the tolerance.
+  *Only tested:* the formulas for an excess, a chance, the allowance and the standard deviations,
+  including what each does with the margin or the tolerance, and adding up a region's expected counts.
+- **`--bins` has a row for each examined bin,** with that bin's counts and its chance at the margin.
+  *Only tested:* a row's edges and region, writing it as CSV, and all of the report and its warnings.
+
+The rotations are tested against the reverse calculation, the Poisson chances against exact sums, and
+the periods, regions and printed accounts against plain models. The allowance is tested against a
+count of all shapes of up to 10 bins, and against a published bound for larger ones.
+
+The false alarm rate isn't proved. It's measured by simulating the pooled counts of solid pyramids,
+and counting `unconfirmed` regions as alarms too:
+
+| Limit | Pyramids | Result |
+|-|-|-|
+| 0.001 | 40,000, with 2,000 bins of 200 to 590 tracks | 22 alarms, where the limit allows 40 |
+| 0.001 | 10,000 bins of 150 tracks, or of 500 with rates too low by a 3% margin | by weighted sampling, regions of each size from 1 to 8 bins keep within their share of the limit |
+| 0.2 | 1,000, with 100 bins of 1 to 67 tracks | within the limit |
+
+No real detector's data has been tried. Indexes and sums are checked at run time, and the proofs don't
+rule out that such a check stops the command.
