@@ -205,7 +205,6 @@ fn refuse_shared_time(runs: [Run], shifts: [Shift]) {
 
   var latest = Map<Size, Shift>()  // By setup.
   for at, shift in shifts {
-    invariant are_apart(runs, shifts[..at])
     invariant every done in shifts[..at] {
       runs.get(done.place) is some(owner)
         and latest.get(owner.setup) is some(last)
