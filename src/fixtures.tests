@@ -8,10 +8,14 @@ import ./uptime { Period, Uptime }
 
 // An upright run that works without a break.
 pub fn run_of(setup: Size, start_hour: Int, worked_hours: Int) -> Run {
-  hour = (1h).micros()
+  run_lasting(setup, start_hour, worked_hours * 1h)
+}
+
+pub fn run_lasting(setup: Size, start_hour: Int, worked: Duration) -> Run {
+  start = (start_hour * 1h).micros()
   var uptime = Uptime.new()
-  if worked_hours > 0 {
-    _ = uptime.append(Period { start: start_hour * hour, end: (start_hour + worked_hours) * hour })
+  if worked > 0s {
+    _ = uptime.append(Period { start, end: start + worked.micros() })
   }
 
   Run { name: "from {start_hour}", setup, orientation: Orientation.new(0.0, 0.0, 0.0), uptime }

@@ -1,4 +1,4 @@
-import ./fixtures { add_tracks, run_of, survey_of }
+import ./fixtures { add_tracks, run_lasting, survey_of }
 import ./tally { Sighting }
 
 fn name_of(fault: Fault?) -> Text {
@@ -53,18 +53,34 @@ test "a burst is found at each width and place" {
   expect alone(slices) == "hours {from} to {from + width}"
 }
 
-// Judges steady runs, each given as its setup, its hours and its tracks per hour.
-fn together(given: [(Size, Int, Int)]) -> List<Text> {
-  survey = survey_of(given.map(((setup, worked, _)) => run_of(setup, 0, worked)))
+// A run whose tracks are spread evenly over its working time.
+data Even { setup: Size = 0, minutes: Int, tracks: Int }
+
+fn judged(given: [Even]) -> List<Fault?> {
+  survey = survey_of(given.map(even => run_lasting(even.setup, 0, even.minutes * 1m)))
   var tally = survey.empty_tally()
-  for run, (_, worked, per_hour) in given {
+  for run, even in given {
     count = tally.runs[run].slices.size
     for slice in 0..count {
-      add_tracks(edit tally, Sighting { run, bin: 0, slice }, worked * per_hour / count)
+      share = even.tracks * (slice + 1) / count - even.tracks * slice / count
+      add_tracks(edit tally, Sighting { run, bin: 0, slice }, share)
     }
   }
 
-  faults(survey, tally, 0.05).map(fault => name_of(fault))
+  faults(survey, tally, 0.05)
+}
+
+fn are_kept(given: [Even]) -> List<Bool> { judged(given).map(fault => fault is none) }
+
+// Judges steady runs, each given as its setup, its hours and its tracks per hour.
+fn together(given: [(Size, Int, Int)]) -> List<Text> {
+  listed = given.map(((setup, worked, per_hour)) => Even {
+    setup,
+    minutes: 60 * worked,
+    tracks: worked * per_hour,
+  })
+
+  judged(listed).map(fault => name_of(fault))
 }
 
 test "a run has to agree with the others of its setup, and only with those" {
@@ -76,4 +92,9 @@ test "the typical rate goes by working time, ignores faulty runs, and is the low
   expect together([(0, 8, 500), (0, 2, 200), (0, 2, 200)]) == ["kept", "200 for 500", "200 for 500"]
   expect together([(0, 64, 0), (0, 0, 0), (0, 2, 500)]) == ["no tracks", "never on", "kept"]
   expect together([(0, 2, 900), (0, 2, 500)]) == ["900 for 500", "kept"]
+}
+
+test "a tie goes to the lower rate when the hours aren't round" {
+  (good, hot) = (Even { minutes: 1434, tracks: 2390 }, Even { minutes: 1434, tracks: 3585 })
+  expect are_kept([good, hot, good, hot, good, hot]) == [true, false, true, false, true, false]
 }
