@@ -98,3 +98,22 @@ test "a tie goes to the lower rate when the hours aren't round" {
   (good, hot) = (Even { minutes: 1434, tracks: 2390 }, Even { minutes: 1434, tracks: 3585 })
   expect are_kept([good, hot, good, hot, good, hot]) == [true, false, true, false, true, false]
 }
+
+type Minutes = Int where 30 <= it <= 300
+type Lengths = List<Minutes> where 1 <= it.size <= 8
+type Lead = Int where -1 <= it <= 1
+
+// The fast runs have the slow ones' lengths in another order, and `lead` more minutes in all.
+test "of two levels, the one with more working time is kept, or else the lower" (
+  lengths: Lengths,
+  lead: Lead,
+) {
+  var given = lengths.map(minutes => Even { minutes, tracks: 5 * minutes })
+  for at, length in lengths.reversed() {
+    minutes = length + if at == 0 { lead } else { 0 }
+    given.push(Even { minutes, tracks: 15 * minutes })
+  }
+
+  expect are_kept(given)
+    == List.filled(lengths.size, lead <= 0) + List.filled(lengths.size, lead > 0)
+}
