@@ -20,27 +20,32 @@ const fault_sigmas = 5.0
 // It's about as unlikely to see no tracks when this many are expected.
 const enough_to_miss = 15.0
 
+// A run's tracks and its working time, in whole microseconds so that sums are exact.
+data Sample { run: Size, tracks: Int, worked: Int }
+
+fn Sample.rate(self) -> Rate { Rate { tracks: @tracks, exposure: hours(@worked) } }
+
 // Returns each run's fault, or none if it's kept. `tolerance` is how much a rate may really vary,
 // as it does with the weather.
 pub fn faults(survey: Survey, tally: Tally, tolerance: F64) -> List<Fault?> {
-  var found = List<Fault?>(), rates = List<Rate>()
-  var steady_rates = List.filled(survey.rates.setups.size, List<Rate>())
+  var found = List<Fault?>(), steady = List.filled(survey.rates.setups.size, List<Sample>())
   totals_per_hour = survey.rates.setups.map(setup => setup.per_hour.sum())
   for place, run in survey.runs {
     slices = tally.runs[place].slices
-    rate = Rate { tracks: slices.sum(), exposure: hours(run.uptime.total) }
-    fault = own_fault(slices, rate.exposure, totals_per_hour[run.setup], tolerance)
-    if fault is none { steady_rates[run.setup].push(rate) }
+    fault = own_fault(slices, hours(run.uptime.total), totals_per_hour[run.setup], tolerance)
+    if fault is none {
+      steady[run.setup].push(Sample { run: place, tracks: slices.sum(), worked: run.uptime.total })
+    }
+
     found.push(fault)
-    rates.push(rate)
   }
 
-  typical_rates = steady_rates.map(steady => median(steady))
-  for place, run in survey.runs {
-    if found[place] is not none { continue }
-    typical = typical_rates[run.setup] else panic("this run is among its setup's steady ones")
-    if chance.sigmas_apart(rates[place], typical, tolerance) >= fault_sigmas {
-      found[place] = :off_level(rates[place], typical)
+  for samples in steady {
+    typical = median(samples) else continue
+    for sample in samples {
+      if chance.sigmas_apart(sample.rate(), typical, tolerance) >= fault_sigmas {
+        found[sample.run] = :off_level(sample.rate(), typical)
+      }
     }
   }
 
@@ -85,13 +90,12 @@ fn worst_stretch(slices: [Int], worked_hours: F64, tolerance: F64) -> Stretch? {
 
 // The median by working time, so that many short runs can't outvote a long one. A tie goes to the
 // lower rate, which can't make an excess.
-fn median(rates: [Rate]) -> Rate? {
-  ascending = rates.sorted_by(rate => rate.value())
-  total = ascending.sum(rate => rate.exposure)
-  var passed = 0.0
-  for rate in ascending {
-    passed += rate.exposure
-    if 2.0 * passed >= total { return rate }
+fn median(samples: [Sample]) -> Rate? {
+  total = samples.sum(sample => sample.worked)
+  var passed = 0
+  for sample in samples.sorted_by(sample => sample.rate().value()) {
+    passed += sample.worked
+    if passed >= total - passed { return sample.rate() }
   }
 
   none
