@@ -117,3 +117,16 @@ test "of two levels, the one with more working time is kept, or else the lower" 
   expect are_kept(given)
     == List.filled(lengths.size, lead <= 0) + List.filled(lengths.size, lead > 0)
 }
+
+test "a long run that's 50% fast is rejected when the median run is short" {
+  hourly = List.filled(600, Even { minutes: 60, tracks: 100 })
+  expect are_kept(hourly + [Even { minutes: 200 * 60, tracks: 30_000 }])
+    == List.filled(600, true) + [false]
+}
+
+test "a trial of six minutes doesn't save a month that's 50% fast" {
+  (good, hot) =
+    (Even { minutes: 43_200, tracks: 72_000 }, Even { minutes: 43_200, tracks: 108_000 })
+  expect are_kept([good, hot]) == [true, false]
+  expect are_kept([good, Even { minutes: 6, tracks: 11 }, hot]) == [true, true, false]
+}
