@@ -130,3 +130,31 @@ test "a trial of six minutes doesn't save a month that's 50% fast" {
   expect are_kept([good, hot]) == [true, false]
   expect are_kept([good, Even { minutes: 6, tracks: 11 }, hot]) == [true, true, false]
 }
+
+type Brief = Int where 1 <= it <= 20
+type Noise = Int where -1 <= it <= 1
+type Long = Int where 240 <= it <= 600
+data Stint { minutes: Brief, noise: Noise }
+type Stints = List<Stint> where 1 <= it.size <= 6
+
+// The good runs repeat `stints` until they have twice the odd run's time.
+test "an odd run is rejected however the good time is divided into runs" (
+  stints: Stints,
+  odd_minutes: Long,
+  is_fast: Bool,
+) {
+  var good = List<Even>()
+  while good.sum(even => even.minutes) < 2 * odd_minutes {
+    good += stints.map(stint => Even {
+      minutes: stint.minutes,
+      tracks: 4 * stint.minutes + stint.noise,
+    })
+  }
+
+  odd = Even { minutes: odd_minutes, tracks: odd_minutes * if is_fast { 8 } else { 2 } }
+  expect are_kept(good + [odd]) == List.filled(good.size, true) + [false]
+}
+
+test "runs on both sides of the median are kept if each is within the tolerance of it" {
+  expect together([(0, 16, 9550), (0, 4, 10_000), (0, 16, 10_480)]) == ["kept", "kept", "kept"]
+}
