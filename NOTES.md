@@ -37,11 +37,14 @@
 - A rate of 0 means that the setup doesn't see the bin. Any other is from 1e-100 to 1e100.
 - The rates are used as given, and are never scaled to fit the data.
 - A direction is examined if a kept run has a rate for it.
-- A run with no tracks in view is rejected only if at least 15 were expected.
+- A run with no tracks in view is rejected if at least 15 were expected. Otherwise it's compared with
+  its setup's other runs, like any run.
 - A run's steadiness is judged on 2 to 1,024 equal slices of its working time, of an hour or more
   where it's long enough, and on their pairs, fours and so on. It's rejected whole.
 - A setup's median run goes by working time, among the runs that are steady by themselves. In a tie
   it's the one with the lower rate. A setup's only run has nothing to be compared with.
+- Runs that differ from the others together are rejected one at a time, the furthest first. Within a
+  standard deviation of a tie, one that's too fast goes before one that's too slow.
 - The halves are cut between runs or in the middle of one, with runs in the order that they began.
 - Regions that tie are ranked by their first bins, from south to north and then from west to east.
 - The report warns if a setup's whole view is five standard deviations further from its rates than

@@ -62,7 +62,9 @@ All are CSV with a header, and other columns are ignored. Angles are in degrees,
 
 1. **Runs.** A run is rejected if it has no working time or lacks all its tracks, if some stretch of
    it has a different rate from the rest, or if its rate differs from the median run of its setup.
-   Rates differ if they're five standard deviations further apart than the tolerance.
+   Rates differ if they're five standard deviations further apart than the tolerance. Since the
+   median run may be short, each run that's left is also compared with the others together, allowing
+   the tolerance twice.
 2. **Regions.** A bin is an excess if its Poisson chance is at most 0.02275, which is two standard
    deviations. Excesses that share an edge are one region.
 3. **Chance.** `p here` is the chance that solid stone gives so strong an excess in those very bins.

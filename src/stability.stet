@@ -42,14 +42,48 @@ pub fn faults(survey: Survey, tally: Tally, tolerance: F64) -> List<Fault?> {
 
   for samples in steady {
     typical = median(samples) else continue
+    var kept = List<Sample>()
     for sample in samples {
       if chance.sigmas_apart(sample.rate(), typical, tolerance) >= fault_sigmas {
         found[sample.run] = :off_level(sample.rate(), typical)
+      } else {
+        kept.push(sample)
       }
+    }
+
+    // A short median run has too few tracks to disagree with anything, but the rest together do.
+    while worst_outlier(kept, tolerance) is some((at, rest)) {
+      outlier = kept.remove(at)
+      found[outlier.run] = :off_level(outlier.rate(), rest)
     }
   }
 
   found
+}
+
+// Compares each run with the others together. Returns the position of the one that differs most, if
+// any differs, and the others' rate.
+fn worst_outlier(samples: [Sample], tolerance: F64) -> (Size, Rate)? {
+  tracks = samples.sum(sample => sample.tracks)
+  worked = samples.sum(sample => sample.worked)
+
+  // The run may be a tolerance to one side of the typical rate, and the others to the other.
+  both_ways = (1.0 + tolerance) * (1.0 + tolerance) - 1.0
+  var worst: (Size, Rate)? = none, worst_score = 0.0
+  for at, sample in samples {
+    rest = Rate { tracks: tracks - sample.tracks, exposure: hours(worked - sample.worked) }
+    sigmas = chance.sigmas_apart(sample.rate(), rest, both_ways)
+    if sigmas < fault_sigmas { continue }
+
+    // Within a standard deviation it's a tie, and the higher rate goes, as it can make an excess.
+    score = if sample.rate().value() > rest.value() { sigmas + 1.0 } else { sigmas }
+    if score > worst_score {
+      worst = (at, rest)
+      worst_score = score
+    }
+  }
+
+  worst
 }
 
 // What's wrong with a run when it's taken alone.

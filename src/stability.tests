@@ -128,7 +128,7 @@ test "a trial of six minutes doesn't save a month that's 50% fast" {
   (good, hot) =
     (Even { minutes: 43_200, tracks: 72_000 }, Even { minutes: 43_200, tracks: 108_000 })
   expect are_kept([good, hot]) == [true, false]
-  expect are_kept([good, Even { minutes: 6, tracks: 11 }, hot]) == [true, true, false]
+  expect are_kept([good, Even { minutes: 6, tracks: each(11, 14) }, hot]) == [true, true, false]
 }
 
 type Brief = Int where 1 <= it <= 20
