@@ -283,6 +283,30 @@ test "the tolerance decides whether unequal halves confirm a region" with scenar
   })
 }
 
+// The runs alternate for eight hours, and the eastern bin is noisy in the first two.
+test "a passing fault isn't confirmed by runs that take turns" with scenarios {
+  with_tool(() => {
+    write_file(
+      "rates",
+      "setup,east_from,east_to,north_from,north_to,per_hour\na,0,10,0,10,400\na,10,20,0,10,50",
+    )
+    write_file("runs", "run,setup,azimuth,tilt,roll\neven,a,0,0,0\nodd,a,0,0,0\n")
+    var working = "run,start,end\n", rows = "run,time,x_angle,y_angle\n"
+    for hour in 0..8 {
+      run = if hour % 2 == 0 { "even" } else { "odd" }
+      working.add("{run},2026-03-01T0{hour}:00:00Z,2026-03-01T0{hour + 1}:00:00Z\n")
+      rows += hour_of(run, hour, 400 + hour, "5,5")
+      rows += hour_of(run, hour, if hour < 2 { 110 } else { 50 }, "15,5")
+    }
+
+    write_file("working", working)
+    write_file("tracks", rows)
+    report = run_command("{inputs} tracks").stdout
+    expect report.starts_with("0 candidates")
+    expect report.contains("320     200.0  +60.0%   200     200.0   +0.0%  not in both\n")
+  })
+}
+
 test "a survey with no usable run says so, and exits with 1" with scenarios {
   with_tool(() => {
     write_file("working", "run,start,end\n")
