@@ -1,6 +1,6 @@
 import ./fixtures { add_tracks, run_of, survey_of }
 import ./tally { Sighting }
-import ./tracks { TrackFile }
+import ./tracks { Survey, TrackFile }
 import ./uptime { Period }
 
 // Run number n has 10^n tracks in its first half and twice that in its second, all in the first
@@ -96,4 +96,43 @@ test "a track is in the same half as the microsecond that it came in" (given: Mo
   expect pool.early.tracks[0] == pool.early.worked[0]
   expect pool.late.tracks[0] == pool.late.worked[0]
   expect pool.early.tracks[0] + pool.late.tracks[0] == kept
+}
+
+type Owner = Int where 0 <= it <= 2
+type Schedule = List<Owner?> where it.size <= 24
+
+// Each microsecond is one run's or nobody's, and has one track in a bin of its own.
+test "all of the early half comes before the late half, however the runs take turns" (
+  schedule: Schedule,
+  is_rejected: [Bool; 3],
+) {
+  var listed = List.filled_by(3, place => run_of(0, place, 0))
+  var solid = "setup,east_from,east_to,north_from,north_to,per_hour\n"
+  for east in 0..24 { solid.add("a,{east},{east + 1},0,1,1\n") }
+
+  var lines: List<Text> = ["run,time,x_angle,y_angle"]
+  for tick, owner in schedule {
+    place = owner else continue
+    expect listed[place].uptime.append(Period { start: tick, end: tick + 1 })
+    lines.push("{listed[place].name},1970-01-01T00:00:00.{tick.zero_pad(6)}Z,{tick}.5,0.5")
+  }
+
+  survey = Survey.new(rates.parse(solid), listed)
+  var file = TrackFile.new(), tally = survey.empty_tally(), faults = List<Fault?>()
+  for line in lines { file.add_line(line, survey, edit tally) }
+  for place, run in survey.runs {
+    faults.push(if is_rejected[place] or run.uptime.total == 0 { :no_tracks } else { none })
+  }
+
+  pool = of(survey.rates, survey.runs, tally, faults)
+  if pool.early.tracks.find_last_where(tracks => tracks > 0) is some(last_early) {
+    expect pool.late.tracks[..last_early].sum() == 0
+  }
+
+  // Each half has its own tracks' time, and a quarter of the whole but for rounding.
+  kept = schedule.count(owner => owner is some(place) and not is_rejected[place])
+  for half in [pool.early, pool.late] {
+    expect half.tracks.sum() == half.worked[0]
+    expect 4 * half.worked[0] >= kept - 3
+  }
 }
