@@ -22,6 +22,7 @@
 4. A region is called a candidate only after allowing for the number of directions examined, so a
    solid pyramid gives a candidate no more often than the false alarm rate that was asked for.
 5. The two halves share no track and no working time, and together they are all of the kept data.
+   All of a setup's early half comes before its late half.
 6. Tracks from one direction land in one bin, however their detectors were turned.
 
 ## Other rules that a user would notice
@@ -45,7 +46,8 @@
   it's the one with the lower rate. A setup's only run has nothing to be compared with.
 - Runs that differ from the others together are rejected one at a time, the furthest first. Within a
   standard deviation of a tie, one that's too fast goes before one that's too slow.
-- The halves are cut between runs or in the middle of one, with runs in the order that they began.
+- A setup's halves are cut at one instant, where one of its runs began or was half done. It's the one
+  that divides the kept time most evenly, and the earlier in a tie.
 - Regions that tie are ranked by their first bins, from south to north and then from west to east.
 - The report warns if a setup's whole view is five standard deviations further from its rates than
   the margin plus 1%, or if a kept run's axis is more than a bin from that of its setup's first.

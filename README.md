@@ -80,7 +80,8 @@ experiment, and they can't tell a chamber from wrong rates or from a fault that 
 survey. Set `--margin` to the real uncertainty of your rates, and heed the report's warnings.
 
 It reads a few million tracks a second and keeps none of them. It needs 16 bytes for each bin of each
-run, so 2,000 runs on 10,000 bins take 320 MB.
+run, so 2,000 runs on 10,000 bins take 320 MB. Runs that take turns with a detector need more, and at
+most 16 bytes a bin for each turn.
 
 ## What's proved, and what's only tested
 

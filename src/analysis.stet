@@ -36,7 +36,7 @@ pub fn of(take survey: Survey, take tally: Tally, criteria: Criteria) -> Analysi
   claim identical(result.findings, findings.ranked(result.examined, criteria))
 
   faults = stability.faults(survey, tally, criteria.tolerance)
-  pooled = pool.of(survey.rates, survey.runs, tally, faults)
+  pooled = pool.of(survey.rates, survey.runs, survey.parts, tally, faults)
   examined = pooled.examined(survey.rates)
   ranked = findings.ranked(examined, criteria)
   Analysis { survey, tally, criteria, faults, pool: pooled, examined, findings: ranked }

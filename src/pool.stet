@@ -1,12 +1,13 @@
 // Adds up the kept runs on the common grid, as an early and a late half.
 import ./chance { Rate }
 import ./grid { Cell }
+import ./parts { Part }
 import ./rates { Rates }
 import ./runs { Run }
 import ./stability { Fault }
 import ./tally { Rejections, Tally }
 import ./tracks { is_in_view }
-import ./uptime { hours }
+import ./uptime { Instant, hours }
 
 pub data Half {
   tracks: List<Int>,  // For each bin.
@@ -16,7 +17,13 @@ pub data Half {
 pub data Pool { early: Half, late: Half, rejections: Rejections }
 
 // Pools the runs that have no fault.
-pub fn of(rates: Rates, runs: [Run], tally: Tally, faults: [Fault?]) -> Pool {
+pub fn of(
+  rates: Rates,
+  runs: [Run],
+  run_parts: [List<Part>],
+  tally: Tally,
+  faults: [Fault?],
+) -> Pool {
   require tally.runs.size == runs.size, faults.size == runs.size
 
   // Every track that was read is in one half's bins, or under a rejection reason.
@@ -40,7 +47,7 @@ pub fn of(rates: Rates, runs: [Run], tally: Tally, faults: [Fault?]) -> Pool {
   }
 
   var early = copy empty, late = copy empty, rejections = copy tally.rejections
-  sides = choose_sides(runs, faults, rates.setups.size)
+  cuts = choose_cuts(runs, run_parts, faults, rates.setups.size)
   for place, run in runs {
     invariant early.tracks.sum() + late.tracks.sum() + rejections.total()
       == tally.rejections.total() + tally.runs[..place].sum(counts => counts.total())
@@ -56,22 +63,15 @@ pub fn of(rates: Rates, runs: [Run], tally: Tally, faults: [Fault?]) -> Pool {
 
     counts = tally.runs[place]
     if faults[place] is not none {
-      rejections.add(:unstable_run, counts.first_half.sum() + counts.second_half.sum())
+      rejections.add(:unstable_run, counts.slices.sum())
       continue
     }
 
-    (first_time, second_time) = halve(run.uptime.total)
-    if sides[place].is_first_early {
-      early.add(counts.first_half, run.setup, first_time)
-    } else {
-      late.add(counts.first_half, run.setup, first_time)
-    }
-
-    if sides[place].is_second_early {
-      early.add(counts.second_half, run.setup, second_time)
-    } else {
-      late.add(counts.second_half, run.setup, second_time)
-    }
+    cut = cuts[run.setup] else panic("a run that was never on has a fault")
+    early_parts = run_parts[place].count(part => part.start < cut)
+    early_time = run.uptime.worked_before(cut)
+    early.add(counts.parts[..early_parts], run.setup, early_time)
+    late.add(counts.parts[early_parts..], run.setup, run.uptime.total - early_time)
   }
 
   Pool { early, late, rejections }
@@ -107,7 +107,7 @@ spec fn kept_tracks(tally: Tally, faults: [Fault?], bin: Int, end: Int) -> Int {
   if end <= 0 { return 0 }
   before = kept_tracks(tally, faults, bin, end - 1)
   (some(counts), some(none)) = (tally.runs.get(end - 1), faults.get(end - 1)) else return before
-  before + (counts.first_half.get(bin) else 0) + (counts.second_half.get(bin) else 0)
+  before + counts.tracks_in(bin)
 }
 
 // A setup's working time, in the runs before `end` that were kept.
@@ -140,53 +140,47 @@ proof fn no_tracks_without_time(
   }
 }
 
-// The middle microsecond of an odd working time is in the first half, as its tracks are.
-fn halve(worked: Int) -> (Int, Int) { (worked - worked / 2, worked / 2) }
-
-fn Half.add(edit self, tracks: [Int], setup: Size, worked: Int) {
-  require tracks.size == @tracks.size, setup < @worked.size
+fn Half.add(edit self, counts: [List<Int>], setup: Size, worked: Int) {
+  require setup < @worked.size
 
   claim @tracks.size == old @tracks.size and @worked.size == old @worked.size
-  claim @tracks.sum() == (old @tracks).sum() + tracks.sum()
-  claim every bin in 0..tracks.size { @tracks[bin] == (old @tracks)[bin] + tracks[bin] }
+  claim @tracks.sum() == (old @tracks).sum() + counts.sum(part => part.sum())
+  claim every bin in 0..@tracks.size {
+    @tracks[bin] == (old @tracks)[bin] + counts.sum(part => part.get(bin) else 0)
+  }
+
   claim every other in 0..@worked.size {
     @worked[other] == (old @worked)[other] + if other == setup { worked } else { 0 }
   }
 
-  for bin, count in tracks { @tracks[bin] += count }
+  for part in counts { @add_tracks(part) }
   @worked[setup] += worked
 }
 
-// Which half of the survey each half of a run belongs to.
-data Sides { is_first_early: Bool = false, is_second_early: Bool = false }
+fn Half.add_tracks(edit self, tracks: [Int]) {
+  require tracks.size == @tracks.size
 
-// Cuts each setup's kept runs, in the order that they began, as near to the middle of their working
-// time as the halves of a run allow. So both halves see the same directions, and a passing fault of
-// the detector tends to be in only one.
-fn choose_sides(runs: [Run], faults: [Fault?], setup_count: Size) -> List<Sides> {
-  var kept = List<(Int, Size)>(), after = List.filled(setup_count, 0)
+  claim @tracks.size == old @tracks.size
+  claim @tracks.sum() == (old @tracks).sum() + tracks.sum()
+  claim every bin in 0..tracks.size { @tracks[bin] == (old @tracks)[bin] + tracks[bin] }
+
+  for bin, count in tracks { @tracks[bin] += count }
+}
+
+// When each setup's late half begins, if it has a kept run. Each is cut near the middle of its own
+// kept time, so both halves see the same directions, and a passing fault tends to be in only one.
+fn choose_cuts(
+  runs: [Run],
+  run_parts: [List<Part>],
+  faults: [Fault?],
+  setup_count: Size,
+) -> List<Instant?> {
+  var kept = List.filled(setup_count, List<Part>())
   for place, run in runs {
-    if faults[place] is not none { continue }
-    kept.push((run.uptime.start() else panic("a run that was never on has a fault"), place))
-    after[run.setup] += run.uptime.total
+    if faults[place] is none { kept[run.setup].extend(run_parts[place]) }
   }
 
-  var sides = List.filled(runs.size, Sides {}), before = List.filled(setup_count, 0)
-  for (_, place) in kept.sorted() {
-    run = runs[place]
-    (first, second) = halve(run.uptime.total)
-    after[run.setup] -= run.uptime.total
-
-    // A piece is early if there's less working time before it than after it.
-    sides[place] = Sides {
-      is_first_early: before[run.setup] < after[run.setup] + second,
-      is_second_early: before[run.setup] + first < after[run.setup],
-    }
-
-    before[run.setup] += run.uptime.total
-  }
-
-  sides
+  kept.map(of_setup => parts.middle_cut(of_setup))
 }
 
 // Tracks that were seen, beside how many a solid pyramid would have let through.

@@ -10,11 +10,11 @@ fn pooled(listed: [Run], faults: [Fault?]) -> (Pool, List<Bin>) {
   var tally = survey.empty_tally()
   for run in 0..listed.size {
     last_slice = tally.runs[run].slices.size - 1
-    add_tracks(edit tally, Sighting { run, bin: 0, slice: 0 }, (10).pow(run))
-    add_tracks(edit tally, Sighting { run, bin: 0, slice: last_slice }, 2 * (10).pow(run))
+    add_tracks(edit tally, Sighting { run, bin: 0, part: 0, slice: 0 }, (10).pow(run))
+    add_tracks(edit tally, Sighting { run, bin: 0, part: 1, slice: last_slice }, 2 * (10).pow(run))
   }
 
-  pool = of(survey.rates, survey.runs, tally, faults)
+  pool = of(survey.rates, survey.runs, survey.parts, tally, faults)
   (pool, pool.examined(survey.rates))
 }
 
@@ -90,7 +90,7 @@ test "a track is in the same half as the microsecond that it came in" (given: Mo
   var file = TrackFile.new(), tally = survey.empty_tally()
   for line in lines { file.add_line(line, survey, edit tally) }
 
-  pool = of(survey.rates, survey.runs, tally, faults)
+  pool = of(survey.rates, survey.runs, survey.parts, tally, faults)
   kept =
     given.filter(model => not model.is_rejected).sum(model => model.was_on.count(is_on => is_on))
   expect pool.early.tracks[0] == pool.early.worked[0]
@@ -124,7 +124,7 @@ test "all of the early half comes before the late half, however the runs take tu
     faults.push(if is_rejected[place] or run.uptime.total == 0 { :no_tracks } else { none })
   }
 
-  pool = of(survey.rates, survey.runs, tally, faults)
+  pool = of(survey.rates, survey.runs, survey.parts, tally, faults)
   if pool.early.tracks.find_last_where(tracks => tracks > 0) is some(last_early) {
     expect pool.late.tracks[..last_early].sum() == 0
   }

@@ -63,7 +63,7 @@ fn judged(given: [Even]) -> List<Fault?> {
     count = tally.runs[run].slices.size
     for slice in 0..count {
       share = even.tracks * (slice + 1) / count - even.tracks * slice / count
-      add_tracks(edit tally, Sighting { run, bin: 0, slice }, share)
+      add_tracks(edit tally, Sighting { run, bin: 0, part: 0, slice }, share)
     }
   }
 

@@ -33,16 +33,18 @@ pub fn Rejections.add(edit self, reason: Reason, tracks: Int) {
   @counts[Int(reason)] += tracks
 }
 
-// A run's working time is cut into an even number of equal slices, in order of time.
+// A run's working time is cut in two ways, both in order of time: into parts, which go to one half
+// of the survey or the other, and into equal slices, which show whether it was steady.
 pub data RunCounts {
-  first_half: List<Int>,  // Tracks in each bin, during the first half of the slices.
-  second_half: List<Int>,
-  slices: List<Int>,  // Tracks in each slice, over all bins.
+  parts: List<List<Int>>,  // Tracks in each bin, during each part.
+  slices: List<Int>,       // Tracks in each slice, over all bins.
 }
 
-pub spec fn RunCounts.total(self) -> Int { @first_half.sum() + @second_half.sum() }
+pub spec fn RunCounts.total(self) -> Int { @parts.sum(part => part.sum()) }
 
-pub data Sighting { run: Size, bin: Size, slice: Size }
+pub spec fn RunCounts.tracks_in(self, bin: Int) -> Int { @parts.sum(part => part.get(bin) else 0) }
+
+pub data Sighting { run: Size, bin: Size, part: Size, slice: Size }
 
 pub type Fate = binned(Sighting) | rejected(Reason)
 
@@ -57,19 +59,18 @@ pub type Tally {
 
 pub spec fn Tally.tracks_in(self, run: Int, bin: Int) -> Int {
   counts = @runs.get(run) else return 0
-  (counts.first_half.get(bin) else 0) + (counts.second_half.get(bin) else 0)
+  counts.tracks_in(bin)
 }
 
-// `slice_counts` has the number of slices for each run.
-pub fn Tally.new(bin_count: Size, slice_counts: [Size]) -> Tally {
+// `sizes` has the number of parts and of slices for each run.
+pub fn Tally.new(bin_count: Size, sizes: [(Size, Size)]) -> Tally {
   claim result.tracks_read == 0
   claim every run: Int {
     every bin: Int { result.tracks_in(run, bin) == 0 }
   }
 
-  runs = slice_counts.map(slice_count => RunCounts {
-    first_half: List.filled(bin_count, 0),
-    second_half: List.filled(bin_count, 0),
+  runs = sizes.map(((part_count, slice_count)) => RunCounts {
+    parts: List.filled(part_count, List.filled(bin_count, 0)),
     slices: List.filled(slice_count, 0),
   })
 
@@ -95,15 +96,15 @@ pub fn Tally.add(edit self, fate: Fate) {
 
   match fate {
     :rejected(reason) => @rejections.add(reason, 1)
-    :binned(sighting) => @runs[sighting.run].add(sighting.bin, sighting.slice)
+    :binned(sighting) => @runs[sighting.run].add(sighting)
   }
 
   @tracks_read += 1
 }
 
-fn RunCounts.add(edit self, bin: Size, slice: Size) {
+fn RunCounts.add(edit self, sighting: Sighting) {
   claim @total() == (old self).total() + 1
 
-  @slices[slice] += 1
-  if 2 * slice < @slices.size { @first_half[bin] += 1 } else { @second_half[bin] += 1 }
+  @slices[sighting.slice] += 1
+  @parts[sighting.part][sighting.bin] += 1
 }

@@ -1,6 +1,7 @@
 // Reads tracks a line at a time, and decides the fate of each.
 import csv
 import time
+import ./parts { Part }
 import ./rates { Rates }
 import ./runs { Run }
 import ./sheet { BadInput, bad_line }
@@ -9,17 +10,31 @@ import ./tally { Fate, Sighting, Tally }
 import ./uptime { Instant }
 
 // All that's known before the tracks are read.
-pub type Survey { pub readonly rates: Rates, pub readonly runs: List<Run>, places: Map<Text, Size> }
+pub type Survey {
+  pub readonly rates: Rates,
+  pub readonly runs: List<Run>,
+  pub readonly parts: List<List<Part>>,  // For each run.
+  places: Map<Text, Size>,
+}
   claim every name, place in @places { place < @runs.size and @runs[place].name == name }
 
 pub fn Survey.new(take rates_given: Rates, take runs_given: List<Run>) -> Survey {
-  Survey { places: runs.places(runs_given), rates: rates_given, runs: runs_given }
+  Survey {
+    places: runs.places(runs_given),
+    parts: parts.of(runs_given, rates_given.setups.size),
+    rates: rates_given,
+    runs: runs_given,
+  }
 }
 
 pub fn Survey.empty_tally(self) -> Tally {
   claim result.tracks_read == 0 and is_in_view(result, @rates, @runs)
 
-  Tally.new(@rates.cells.size, @runs.map(run => slice_count(run.uptime.total)))
+  sizes = List.filled_by(
+    @runs.size,
+    run => (Size(@parts[run].size), slice_count(@runs[run].uptime.total)),
+  )
+  Tally.new(@rates.cells.size, sizes)
 }
 
 // A run has tracks only where it expects some: in bins that its setup sees, and only if it worked.
@@ -64,7 +79,8 @@ fn Survey.fate_of(self, track: Track) -> Fate {
   direction = run.orientation.direction_of(lean) else return :rejected(:below_horizon)
   bin = @rates.bin_in_view(run.setup, direction) else return :rejected(:no_rate)
   slice = i128(worked) * slice_count(run.uptime.total) / run.uptime.total
-  :binned(Sighting { run: place, bin, slice: Size(slice) })
+  part = parts.holding(@parts[place], track.instant)
+  :binned(Sighting { run: place, bin, part, slice: Size(slice) })
 }
 
 // Where each column is in a row.

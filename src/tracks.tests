@@ -49,15 +49,15 @@ test "halves and slices go by working time, and not by the calendar" {
     "0.5,9, 1.5,2026-03-01T06:00:00Z,\"up\"",
   ])
   expect counts.runs[0].slices == [0, 1, 1, 0]
-  expect counts.runs[0].first_half == [1, 0]
-  expect counts.runs[0].second_half == [0, 1]
+  expect counts.runs[0].parts[0] == [1, 0]
+  expect counts.runs[0].parts[1] == [0, 1]
 }
 
 test "a stray quote costs only its own line" {
   good = "up,2026-03-01T00:00:00Z,0.5,0.5"
   (counts, first_unreadable) = read_lines([header, "", each("\"up,", "u\"p,"), good, "?", good])
   expect counts.tracks_read == 4
-  expect counts.runs[0].first_half == [2, 0]
+  expect counts.runs[0].parts[0] == [2, 0]
   expect first_unreadable == 3
 }
 
@@ -65,7 +65,7 @@ test "a huge line is one unreadable track" {
   huge = each("", "\"") + "x".repeat(1_100_000)
   (counts, _) = read_lines([header, huge, "up,2026-03-01T00:00:00Z,0.5,0.5"])
   expect counts.rejections.count(:unreadable) == 1
-  expect counts.runs[0].first_half == [1, 0]
+  expect counts.runs[0].parts[0] == [1, 0]
 }
 
 test "a file needs a header with each column once" {

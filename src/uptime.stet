@@ -65,6 +65,23 @@ pub fn Uptime.worked_by(self, instant: Instant) -> Int? {
   entry.worked_before + (instant - entry.period.start)
 }
 
+// The working time that came before an instant, whether or not the detector was on then.
+pub fn Uptime.worked_before(self, instant: Instant) -> Int {
+  claim 0 <= result <= @total
+
+  begun = @entries.partition_point(entry => entry.period.start <= instant)
+  if begun == 0 { return 0 }
+  entry = @entries[begun - 1]
+  entry.worked_before + (instant.clamp(entry.period.start, entry.period.end) - entry.period.start)
+}
+
+// When half of the working time was done, counting the middle microsecond of an odd one.
+pub fn Uptime.middle(self) -> Instant? {
+  half = @total - @total / 2
+  entry = try @entries.last_where(entry => entry.worked_before <= half)
+  Instant(entry.period.start + (half - entry.worked_before))
+}
+
 pub fn hours(micros: Int) -> F64 {
   claim -3e9 <= result <= 3e9  // It's finite, so a rate of 0 times it is 0.
 

@@ -42,8 +42,12 @@ test "the working clock agrees with counting each instant" (was_on: List<Bool>) 
   var worked = 0
   for instant, is_on in was_on {
     expect uptime.worked_by(instant) == if is_on { some(worked) } else { none }
+    expect uptime.worked_before(instant) == worked
     if is_on { worked += 1 }
   }
 
   expect uptime.total == worked
+  if worked > 0 {
+    expect uptime.middle().map(middle => uptime.worked_before(middle)) == (worked + 1) / 2
+  }
 }
