@@ -149,6 +149,14 @@ test "the bins can be printed for plotting" with scenarios {
   })
 }
 
+test "the bins come with a warning that the rates don't fit" with scenarios {
+  with_tool(() => {
+    write_chamber_survey()
+    expect run_command("{inputs} tracks --bins").stderr
+      == "muon-survey: setup a is above its rates as a whole. If they're too low, candidates may be false.\n"
+  })
+}
+
 // Setup `b` leans 30 degrees to the east, and its second run is rolled. It sees a chamber of two
 // bins, and setup `a` sees a weaker one. Both see the bin from 10 to 20 east. Setup `c` never
 // worked.
