@@ -229,6 +229,22 @@ test "warnings allow for the margin, and compare the kept runs of each setup" wi
   })
 }
 
+test "every warning of the report also comes with the bins" with scenarios {
+  with_tool(() => {
+    write_mixed_survey()
+    write_file(
+      "runs",
+      runs_table + "leaning,b,90,27,0\nrolled,b,90,{each(27, 34)},90\nidle,a,0,0,0",
+    )
+    command = "{inputs} tracks --margin {each(0, 40, 80)}"
+    report = run_command(command)
+    warned = report.stdout.cut_text("WARNINGS\n").1?.cut_text("\n\n").0 else ""
+    expect report.stderr == ""
+    expect run_command("{command} --bins").stderr
+      == warned.lines().map(warning => "muon-survey: {warning}\n").join("")
+  })
+}
+
 test "five regions that may be chance are listed by default" with scenarios {
   with_tool(() => {
     var solid = "setup,east_from,east_to,north_from,north_to,per_hour\n"
