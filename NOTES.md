@@ -51,4 +51,3 @@
 - Regions that tie are ranked by their first bins, from south to north and then from west to east.
 - The report warns if a setup's whole view is five standard deviations further from its rates than
   the margin plus 1%, or if a kept run's axis is more than a bin from that of its setup's first.
-  `--bins` prints no such warnings.

@@ -29,7 +29,7 @@ report begins like this, and goes on to the halves, each run and setup, and the 
 | `--margin PERCENT` | 0 | How far the expected rates may be too low. An excess has to clear this |
 | `--tolerance PERCENT` | 5 | How much a steady rate may vary, as it does with the weather |
 | `--others N` | 5 | How many regions to list that may be chance |
-| `--bins` | | Print every bin as CSV for plotting, in place of the report |
+| `--bins` | | Print every bin as CSV for plotting, in place of the report. Warnings go to standard error |
 
 It exits with 0 whether or not there's a candidate, with 1 if no direction could be examined, with 2
 if an input or an option can't be used, and with 3 if output was lost. It only reads the files that

@@ -11,6 +11,7 @@ import ./runs
 import ./sheet { BadInput }
 import ./tally { Tally }
 import ./tracks { Survey, TrackFile }
+import ./warnings
 
 // Pools detector runs by viewing direction, and ranks the regions where more muons arrived than a
 // solid pyramid would allow. All inputs are CSV files, and angles are in degrees.
@@ -91,15 +92,15 @@ fn refuse_repeats(files: [cli.File]) {
 fn count_tracks(files: [cli.File], survey: Survey) -> (Tally, List<Text>) {
   claim if succeeds { tracks.is_in_view(result.0, survey.rates, survey.runs) }
 
-  var tally = survey.empty_tally(), warnings = List<Text>()
+  var tally = survey.empty_tally(), damaged = List<Text>()
   for file in files {
     state = reading(file, path => count_file(path, survey, edit tally))
     if state.first_unreadable_line is some(line) {
-      warnings.push("{file.text()} has unreadable rows, the first on line {line}")
+      damaged.push("{file.text()} has unreadable rows, the first on line {line}")
     }
   }
 
-  (tally, warnings)
+  (tally, damaged)
 }
 
 fn count_file(path: Path, survey: Survey, edit counts: Tally) -> TrackFile {
@@ -127,8 +128,8 @@ fn analyze(options: Options) -> Analysis {
 
   survey = read_survey(options)
   refuse_repeats(options.tracks)
-  (tally, warnings) = count_tracks(options.tracks, survey)
-  for warning in warnings { Log.line(message_line(warning)) }
+  (tally, damaged) = count_tracks(options.tracks, survey)
+  for warning in damaged { Log.line(message_line(warning)) }
   analysis.of(survey, tally, options.criteria())
 }
 
@@ -137,6 +138,12 @@ fn message_line(message: Str) -> LogLine { "muon-survey: {system.unquoted_line(m
 fn main() -> u8 {
   options = cli.read<Options>("muon-survey") catch e { return cli.report(e) }
   outcome = analyze(options) catch refusal { return io.report(2, message_line(refusal.message)) }
+
+  // The report has a section for these, and CSV has no place for them.
+  if options.bins {
+    for warning in warnings.about(outcome) { Log.line(message_line(warning)) }
+  }
+
   output = if options.bins { bin_table.text(outcome) } else { report.text(outcome, options.others) }
   io.with_stdout(print => print(output)) catch e {
     return io.report(3, message_line("the output is incomplete: {e.text()}"))
