@@ -399,3 +399,35 @@ test "the tracks and bins match a plain model" (given: ModelTracks) with scenari
     }
   })
 }
+
+// Run `twin` has a setup of its own, with the rates and the working time of run `up`.
+fn write_twins() {
+  write_file("rates", rates_table + "\nb,0,10,0,10,1\nb,10,20,0,10,1\n")
+  write_file("runs", runs_table + "twin,b,0,0,0\n")
+  write_file("working", working_table + "twin,2026-03-01T00:00:00Z,2026-03-01T02:00:00Z\n")
+}
+
+const tracks_header = "run,time,x_angle,y_angle\n"
+
+test "a copy of a file of tracks is refused" with scenarios {
+  with_tool(() => {
+    for name in ["tracks", "backup"] {
+      write_file(name, tracks_header + hour_of("up", 0, 10, "5,5"))
+    }
+
+    expect run_command("{inputs} tracks backup")
+      == refused("backup: run up has the same tracks as run up in tracks")
+  })
+}
+
+test "a run that's copied under another setup is refused" with scenarios {
+  with_tool(() => {
+    write_twins()
+    write_file(
+      "tracks",
+      tracks_header + hour_of("up", 0, 10, "5,5") + hour_of("twin", 0, 10, "5,5"),
+    )
+    expect run_command("{inputs} tracks")
+      == refused("tracks: run twin has the same tracks as run up in tracks")
+  })
+}
