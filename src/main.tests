@@ -431,3 +431,45 @@ test "a run that's copied under another setup is refused" with scenarios {
       == refused("tracks: run twin has the same tracks as run up in tracks")
   })
 }
+
+type Minute = Int where 0 <= it <= 59
+type Degrees = Int where 0 <= it <= 9
+data Hit { minute: Minute, x: Degrees, y: Degrees }
+type Hits = List<Hit> where 9 <= it.size <= 12
+type Change = nothing | time | x_angle | y_angle | one_more
+
+// The second set is in reverse order, with its columns, times and numbers written another way.
+test "ten or more tracks are refused just when they repeat, however they're written" (
+  hits: Hits,
+  change: Change,
+  is_twin: Bool,
+) with scenarios {
+  with_tool(() => {
+    write_twins()
+    rows = hits.map(hit => "up,2026-03-01T00:{hit.minute.zero_pad(2)}:00Z,{hit.x},{hit.y}\n")
+    write_file("tracks", tracks_header + rows.join(""))
+
+    var again = hits.reversed()
+    match change {
+      :nothing => {}
+      :time => again[0].minute = (again[0].minute + 1) % 60
+      :x_angle => again[0].x = (again[0].x + 1) % 10
+      :y_angle => again[0].y = (again[0].y + 1) % 10
+      :one_more => again.push(hits[0])
+    }
+
+    run = if is_twin { "twin" } else { "up" }
+    other_rows = again.map(
+      hit => "{hit.y}.0,{hit.x}.0,2026-03-01T01:{hit.minute.zero_pad(2)}:00+01:00,{run}\r\n"
+    )
+    write_file("more", "y_angle,x_angle,time,run\r\n" + other_rows.join(""))
+
+    result = run_command("{inputs} tracks more")
+    if change == :nothing and hits.size >= 10 {
+      expect result == refused("more: run {run} has the same tracks as run up in tracks")
+    } else {
+      expect result.exit_code == 0
+      expect result.stdout.ends_with(" {hits.size + again.size}\n")
+    }
+  })
+}
