@@ -31,7 +31,9 @@
 - A row of tracks that can't be read is a rejected track, and doesn't change the exit code. Standard
   error names the first in each file. Empty lines aren't tracks, and a cell can't span lines.
 - A mistake in the rates, the runs or the working periods stops the command, and so does a file of
-  tracks that has no header or is given twice. Identical rows of tracks are all counted.
+  tracks that has no header or is given twice.
+- Copied tracks stop the command too: ten or more tracks in view, which are all that one file has for
+  one run, with just the times and angles of another such set. Other identical rows are all counted.
 - A working period or a bin includes its start and not its end. Directions are rounded to a millionth
   of a degree first. A run's periods may come in any order and may touch, but can't overlap each
   other or those of another run of its setup.

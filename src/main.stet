@@ -4,6 +4,7 @@ import io
 import system
 import ./analysis { Analysis }
 import ./bin_table
+import ./copies
 import ./findings { Criteria }
 import ./rates
 import ./report
@@ -92,9 +93,15 @@ fn refuse_repeats(files: [cli.File]) {
 fn count_tracks(files: [cli.File], survey: Survey) -> (Tally, List<Text>) {
   claim if succeeds { tracks.is_in_view(result.0, survey.rates, survey.runs) }
 
-  var tally = survey.empty_tally(), damaged = List<Text>()
+  var tally = survey.empty_tally(), seen = copies.Register.new(), damaged = List<Text>()
   for file in files {
     state = reading(file, path => count_file(path, survey, edit tally))
+    reading(file, _ => {
+      for run, fingerprint in state.fingerprints {
+        seen.add(fingerprint, survey.runs[run].name, file.text())
+      }
+    })
+
     if state.first_unreadable_line is some(line) {
       damaged.push("{file.text()} has unreadable rows, the first on line {line}")
     }

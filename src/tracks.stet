@@ -1,6 +1,7 @@
 // Reads tracks a line at a time, and decides the fate of each.
 import csv
 import time
+import ./copies { Fingerprint }
 import ./parts { Part }
 import ./rates { Rates }
 import ./runs { Run }
@@ -120,6 +121,7 @@ pub type TrackFile {
   columns: Columns? = none,
   line: Int = 0,
   pub readonly first_unreadable_line: Int? = none,
+  pub readonly fingerprints: Map<Size, Fingerprint> = Map(),  // Of each run's tracks in view.
 }
 
 pub fn TrackFile.new() -> TrackFile { TrackFile { rows: csv.line_reader(',') } }
@@ -144,7 +146,12 @@ pub fn TrackFile.add_line(edit self, line: [u8], survey: Survey, edit counts: Ta
   }
 
   if is_row and columns.track_in(@rows.row) is some(track) {
-    counts.add(survey.fate_of(track))
+    fate = survey.fate_of(track)
+    counts.add(fate)
+    if fate is :binned(sighting) {
+      @fingerprints.get_or_insert(sighting.run, Fingerprint.new())
+        .add(track.instant, track.x, track.y)
+    }
   } else {
     counts.add(:rejected(:unreadable))
     @first_unreadable_line = @first_unreadable_line else @line
