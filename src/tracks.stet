@@ -134,6 +134,15 @@ pub fn TrackFile.add_line(edit self, line: [u8], survey: Survey, edit counts: Ta
     is_in_view(counts, survey.rates, survey.runs)
   }
 
+  // A row that can be read is counted as `fate_of` decides, from that row's own cells.
+  claim before Tally.add(_, counted) {
+    counted == :rejected(:unreadable)
+      or (last Columns.track_in returned some(found)
+        and last Survey.fate_of(_, judged) returned decided
+        and identical(judged, found)
+        and counted == decided)
+  }
+
   @line += 1
   if line.is_empty() { return }
   is_row = @rows.add_line(line) is :row
