@@ -14,6 +14,21 @@
 - **May two runs of one setup overlap in time?** No, since a setup is one detector. Otherwise a run
   that was entered under two names would be in both halves, and could give a false candidate. Twin
   detectors that work side by side each need a setup, even if their rates are the same.
+- **Should a candidate be checked in more than two halves?** The program checks only those, as the
+  spec says. So a direction that's noisy for ten days around the middle of sixty is a candidate, with
+  no warning. So is one that's noisy all through a brief setup, even if a longer setup sees nothing
+  there. Checking quarters, or each setup alone, would catch these, and would miss some faint chambers.
+- **May runs with different rolls share a setup?** Yes, with no warning, since a symmetric detector
+  records the same either way, and the rates don't show whether it is one. An oblong detector that's
+  rolled by 90 degrees in every other run gives false candidates. The alternative is to warn or refuse
+  whenever a setup's runs are turned differently.
+- **Is a repeated row the same muon?** The program takes it for another one, since coarse times and
+  angles do repeat, and refuses only whole copies (see below). Files that partly overlap raise a run's
+  rate, which is noticed only if the run is rejected or the setup gets a warning. A column of event
+  numbers would settle it.
+- **Should a series of short runs be judged together?** Each is judged alone, so a fault that lasts
+  through many runs is kept if each has too few tracks to show it. Entering them as periods of one run
+  finds the fault, and rejects them all.
 
 ## Rules that must always hold
 1. Every track is counted once, in one direction bin or under one rejection reason.
@@ -37,6 +52,7 @@
 - A working period or a bin includes its start and not its end. Directions are rounded to a millionth
   of a degree first. A run's periods may come in any order and may touch, but can't overlap each
   other or those of another run of its setup.
+- Bins' edges are rounded in the same way, so bins of a third of a degree differ in size and are refused.
 - A rate of 0 means that the setup doesn't see the bin. Any other is from 1e-100 to 1e100.
 - The rates are used as given, and are never scaled to fit the data.
 - A direction is examined if a kept run has a rate for it.

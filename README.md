@@ -52,7 +52,8 @@ All are CSV with a header, and other columns are ignored. Angles are in degrees,
   have to be one size and line up.
 - A **setup** is one detector in one place, pointing one way. `per_hour` is the tracks that it would
   record in that bin in a working hour if the pyramid were solid, with its acceptance and efficiency
-  included. List only bins that it sees. Its runs can't work at the same time.
+  included. List only bins that it sees. Its runs can't work at the same time. They all get the same
+  rates, so if rolling the detector changes what it would record, give each roll its own setup.
 - A track's **angles** point back to where the muon came from: atan(x / z) and atan(y / z), where z
   is the detector's axis.
 - For its **orientation**, a detector starts with z up, x east and y north. It's rolled clockwise as
@@ -75,9 +76,10 @@ All are CSV with a header, and other columns are ignored. Angles are in degrees,
    beyond the tolerance.
 
 A region whose `p anywhere` is within the false alarm rate is a `CANDIDATE` if it passes in the
-halves, and `unconfirmed` if it doesn't. The halves catch passing faults. They aren't a second
-experiment, and they can't tell a chamber from wrong rates or from a fault that lasts all through the
-survey. Set `--margin` to the real uncertainty of your rates, and heed the report's warnings.
+halves, and `unconfirmed` if it doesn't. The halves catch a passing fault that's in one of them.
+They aren't a second experiment, and they can't tell a chamber from wrong rates, or from a fault that
+spans the middle of a setup's time, even a brief one. Set `--margin` to the real uncertainty of your
+rates, and heed the report's warnings.
 
 It reads a few million tracks a second and keeps none of them. It needs 16 bytes for each bin of each
 run, so 2,000 runs on 10,000 bins take 320 MB. Runs that take turns with a detector need more, and at
@@ -92,7 +94,8 @@ Each of these is proved for every input, and is followed by where its proof stop
   in a bin is counted for the run that it names, came in that run's working periods, and has a
   direction within the edges of that bin.
   *Only tested:* reading every line of every file and the cells in it, turning angles into a
-  direction, that a good track isn't rejected, and which reason a bad one gets.
+  direction, that a good track isn't rejected, which reason a bad one gets, and refusing copied
+  tracks. Files that only partly repeat each other aren't noticed, and their rows all count.
 - **Time off never adds to expected counts.** A run is on during its rows of the `--working` file and
   at no other time. Its working time is their sum, and they overlap neither each other nor another run
   of its setup. In each half, a bin's expected count is each setup's rate there times the hours that
