@@ -11,8 +11,9 @@ pub fn Fingerprint.new() -> Fingerprint { Fingerprint {} }
 pub fn Fingerprint.add(edit self, instant: Instant, x: F64, y: F64) {
   var hash = splitmix.mix(u64.wrap(instant) +% splitmix.increment)
 
-  // The sum makes -0 into 0.
+  // Adding 0 turns -0 into 0, which is the same angle.
   for angle in [x, y] { hash = splitmix.mix(hash ^ (angle + 0.0).bits()) }
+
   @tracks += 1
   @sum = @sum +% hash
 }

@@ -95,16 +95,16 @@ fn count_tracks(files: [cli.File], survey: Survey) -> (Tally, List<Text>) {
 
   var tally = survey.empty_tally(), seen = copies.Register.new(), damaged = List<Text>()
   for file in files {
-    state = reading(file, path => count_file(path, survey, edit tally))
-    reading(file, _ => {
+    reading(file, path => {
+      state = count_file(path, survey, edit tally)
       for run, fingerprint in state.fingerprints {
         seen.add(fingerprint, survey.runs[run].name, file.text())
       }
-    })
 
-    if state.first_unreadable_line is some(line) {
-      damaged.push("{file.text()} has unreadable rows, the first on line {line}")
-    }
+      if state.first_unreadable_line is some(line) {
+        damaged.push("{file.text()} has unreadable rows, the first on line {line}")
+      }
+    })
   }
 
   (tally, damaged)
