@@ -1,4 +1,5 @@
 // These tests run the real main on a simulated machine.
+import time
 import server/scenarios { CommandResult, run_command, start_command, write_file }
 
 const rates_table = """
@@ -471,5 +472,66 @@ test "ten or more tracks are refused just when they repeat, however they're writ
       expect result.exit_code == 0
       expect result.stdout.ends_with(" {hits.size + again.size}\n")
     }
+  })
+}
+
+// Rows of tracks that are spread evenly between two times, in hours from the start of March.
+fn spread(run: Str, from: Int, to: Int, count: Int, angles: Str) -> Text {
+  rows = List.filled_by(count, index => {
+    since = from * 1h + (to - from) * (2 * index + 1) * 1h / (2 * count)
+    "{run},{in_march(since)},{angles}\n"
+  })
+
+  rows.join("")
+}
+
+fn in_march(since: Duration) -> Moment {
+  (time.parse("2026-03-01T00:00:00Z") else panic("that's a time")) + since
+}
+
+// Each period is a run's name and two times, in hours from the start of March.
+fn write_working(periods: [(Str, Int, Int)]) {
+  rows = periods.map(((run, from, to)) => "{run},{in_march(from * 1h)},{in_march(to * 1h)}\n")
+  write_file("working", "run,start,end\n" + rows.join(""))
+}
+
+const rates_header = "setup,east_from,east_to,north_from,north_to,per_hour\n"
+const runs_header = "run,setup,azimuth,tilt,roll\n"
+
+// In the western bin, setup `long` expects 12 tracks and setup `brief` expects 2.
+fn report_on_long_and_brief(long_tracks: Int, brief_tracks: Int) -> CommandResult {
+  write_file(
+    "rates",
+    rates_header
+      + "long,0,10,0,10,0.2\nlong,10,20,0,10,1.5\nbrief,0,10,0,10,0.2\nbrief,10,20,0,10,1.5\n",
+  )
+  write_file("runs", runs_header + "r1,long,0,0,0\nr2,brief,0,0,0\n")
+  write_working([("r1", 0, 60), ("r2", 60, 70)])
+  var rows = spread("r1", 0, 60, long_tracks, "5,5") + spread("r1", 0, 60, 90, "15,5")
+  rows += spread("r2", 60, 70, brief_tracks, "5,5") + spread("r2", 60, 70, 14, "15,5")
+  write_file("tracks", tracks_header + rows)
+  run_command("{inputs} tracks")
+}
+
+fn printed(report: [u8]) -> CommandResult {
+  CommandResult { exit_code: 0, stdout: report.utf8_lossy() }
+}
+
+const lone_setup_report: [u8] = embed "../test/golden/lone_setup.txt"
+const both_setups_report: [u8] = embed "../test/golden/both_setups.txt"
+const too_brief_report: [u8] = embed "../test/golden/too_brief.txt"
+
+test "an excess in one setup is unconfirmed if the others disagree" with scenarios {
+  with_tool(() => {
+    expect report_on_long_and_brief(12, 20) == printed(lone_setup_report)
+    expect run_command("{inputs} tracks --bins").stderr
+      == "muon-survey: region 1 is an excess only with setup brief, and the other setups disagree.\n"
+  })
+}
+
+test "a candidate stands if the others show it too, or have too little data" with scenarios {
+  with_tool(() => {
+    expect report_on_long_and_brief(24, 20) == printed(both_setups_report)
+    expect report_on_long_and_brief(40, 2) == printed(too_brief_report)
   })
 }
