@@ -14,10 +14,6 @@
 - **May two runs of one setup overlap in time?** No, since a setup is one detector. Otherwise a run
   that was entered under two names would be in both halves, and could give a false candidate. Twin
   detectors that work side by side each need a setup, even if their rates are the same.
-- **Should a candidate be checked in more than two halves?** The program checks only those, as the
-  spec says. So a direction that's noisy for ten days around the middle of sixty is a candidate, with
-  no warning. So is one that's noisy all through a brief setup, even if a longer setup sees nothing
-  there. Checking quarters, or each setup alone, would catch these, and would miss some faint chambers.
 - **May runs with different rolls share a setup?** Yes, with no warning, since a symmetric detector
   records the same either way, and the rates don't show whether it is one. An oblong detector that's
   rolled by 90 degrees in every other run gives false candidates. The alternative is to warn or refuse
@@ -39,6 +35,8 @@
 5. The two halves share no track and no working time, and together they are all of the kept data.
    All of a setup's early half comes before its late half.
 6. Tracks from one direction land in one bin, however their detectors were turned.
+7. A region is never a candidate when it rests on one setup and the others contradict it. One that
+   the other setups also show, or have too little data to dispute, keeps its verdict.
 
 ## Other rules that a user would notice
 - A track with several faults is counted under the first, in the order that the report lists them.
@@ -66,6 +64,10 @@
   standard deviation of a tie, one that's too fast goes before one that's too slow.
 - A setup's halves are cut at one instant, where one of its runs began or was half done. It's the one
   that divides the kept time most evenly, and the earlier in a tie.
+- A region is checked in just two halves, and never in quarters or shorter stretches.
+- Only a region that would otherwise be a candidate gets the warning that the setups disagree. It
+  names the first such setup in the order of SETUPS. The region keeps its rank, its chances and its
+  row under HALVES.
 - Regions that tie are ranked by their first bins, from south to north and then from west to east.
 - The report warns if a setup's whole view is five standard deviations further from its rates than
   the margin plus 1%, or if a kept run's axis is more than a bin from that of its setup's first.

@@ -2,7 +2,8 @@
 
 `muon-survey` pools months of detector runs by viewing direction, and ranks the patches where more
 muons crossed a pyramid than solid stone would allow. It rejects unstable runs, joins neighboring
-excesses into regions, and checks each region in the early and the late half of the data.
+excesses into regions, and checks each region in the early and the late half of the data and
+between the setups.
 
 ## Try it
 
@@ -74,16 +75,31 @@ All are CSV with a header, and other columns are ignored. Angles are in degrees,
 4. **Halves.** Each setup's kept working time is cut in two near its middle. A region has to be an
    excess in each half alone, and the halves have to agree to within three standard deviations
    beyond the tolerance.
+5. **Setups.** Over the region's bins, each setup's ratio of observed to expected is compared with
+   that of the other setups together. They contradict it if it's above theirs by three standard
+   deviations or more beyond the tolerance, and they aren't an excess there themselves. Others that
+   expect nothing there can't disagree.
 
 A region whose `p anywhere` is within the false alarm rate is a `CANDIDATE` if it passes in the
-halves, and `unconfirmed` if it doesn't. The halves catch a passing fault that's in one of them.
-They aren't a second experiment, and they can't tell a chamber from wrong rates, or from a fault that
-spans the middle of a setup's time, even a brief one. Set `--margin` to the real uncertainty of your
-rates, and heed the report's warnings.
+halves and no setup is contradicted, and is otherwise `unconfirmed`. If it fails only between the
+setups, a warning names the setup.
 
 It reads a few million tracks a second and keeps none of them. It needs 16 bytes for each bin of each
 run, so 2,000 runs on 10,000 bins take 320 MB. Runs that take turns with a detector need more, and at
-most 16 bytes a bin for each turn.
+most 16 bytes a bin for each turn. Each setup needs up to about 80 bytes a bin.
+
+## What it can't tell
+
+The checks aren't a second experiment. Set `--margin` to the real uncertainty of your rates, and heed
+the report's warnings. A solid pyramid can still give a candidate in these ways:
+
+- **The rates are too low** in some directions. There's a warning only if a setup's whole view is off.
+- **A fault spans the middle of a setup's time,** even briefly, and so is in both halves. Only the
+  other setups can catch that. They don't if there are none, if they see too little of the region, or
+  if they're an excess there too, by a fault of their own or by chance. There's no warning then.
+
+A real chamber can be `unconfirmed` if the setups are far apart, since they see it in different
+directions, or if the others see only a part of its region where it's faint.
 
 ## What's proved, and what's only tested
 
@@ -111,16 +127,21 @@ Each of these is proved for every input, and is followed by where its proof stop
   with the margin and the tolerance of the analysis.
   *Only tested:* reading the options, and that a region is the excesses that share edges.
 - **A candidate allows for the directions examined.** A region is a candidate exactly when its halves
-  agree, and its chance is within the false alarm rate after it's multiplied by the number of
-  directions examined and the allowance for its shape. The halves agree exactly when each is an excess,
-  and they're less than three standard deviations further apart than the tolerance.
+  agree, no setup is contradicted, and its chance is within the false alarm rate after it's multiplied
+  by the number of directions examined and the allowance for its shape. The halves agree exactly when
+  each is an excess, and they're less than three standard deviations further apart than the tolerance.
   *Only tested:* the formulas for an excess, a chance, the allowance and the standard deviations,
   including what each does with the margin or the tolerance, and adding up a region's expected counts.
+- **A candidate doesn't rest on one setup against the others.** In each bin, a setup has just the
+  tracks of its own kept runs, and expects its rate times their hours. A region's setups are compared
+  as step 5 says, on their tracks in its bins, and the first that's contradicted is the one recorded.
+  No candidate is lost this way unless another setup expects tracks there.
+  *Only tested:* the same formulas, adding up expected counts over bins and setups, and the warning.
 - **`--bins` has a row for each examined bin,** with that bin's counts and its chance at the margin.
   *Only tested:* a row's edges and region, writing it as CSV, and all of the report and its warnings.
 
 The rotations are tested against the reverse calculation, the Poisson chances against exact sums, and
-the periods, regions and printed accounts against plain models. The allowance is tested against a
+the periods, regions, disputes between setups and printed accounts against plain models. The allowance is tested against a
 count of all shapes of up to 10 bins, and against a published bound for larger ones.
 
 The false alarm rate isn't proved. It's measured by simulating the pooled counts of solid pyramids,

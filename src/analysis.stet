@@ -23,6 +23,7 @@ pub type Analysis {
 
   // The examined bins have the tracks and the working time of the kept runs, and no others.
   claim @pool.has_just_kept(@survey.rates, @survey.runs, @tally, @faults)
+  claim @pool.divides_kept_by_setup(@survey.rates, @survey.runs, @tally, @faults)
   claim @pool.is_mapped_by(@examined, @survey.rates)
 
 pub fn of(take survey: Survey, take tally: Tally, criteria: Criteria) -> Analysis {

@@ -1,4 +1,5 @@
-// Ranks the regions, allows for how many others could have turned up, and checks the halves.
+// Ranks the regions, allows for how many others could have turned up, and checks them in the halves
+// and between the setups.
 import ./chance
 import ./pool { Bin, Count }
 import ./regions { Region }
@@ -27,6 +28,7 @@ pub data Finding {
   ln_chance_here: F64,
   ln_chance_anywhere: F64,  // This is an upper bound, so it may be above 0.
   halves: Halves,
+  lone_setup: Size?,  // If it would be a candidate, the first setup that the others contradict.
   verdict: Verdict,
 }
 
@@ -37,6 +39,7 @@ pub fn ranked(examined: [Bin], criteria: Criteria) -> List<Finding> {
   claim every finding in result {
     (finding.verdict == :candidate)
       == (finding.halves == :agree
+        and first_contradicted(finding.region.setups(), criteria) is none
         and finding.ln_chance_here
             + F64(examined.size).ln()
             + ln_shape_allowance(finding.region.bins.size)
@@ -53,6 +56,16 @@ pub fn ranked(examined: [Bin], criteria: Criteria) -> List<Finding> {
           + ln_shape_allowance(finding.region.bins.size),
       )
       and finding.halves == compare_halves(finding.region.early(), finding.region.late(), criteria)
+  }
+
+  // A setup is named just when it's all that keeps a region from being a candidate.
+  claim every finding in result {
+    finding.lone_setup
+      == if finding.verdict == :unconfirmed and finding.halves == :agree {
+        first_contradicted(finding.region.setups(), criteria)
+      } else {
+        none
+      }
   }
 
   // They're ranked by their chance anywhere.
@@ -83,14 +96,21 @@ fn judge(region: Region, directions: Size, criteria: Criteria) -> Finding {
   ln_chance_here = region.ln_chance_here(criteria.margin)
   ln_chance_anywhere = ln_chance_here + F64(directions).ln() + ln_shape_allowance(region.bins.size)
   halves = compare_halves(region.early(), region.late(), criteria)
-  verdict = verdict_for(ln_chance_anywhere <= criteria.false_alarm.ln(), halves)
-  Finding { region, ln_chance_here, ln_chance_anywhere, halves, verdict }
+  is_significant = ln_chance_anywhere <= criteria.false_alarm.ln()
+  lone_setup = if is_significant and halves == :agree {
+    first_contradicted(region.setups(), criteria)
+  } else {
+    none
+  }
+
+  verdict = verdict_for(is_significant, halves, lone_setup)
+  Finding { region, ln_chance_here, ln_chance_anywhere, halves, lone_setup, verdict }
 }
 
-table verdict_for(is_significant: Bool, halves: Halves) -> Verdict {
-  true  | :agree => :candidate
-  true  | _      => :unconfirmed
-  false | _      => :insignificant
+table verdict_for(is_significant: Bool, halves: Halves, lone_setup: Size?) -> Verdict {
+  true  | :agree | none => :candidate
+  true  | _      | _    => :unconfirmed
+  false | _      | _    => :insignificant
 }
 
 // How many shapes of 1 to 10 bins there are (the fixed polyominoes).
@@ -129,4 +149,57 @@ fn compare_halves(early: Count, late: Count, criteria: Criteria) -> Halves {
 
   sigmas = chance.sigmas_apart(early.rate(), late.rate(), criteria.tolerance)
   if sigmas < unequal_sigmas { :agree } else { :differ }
+}
+
+// A fault that lasts through a setup's time is in both halves, but isn't in the other setups.
+fn first_contradicted(setups: [Count], criteria: Criteria) -> Size? {
+  // The others contradict the setup that's returned, and none before it.
+  claim if result is some(found) {
+    found < setups.size and is_contradicted(setups[found], all_but(found, setups), criteria)
+  }
+
+  claim every setup in 0..(result else setups.size) {
+    not is_contradicted(setups[setup], all_but(setup, setups), criteria)
+  }
+
+  // No chamber is lost because only one setup could see it.
+  claim if result is some(found) {
+    any setup, count in setups { setup != found and count.expected != 0.0 }
+  }
+
+  for setup, own in setups {
+    if is_contradicted(own, all_but(setup, setups), criteria) { return setup }
+  }
+
+  none
+}
+
+fn is_contradicted(own: Count, others: Count, criteria: Criteria) -> Bool {
+  // As with the halves, the 3 is README.md's.
+  claim result
+    == (F64(own.observed) / own.expected > F64(others.observed) / others.expected
+      and chance.sigmas_apart(own.rate(), others.rate(), criteria.tolerance) >= 3.0
+      and not regions.is_excess(others, criteria.margin))
+
+  // Others that expect nothing can't disagree.
+  claim if others.expected == 0.0 { not result }
+
+  own.rate().value() > others.rate().value()
+    and chance.sigmas_apart(own.rate(), others.rate(), criteria.tolerance) >= unequal_sigmas
+    and not regions.is_excess(others, criteria.margin)
+}
+
+// These are added up afresh, since the whole less one setup's share could be just rounding error.
+fn all_but(left_out: Int, setups: [Count]) -> Count {
+  claim result.observed
+    == setups.sum(count => count.observed) - (setups.get(left_out)?.observed else 0)
+  claim result.expected == 0.0
+    or any setup, count in setups { setup != left_out and count.expected != 0.0 }
+
+  var total = Count {}
+  for setup, count in setups {
+    if setup != left_out { total = total.plus(count) }
+  }
+
+  total
 }

@@ -11,6 +11,7 @@ fn row_of(size: Size, counts: [(Int, Int)]) -> List<Bin> {
       cell: Cell { column, row: 0 },
       early: Count { observed: early, expected: 100.0 },
       late: Count { observed: late, expected: 100.0 },
+      setups: [],
     }
   })
 }
@@ -66,6 +67,7 @@ test "halves of unequal length are compared by their rates, over the whole regio
     cell: Cell { column, row: 0 },
     early: Count { observed: early, expected: 100.0 },
     late: Count { observed: late, expected: 300.0 },
+    setups: [],
   })
 
   expect ranked(bins, usual).map(finding => finding.verdict) == [:candidate]
@@ -131,8 +133,8 @@ fn drawn(edit rng: random.Rng, expected: F64) -> Count {
   Count { observed, expected }
 }
 
-// The limit is loose so that alarms are common enough to count. The halves are left out, as they
-// can only lower the count.
+// The limit is loose so that alarms are common enough to count. The halves and the setups are left
+// out, as they can only lower the count.
 test "solid pyramids raise an alarm no more often than the limit, but nearly as often" {
   set_time_limit(120s)
   criteria = Criteria { ..usual, false_alarm: 0.2 }
@@ -142,7 +144,8 @@ test "solid pyramids raise an alarm no more often than the limit, but nearly as 
     for at in 0..100 {
       expected = 0.5 + F64(at) / 3.0
       cell = Cell { column: at % 10, row: at / 10 }
-      bins.push(Bin { cell, early: drawn(edit rng, expected), late: drawn(edit rng, expected) })
+      (early, late) = (drawn(edit rng, expected), drawn(edit rng, expected))
+      bins.push(Bin { cell, early, late, setups: [] })
     }
 
     if ranked(bins, criteria).any(finding => finding.verdict != :insignificant) { alarms += 1 }
@@ -174,6 +177,7 @@ fn alarm_chance(size: Size, expected: F64, directions: Size, criteria: Criteria)
         cell: Cell { column, row: 0 },
         early: Count { observed, expected },
         late: Count {},
+        setups: [],
       })
     }
 
@@ -197,4 +201,33 @@ test "at 0.001 on 10,000 bins, regions of each size keep within their share of f
 
   // Counts are whole numbers, so some of a share goes unused, and more of it with each bin.
   if size <= 3 { expect alarms >= share / 2.0 }
+}
+
+fn lone(setups: [(Int, F64)], criteria: Criteria = usual) -> Size? {
+  first_contradicted(setups.map(((observed, expected)) => Count { observed, expected }), criteria)
+}
+
+// These are the limits at which the halves differ.
+test "a setup is contradicted from three standard deviations beyond the tolerance" {
+  (tolerance, most) = each((0.0, 264), (0.05, 276), (0.5, 388))
+  criteria = Criteria { ..usual, tolerance }
+  expect lone([(200, 200.0), (most, 200.0)], criteria) is none
+  expect lone([(200, 200.0), (most + 1, 200.0)], criteria) == 1
+}
+
+// With the margin, 132 tracks are an excess and 131 aren't.
+test "the other setups are taken together, and have to clear the margin to back one up" {
+  criteria = Criteria { ..usual, margin: 0.1 }
+  expect lone([(66, 50.0), (900, 100.0), (66, 50.0)], criteria) is none
+  expect lone([(66, 50.0), (900, 100.0), (65, 50.0)], criteria) == 1
+}
+
+test "the first of several contradicted setups is named" {
+  expect lone([(1000, 1000.0), (20, 2.0), (30, 2.0)]) == 1
+}
+
+test "a setup that's below the others isn't contradicted, nor is one that has no others" {
+  expect lone([(10, 100.0), (110, 100.0), (110, 100.0), (110, 100.0)]) is none
+  expect lone([(900, 100.0)]) is none
+  expect lone([(0, 0.0), (900, 100.0), (0, each(0.0, 1e-100))]) is none
 }

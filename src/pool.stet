@@ -1,4 +1,4 @@
-// Adds up the kept runs on the common grid, as an early and a late half.
+// Adds up the kept runs on the common grid, as an early and a late half, and for each setup.
 import ./chance { Rate }
 import ./grid { Cell }
 import ./parts { Part }
@@ -14,7 +14,12 @@ pub data Half {
   worked: List<Int>,  // Microseconds, for each setup.
 }
 
-pub data Pool { early: Half, late: Half, rejections: Rejections }
+pub data Pool {
+  early: Half,
+  late: Half,
+  setup_tracks: List<List<Int>>,  // For each setup and bin, over both halves.
+  rejections: Rejections,
+}
 
 // Pools the runs that have no fault.
 pub fn of(
@@ -31,6 +36,7 @@ pub fn of(
     == result.early.tracks.sum() + result.late.tracks.sum() + result.rejections.total()
 
   claim result.has_just_kept(rates, runs, tally, faults)
+  claim result.divides_kept_by_setup(rates, runs, tally, faults)
 
   // If the runs have tracks only where they expect some, so does the pool.
   claim if is_in_view(tally, rates, runs) { result.watches_its_tracks(rates) } by {
@@ -74,7 +80,39 @@ pub fn of(
     late.add(counts.parts[early_parts..], run.setup, run.uptime.total - early_time)
   }
 
-  Pool { early, late, rejections }
+  setup_tracks = List.filled_by(
+    rates.setups.size,
+    setup => tracks_of_setup(setup, runs, tally, faults, rates.cells.size),
+  )
+  Pool { early, late, setup_tracks, rejections }
+}
+
+// A setup's tracks in each bin, from its kept runs.
+fn tracks_of_setup(
+  setup: Int,
+  runs: [Run],
+  tally: Tally,
+  faults: [Fault?],
+  bin_count: Size,
+) -> List<Int> {
+  claim result.size == bin_count
+  claim every bin in 0..bin_count {
+    result[bin] == kept_tracks_of(setup, runs, tally, faults, bin, runs.size)
+  }
+
+  var tracks = List.filled(bin_count, 0)
+  for place, run in runs {
+    invariant tracks.size == bin_count
+    invariant every bin in 0..bin_count {
+      tracks[bin] == kept_tracks_of(setup, runs, tally, faults, bin, place)
+    }
+
+    if run.setup == setup and faults[place] is none {
+      add_parts(edit tracks, tally.runs[place].parts)
+    }
+  }
+
+  tracks
 }
 
 // Between the two halves, a bin has its tracks from the kept runs and no others, and a setup has
@@ -96,6 +134,21 @@ pub spec fn Pool.has_just_kept(
     }
 }
 
+// In each bin, a setup has the tracks of its own kept runs and no others.
+pub spec fn Pool.divides_kept_by_setup(
+  self,
+  rates: Rates,
+  runs: [Run],
+  tally: Tally,
+  faults: [Fault?],
+) -> Bool {
+  @setup_tracks.size == rates.setups.size and every setup, tracks in @setup_tracks {
+    tracks.size == rates.cells.size and every bin in 0..rates.cells.size {
+      tracks[bin] == kept_tracks_of(setup, runs, tally, faults, bin, runs.size)
+    }
+  }
+}
+
 spec fn Half.fits(self, rates: Rates) -> Bool {
   @tracks.size == rates.cells.size
     and @worked.size == rates.setups.size
@@ -108,6 +161,21 @@ spec fn kept_tracks(tally: Tally, faults: [Fault?], bin: Int, end: Int) -> Int {
   before = kept_tracks(tally, faults, bin, end - 1)
   (some(counts), some(none)) = (tally.runs.get(end - 1), faults.get(end - 1)) else return before
   before + counts.tracks_in(bin)
+}
+
+// A setup's tracks in a bin, from the runs before `end` that were kept.
+spec fn kept_tracks_of(
+  setup: Int,
+  runs: [Run],
+  tally: Tally,
+  faults: [Fault?],
+  bin: Int,
+  end: Int,
+) -> Int {
+  if end <= 0 { return 0 }
+  before = kept_tracks_of(setup, runs, tally, faults, bin, end - 1)
+  (some(run), some(none)) = (runs.get(end - 1), faults.get(end - 1)) else return before
+  if run.setup == setup { before + tally.tracks_in(end - 1, bin) } else { before }
 }
 
 // A setup's working time, in the runs before `end` that were kept.
@@ -153,18 +221,28 @@ fn Half.add(edit self, counts: [List<Int>], setup: Size, worked: Int) {
     @worked[other] == (old @worked)[other] + if other == setup { worked } else { 0 }
   }
 
-  for part in counts { @add_tracks(part) }
+  add_parts(edit @tracks, counts)
   @worked[setup] += worked
 }
 
-fn Half.add_tracks(edit self, tracks: [Int]) {
-  require tracks.size == @tracks.size
+fn add_parts(edit totals: List<Int>, counts: [List<Int>]) {
+  claim totals.size == old totals.size
+  claim totals.sum() == (old totals).sum() + counts.sum(part => part.sum())
+  claim every bin in 0..totals.size {
+    totals[bin] == (old totals)[bin] + counts.sum(part => part.get(bin) else 0)
+  }
 
-  claim @tracks.size == old @tracks.size
-  claim @tracks.sum() == (old @tracks).sum() + tracks.sum()
-  claim every bin in 0..tracks.size { @tracks[bin] == (old @tracks)[bin] + tracks[bin] }
+  for part in counts { add_part(edit totals, part) }
+}
 
-  for bin, count in tracks { @tracks[bin] += count }
+fn add_part(edit totals: List<Int>, tracks: [Int]) {
+  require tracks.size == totals.size
+
+  claim totals.size == old totals.size
+  claim totals.sum() == (old totals).sum() + tracks.sum()
+  claim every bin in 0..tracks.size { totals[bin] == (old totals)[bin] + tracks[bin] }
+
+  for bin, count in tracks { totals[bin] += count }
 }
 
 // When each setup's late half begins, if it has a kept run. Each is cut near the middle of its own
@@ -192,7 +270,12 @@ pub fn Count.plus(self, other: Count) -> Count {
 
 pub fn Count.rate(self) -> Rate { Rate { tracks: @observed, exposure: @expected } }
 
-pub data Bin { cell: Cell, early: Count, late: Count }
+pub data Bin {
+  cell: Cell,
+  early: Count,
+  late: Count,
+  setups: List<Count>,  // The same tracks again, divided by setup and not by time.
+}
 
 pub fn Bin.whole(self) -> Count { @early.plus(@late) }
 
@@ -230,6 +313,28 @@ fn Half.count_in(self, bin: Size, rates: Rates) -> Count {
   Count { observed: @tracks[bin], expected }
 }
 
+// Each setup has its own tracks in the bin, and expects its rate there times the hours it worked.
+spec fn Pool.has_setup_counts(self, bin: Int, rates: Rates, counts: [Count]) -> Bool {
+  counts.size == rates.setups.size and every setup, count in counts {
+    worked = (@early.worked.get(setup) else 0) + (@late.worked.get(setup) else 0)
+    @setup_tracks.get(setup) is some(tracks)
+      and tracks.get(bin) == count.observed
+      and identical(count.expected, rates.per_hour(setup, bin) * (F64(worked) / 3.6e9))
+  }
+}
+
+fn Pool.setup_counts(self, bin: Size, rates: Rates) -> List<Count> {
+  claim @has_setup_counts(bin, rates, result)
+
+  List.filled_by(rates.setups.size, setup => Count {
+    observed: @setup_tracks[setup][bin],
+    expected: expected_tracks(
+      rates.setups[setup].per_hour[bin],
+      @early.worked[setup] + @late.worked[setup],
+    ),
+  })
+}
+
 fn expected_tracks(per_hour: F64, worked: Int) -> F64 {
   claim if per_hour == 0.0 { result == 0.0 }
   claim if worked == 0 and 0.0 <= per_hour <= 1e100 { result == 0.0 }
@@ -252,7 +357,7 @@ fn Pool.is_examined(self, bin: Size, rates: Rates) -> Bool {
   false
 }
 
-// The list has each watched bin once and no other, with that bin's counts in both halves.
+// The list has each watched bin once and no other, with its counts for each half and each setup.
 pub spec fn Pool.is_mapped_by(self, bins: [Bin], rates: Rates) -> Bool {
   (every number, cell in rates.cells {
     bins.count(bin => bin.cell == cell) == if @watches(number, rates) { 1 } else { 0 }
@@ -263,6 +368,7 @@ spec fn Pool.has_counts(self, bin: Bin, rates: Rates) -> Bool {
   rates.bin_at(bin.cell) is some(number)
     and @early.has_count(number, rates, bin.early)
     and @late.has_count(number, rates, bin.late)
+    and @has_setup_counts(number, rates, bin.setups)
 }
 
 // No track is in a bin that nothing watched.
@@ -298,6 +404,7 @@ pub fn Pool.examined(self, rates: Rates) -> List<Bin> {
       cell,
       early: @early.count_in(number, rates),
       late: @late.count_in(number, rates),
+      setups: @setup_counts(number, rates),
     })
   }
 

@@ -22,7 +22,14 @@ fn count(observed: Int, expected: Int) -> Count { Count { observed, expected: F6
 
 test "a single run is cut in its middle, and a bin that it can't see isn't examined" {
   (_, bins) = pooled([run_of(0, 0, 2)], [none])
-  expect bins == [Bin { cell: Cell { column: 0, row: 0 }, early: count(1, 10), late: count(2, 10) }]
+  expect bins == [
+    Bin {
+      cell: Cell { column: 0, row: 0 },
+      early: count(1, 10),
+      late: count(2, 10),
+      setups: [count(3, 20), count(0, 0)],
+    },
+  ]
 }
 
 test "runs are taken in order of time, and cut near the middle of their working time" {
@@ -34,6 +41,7 @@ test "each setup is cut by itself, and has its own rates" {
   (_, bins) = pooled([run_of(0, 0, 2), run_of(1, 100, 6)], [none, none])
   expect bins.map(bin => (bin.early, bin.late))
     == [(count(11, 13), count(22, 13)), (count(0, 6), count(0, 6))]
+  expect bins.map(bin => bin.setups) == [[count(3, 20), count(30, 6)], [count(0, 0), count(0, 12)]]
 }
 
 test "a rejected run adds neither tracks nor time" {
@@ -50,10 +58,8 @@ test "the smallest rate for a microsecond, and the largest for ages, give usable
 test "a bin is examined even if it was watched in only one half" {
   idle = Half { tracks: [0, 0], worked: [0, 0] }
   busy = Half { tracks: [7, 0], worked: [(1h).micros(), 0] }
-  pool = each(
-    Pool { early: idle, late: busy, rejections: Rejections.new() },
-    Pool { early: busy, late: idle, rejections: Rejections.new() },
-  )
+  (early, late) = each((idle, busy), (busy, idle))
+  pool = Pool { early, late, setup_tracks: [[7, 0], [0, 0]], rejections: Rejections.new() }
   expect pool.examined(survey_of([]).rates).map(bin => bin.whole()) == [count(7, 10)]
 }
 

@@ -37,6 +37,22 @@ pub fn Region.whole(self) -> Count {
   @total(bin => bin.whole())
 }
 
+// Each setup's count, over all of the region's bins.
+pub fn Region.setups(self) -> List<Count> {
+  claim every bin in @bins.first_items(1) { result.size == bin.setups.size }
+  claim every setup, count in result {
+    count.observed == @bins.sum(bin => bin.setups.get(setup)?.observed else 0)
+  }
+
+  List.filled_by(@bins[0].setups.size, setup => @of_setup(setup))
+}
+
+fn Region.of_setup(self, setup: Int) -> Count {
+  claim result.observed == @bins.sum(bin => bin.setups.get(setup)?.observed else 0)
+
+  @total(bin => bin.setups[setup])
+}
+
 fn Region.total(self, part: fn(Bin) -> Count) -> Count {
   var total = Count {}
   for bin in @bins { total = total.plus(part(bin)) }

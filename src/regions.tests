@@ -3,6 +3,7 @@ fn bin_with(column: Int, row: Int, observed: Int) -> Bin {
     cell: Cell { column, row },
     early: Count { observed: observed / 2, expected: 50.0 },
     late: Count { observed: observed - observed / 2, expected: 50.0 },
+    setups: [],
   }
 }
 

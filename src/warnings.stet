@@ -1,5 +1,5 @@
-// Signs that the expected rates don't fit the data. Wrong rates give an excess in both halves, so
-// nothing else in the report would tell it from a chamber.
+// Signs of a fault that gives an excess in both halves, as wrong rates do. Nothing else in the
+// report would tell it from a chamber, or say why it's unconfirmed.
 import ./analysis { Analysis }
 import ./chance
 import ./pool { Count }
@@ -18,6 +18,14 @@ pub fn about(analysis: Analysis) -> List<Text> {
     if pointing_warning(analysis.kept_runs(place), bin_degrees) is some(warning) {
       warnings.push("setup {setup.name} {warning}")
     }
+  }
+
+  for place, finding in analysis.findings {
+    setup = finding.lone_setup else continue
+    name = analysis.survey.rates.setups[setup].name
+    warnings.push(
+      "region {place + 1} is an excess only with setup {name}, and the other setups disagree."
+    )
   }
 
   warnings

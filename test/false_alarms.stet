@@ -1,5 +1,6 @@
 // Counts false alarms as users would meet them: at the default rate of 0.001, on thousands of bins
-// with hundreds of tracks in each. The halves are left out, as they can only lower the count.
+// with hundreds of tracks in each. The halves and the setups are left out, as they can only lower
+// the count.
 import parallel
 import random
 import /src/findings { Criteria }
@@ -38,6 +39,7 @@ fn raises_alarm(pyramid: Int, by_row: [Poisson]) -> Bool {
         cell: Cell { column, row },
         early: half.draw(edit rng),
         late: half.draw(edit rng),
+        setups: [],
       })
     }
   }
