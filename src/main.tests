@@ -535,3 +535,57 @@ test "a candidate stands if the others show it too, or have too little data" wit
     expect report_on_long_and_brief(40, 2) == printed(too_brief_report)
   })
 }
+
+// Each run is a name, a setup, an orientation and its tracks' angles. It works for four hours out
+// of twenty, and has a track in each. One that's given no angles works for all twenty, and has no
+// tracks.
+fn report_on_turned(setups: [Str], listed: [(Str, Str, Str, Str?)]) -> CommandResult {
+  write_file("rates", rates_header + setups.map(setup => "{setup},-5,5,-5,5,1\n").join(""))
+  var table_of_runs: Text = runs_header, rows: Text = tracks_header
+  var periods = List<(Str, Int, Int)>()
+  for place, (run, setup, orientation, angles) in listed {
+    table_of_runs += "{run},{setup},{orientation}\n"
+    start = 20 * place
+    periods.push((run, start, start + if angles is none { 20 } else { 4 }))
+    if angles is some(seen) { rows += spread(run, start, start + 4, 4, seen) }
+  }
+
+  write_file("runs", table_of_runs)
+  write_working(periods)
+  write_file("tracks", rows)
+  run_command("{inputs} tracks")
+}
+
+const rolled_report: [u8] = embed "../test/golden/rolled.txt"
+const hardly_rolled_report: [u8] = embed "../test/golden/hardly_rolled.txt"
+
+test "runs that are rolled differently get a warning, unless they also point apart" with scenarios {
+  with_tool(() => {
+    expect report_on_turned(
+      ["a", "b", "c"],
+      [
+        ("a1", "a", "0,0,0", "1.0,2.0"),
+        ("a2", "a", "0,0,180", "-1.0,-2.0"),
+        ("a3", "a", "0,0,90", "-2.0,1.0"),
+        ("b1", "b", "0,0,0", "1.0,2.0"),
+        ("b2", "b", "90,0,0", "-2.0,1.0"),
+        ("c1", "c", "0,0,0", "1.0,2.0"),
+        ("c2", "c", "0,20,90", "18.0,1.051"),
+      ],
+    ) == printed(rolled_report)
+  })
+}
+
+test "a near half turn, a roll that's swung back and a rejected run get no warning" with scenarios {
+  with_tool(() => {
+    expect report_on_turned(
+      ["a"],
+      [
+        ("a1", "a", "0,0,0", "1.0,2.0"),
+        ("a2", "a", "0,0,175", "-1.171,-1.905"),
+        ("a3", "a", "90,0,-90", "1.0,2.0"),
+        ("a4", "a", "0,0,90", none),
+      ],
+    ) == printed(hardly_rolled_report)
+  })
+}
