@@ -1,5 +1,10 @@
+import arrays
+import random
 import ./fixtures { run_of }
+import ./findings { Criteria }
+import ./rates
 import ./sky { Orientation }
+import ./tracks { Survey }
 
 fn level(observed: Int, expected: F64, margin: F64) -> Text {
   warning = level_warning(Count { observed, expected }, margin) else return "fits"
@@ -27,4 +32,87 @@ test "runs that share rates should point the same way" {
   expect pointing_warning(listed, 4.0) is none
   expect pointing_warning(listed, 2.0)
     == "has one set of rates, but its runs from 0 and from 5 point over a bin apart."
+}
+
+// The angles are in degrees. A run that isn't kept never works.
+data Turned { azimuth: Int, tilt: Int, roll: Int, is_kept: Bool = true }
+
+// The runs are of one setup, whose bins are `width` degrees by 10.
+fn warnings_for(turned: [Turned], width: Int) -> List<Text> {
+  solid = rates.parse("setup,east_from,east_to,north_from,north_to,per_hour\na,0,{width},0,10,0.01")
+  listed = List.filled_by(turned.size, place => {
+    given = turned[place]
+    Run {
+      ..run_of(0, place, if given.is_kept { 1 } else { 0 }),
+      name: "r{place}",
+      orientation: Orientation.new(F64(given.azimuth), F64(given.tilt), F64(given.roll)),
+    }
+  })
+
+  survey = Survey.new(solid, listed)
+  criteria = Criteria { false_alarm: 0.001, margin: 0.0, tolerance: 0.05 }
+  about(analysis.of(survey, survey.empty_tally(), criteria))
+}
+
+fn rolled(first: Int, other: Int) -> Text {
+  "setup a has one set of rates, but its runs r{first} and r{other} are rolled differently."
+}
+
+// Written out as east, north and up, where the code applies one turn after another.
+fn Turned.x_axis(self) -> [F64; 3] {
+  [a, t, r] = arrays.map([@azimuth, @tilt, @roll], degrees => F64(degrees).to_radians())
+  [
+    r.cos() * a.cos() - r.sin() * t.cos() * a.sin(),
+    -r.cos() * a.sin() - r.sin() * t.cos() * a.cos(),
+    r.sin() * t.sin(),
+  ]
+}
+
+fn is_over(degrees: Int, a: [F64; 3], b: [F64; 3]) -> Bool {
+  (a[0] * b[0] + a[1] * b[1] + a[2] * b[2]).abs() < F64(degrees).to_radians().cos() - 1e-12
+}
+
+test "a setup is warned of rolls just when a kept run's x axis is over a bin off" (seed: u64) {
+  var rng = random.new(seed)
+  for _ in 0..100 {
+    width = rng.between(1, 20)
+    (azimuth, tilt) = (rng.between(-180, 180), rng.below(2) * rng.between(0, 170))
+    roll = rng.between(-90, 90)
+
+    // Each run differs from these by quarter turns, by a little, by both or not at all.
+    turned = List.filled_by(rng.between(0, 5), _ => Turned {
+      azimuth: azimuth
+        + rng.below(2) * rng.between(-5, 5)
+        + if tilt == 0 { 90 * rng.below(2) } else { 0 },
+      tilt: tilt + rng.below(2) * rng.between(0, 3),
+      roll: roll + rng.below(2) * rng.between(-12, 12) + 90 * rng.between(-2, 2),
+      is_kept: rng.chance(0.8),
+    })
+
+    given = warnings_for(turned, width)
+    if given.any(warning => warning.ends_with("point over a bin apart.")) {
+      expect given.size == 1
+    } else if turned.find_where(run => run.is_kept) is some(first)
+        and turned.find_where(run => {
+          run.is_kept and is_over(min(width, 10), run.x_axis(), turned[first].x_axis())
+        }) is some(other) {
+      expect given == [rolled(first, other)]
+    } else {
+      expect given == []
+    }
+  }
+}
+
+test "a roll of exactly a bin gets no warning, whichever way its sines round" {
+  for width in 1..=10 {
+    for roll in -170..170 by 17 {
+      first = Turned { azimuth: 40, tilt: 25, roll }
+      for turn in [width, -width, 180 - width, width - 180] {
+        expect warnings_for([first, Turned { ..first, roll: roll + turn }], width) == []
+      }
+
+      expect warnings_for([first, Turned { ..first, roll: roll + width + 1 }], width)
+        == [rolled(0, 1)]
+    }
+  }
 }
