@@ -14,10 +14,6 @@
 - **May two runs of one setup overlap in time?** No, since a setup is one detector. Otherwise a run
   that was entered under two names would be in both halves, and could give a false candidate. Twin
   detectors that work side by side each need a setup, even if their rates are the same.
-- **May runs with different rolls share a setup?** Yes, with no warning, since a symmetric detector
-  records the same either way, and the rates don't show whether it is one. An oblong detector that's
-  rolled by 90 degrees in every other run gives false candidates. The alternative is to warn or refuse
-  whenever a setup's runs are turned differently.
 - **Is a repeated row the same muon?** The program takes it for another one, since coarse times and
   angles do repeat, and refuses only whole copies (see below). Files that partly overlap raise a run's
   rate, which is noticed only if the run is rejected or the setup gets a warning. A column of event
@@ -37,6 +33,7 @@
 6. Tracks from one direction land in one bin, however their detectors were turned.
 7. A region is never a candidate when it rests on one setup and the others contradict it. One that
    the other setups also show, or have too little data to dispute, keeps its verdict.
+8. The warning about rolls changes no count and no verdict.
 
 ## Other rules that a user would notice
 - A track with several faults is counted under the first, in the order that the report lists them.
@@ -71,3 +68,7 @@
 - Regions that tie are ranked by their first bins, from south to north and then from west to east.
 - The report warns if a setup's whole view is five standard deviations further from its rates than
   the margin plus 1%, or if a kept run's axis is more than a bin from that of its setup's first.
+- It warns of rolls if a kept run's x axis is more than a bin from that of its setup's first kept run,
+  and names the first that is. The axes are lines, so a half turn is no difference, and an upright
+  detector's azimuth turns it too. The angle is rounded to a millionth of a degree. A setup that gets
+  the pointing warning doesn't get this one. For both, a bin is measured by its shorter side.

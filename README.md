@@ -97,6 +97,9 @@ the report's warnings. A solid pyramid can still give a candidate in these ways:
 - **A fault spans the middle of a setup's time,** even briefly, and so is in both halves. Only the
   other setups can catch that. They don't if there are none, if they see too little of the region, or
   if they're an excess there too, by a fault of their own or by chance. There's no warning then.
+- **An oblong detector is rolled** between the runs of one setup. There's a warning if a kept run's x
+  axis is more than a bin from the first's, even for a symmetric detector, but the verdicts stand.
+  There's none for a half turn, or if all of the runs have another roll than the rates assume.
 
 A real chamber can be `unconfirmed` if the setups are far apart, since they see it in different
 directions, or if the others see only a part of its region where it's faint.

@@ -218,7 +218,12 @@ test "the whole report and the bins of setups that point different ways" with sc
 test "warnings allow for the margin, and compare the kept runs of each setup" with scenarios {
   with_tool(() => {
     write_mixed_survey()
-    expect not run_command("{inputs} tracks --margin 80").stdout.contains("WARNINGS")
+    expect run_command("{inputs} tracks --margin 80").stdout.contains("""
+      WARNINGS
+      setup b has one set of rates, but its runs leaning and rolled are rolled differently.
+
+
+      """)
 
     write_file("runs", runs_table + "leaning,b,90,27,0\nrolled,b,90,34,90\nidle,a,0,45,0\n")
     expect run_command("{inputs} tracks --margin 80").stdout.contains("""

@@ -69,3 +69,19 @@ pub fn Orientation.degrees_from(self, other: Orientation) -> F64 {
   cos_between = @tilt.cos * other.tilt.cos + @tilt.sin * other.tilt.sin * cos_between_azimuths
   cos_between.clamp(-1.0, 1.0).acos().to_degrees()  // Rounding can take the cosine just past 1.
 }
+
+// The angle between two detectors' x axes, from 0 to 90 degrees since they're taken as lines. It's
+// rounded as directions are, so that noise can't take it past the width of a bin.
+pub fn Orientation.x_degrees_from(self, other: Orientation) -> F64 {
+  (a, b) = (@x_axis(), other.x_axis())
+  cos_between = (a[0] * b[0] + a[1] * b[1] + a[2] * b[2]).abs()
+  cos_between.clamp(0.0, 1.0).acos().to_degrees().round_to(6)
+}
+
+// A step of 1 along the detector's x axis, as how far it goes east, north and up.
+fn Orientation.x_axis(self) -> [F64; 3] {
+  (x, y) = @roll.apply(1.0, 0.0)
+  (ahead, up) = @tilt.apply(y, 0.0)
+  (east, north) = @azimuth.apply(x, ahead)
+  [east, north, up]
+}

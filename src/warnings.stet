@@ -15,7 +15,8 @@ pub fn about(analysis: Analysis) -> List<Text> {
       warnings.push("setup {setup.name} {warning}")
     }
 
-    if pointing_warning(analysis.kept_runs(place), bin_degrees) is some(warning) {
+    kept = analysis.kept_runs(place)
+    if (pointing_warning(kept, bin_degrees) else roll_warning(kept, bin_degrees)) is some(warning) {
       warnings.push("setup {setup.name} {warning}")
     }
   }
@@ -53,4 +54,12 @@ fn pointing_warning(runs: [Run], bin_degrees: F64) -> Text? {
   first = try runs.first()
   other = try runs.first_where(run => run.orientation.degrees_from(first.orientation) > bin_degrees)
   "has one set of rates, but its runs {first.name} and {other.name} point over a bin apart."
+}
+
+// The rates don't show whether a detector is oblong, and records differently when it's rolled.
+fn roll_warning(runs: [Run], bin_degrees: F64) -> Text? {
+  first = try runs.first()
+  other =
+    try runs.first_where(run => run.orientation.x_degrees_from(first.orientation) > bin_degrees)
+  "has one set of rates, but its runs {first.name} and {other.name} are rolled differently."
 }

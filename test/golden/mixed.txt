@@ -4,6 +4,7 @@ False alarm rate 0.001, margin 0%, tolerance 5%.
 WARNINGS
 setup a is above its rates as a whole. If they're too low, candidates may be false.
 setup b is above its rates as a whole. If they're too low, candidates may be false.
+setup b has one set of rates, but its runs leaning and rolled are rolled differently.
 
 REGIONS, 2 of 2
 rank      east    north  bins  observed  expected   excess   p here  p anywhere  verdict
