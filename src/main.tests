@@ -594,3 +594,37 @@ test "a near half turn, a roll that's swung back and a rejected run get no warni
     ) == printed(hardly_rolled_report)
   })
 }
+
+// Runs r1 and r2 work for twelve hours each, and their one bin expects a track an hour.
+fn write_two_runs() {
+  write_file("rates", rates_header + "a,0,10,0,10,1\n")
+  write_file("runs", runs_header + "r1,a,0,0,0\nr2,a,0,0,0\n")
+  write_working([("r1", 0, 12), ("r2", 12, 24)])
+}
+
+const two_exports_report: [u8] = embed "../test/golden/two_exports.txt"
+const files_that_touch_report: [u8] = embed "../test/golden/files_that_touch.txt"
+
+test "an older export beside a newer one is counted, with a warning" with scenarios {
+  with_tool(() => {
+    write_two_runs()
+    write_file("old.csv", tracks_header + spread("r1", 0, 11, 11, "5,5"))
+    write_file(
+      "new.csv",
+      tracks_header + spread("r1", 0, 12, 12, "5,5") + spread("r2", 12, 24, 12, "4,6"),
+    )
+    expect run_command("{inputs} old.csv new.csv") == printed(two_exports_report)
+  })
+}
+
+test "files that only touch, or overlap only out of view, get no warning" with scenarios {
+  with_tool(() => {
+    write_two_runs()
+    first = [1, 2, 4, 5, 6].map(hour => hour_of("r1", hour, 1, "5,5")).join("")
+    second = [6, 7, 9, 10, 11].map(hour => hour_of("r1", hour, 1, "3,7")).join("")
+    out_of_view = hour_of("r1", 10, 1, "45,5")
+    write_file("a.csv", tracks_header + first + out_of_view + spread("r2", 18, 24, 6, "4,6"))
+    write_file("b.csv", tracks_header + second + spread("r2", 12, 18, 6, "4,6"))
+    expect run_command("{inputs} a.csv b.csv") == printed(files_that_touch_report)
+  })
+}
