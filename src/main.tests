@@ -628,3 +628,105 @@ test "files that only touch, or overlap only out of view, get no warning" with s
     expect run_command("{inputs} a.csv b.csv") == printed(files_that_touch_report)
   })
 }
+
+// Each run works until hour 5, so a track in that hour isn't in view either.
+data Exported { is_twin: Bool, hour: Hour, is_aside: Bool }
+type Export = List<Exported> where it.size <= 6
+type Exports = List<Export> where 1 <= it.size <= 6
+
+fn Exported.run(self) -> Str {
+  if @is_twin { "twin" } else { "up" }
+}
+
+// The two runs have different angles, so that neither is refused as a copy of the other.
+fn export_text(export: [Exported]) -> Text {
+  rows = export.map(track => {
+    (x, y) = (if track.is_aside { 45 } else { 5 }, if track.is_twin { 6 } else { 5 })
+    hour_of(track.run(), track.hour, 1, "{x},{y}")
+  })
+
+  tracks_header + rows.join("")
+}
+
+fn hours_in_view(export: [Exported], run: Str) -> List<Hour> {
+  export
+    .filter(track => track.run() == run and track.hour < 5 and not track.is_aside)
+    .map(track => track.hour)
+}
+
+// Whether each file has a track of the run in view that's before one of the other file's.
+fn interleave(a: [Exported], b: [Exported], run: Str) -> Bool {
+  (in_a, in_b) = (hours_in_view(a, run), hours_in_view(b, run))
+  in_a.any(x => in_b.any(y => x < y)) and in_b.any(y => in_a.any(x => y < x))
+}
+
+test "each run is warned of its first files that overlap, and all rows count" (exports: Exports)
+    with scenarios {
+  with_tool(() => {
+    write_twins()
+    write_working([("twin", 0, 5), ("up", 0, 5)])
+    names = List.filled_by(exports.size, at => "./export-{9 - at}")
+    for at, export in exports { write_file("export-{9 - at}", export_text(export)) }
+
+    var expected = List<Text>()
+    for run in ["up", "twin"] {
+      var pairs = List<Text>()
+      for later in 0..exports.size {
+        for earlier in 0..later {
+          if interleave(exports[earlier], exports[later], run) {
+            pairs.push("{names[earlier]} and {names[later]}")
+          }
+        }
+      }
+
+      if pairs.first() is some(pair) {
+        expected.push("run {run} has tracks from the same time in {pair}. Any repeats count twice.")
+      }
+    }
+
+    report = run_command("{inputs} {names.join(" ")}").stdout
+    expect report.lines().filter(line => line.contains("repeats")).join("\n") == expected.join("\n")
+
+    // But for those warnings, it's the report on one file that has all of the rows.
+    write_file("tracks", export_text(exports.flat_map(export => export)))
+    expect without_overlaps(report) == without_overlaps(run_command("{inputs} tracks").stdout)
+  })
+}
+
+fn without_overlaps(report: Str) -> List<Str> {
+  report.lines().filter(line => not (line is "" | "WARNINGS" or line.contains("repeats")))
+}
+
+// Runs r2 and r3 are in both files, and r3 is rejected for a burst.
+test "warnings come by setup, then by run, kept or not, and then by region" with scenarios {
+  with_tool(() => {
+    write_file(
+      "rates",
+      rates_header + "a,0,10,0,10,10\na,20,30,0,10,10\nb,0,10,0,10,1\nb,20,30,0,10,1\n",
+    )
+    write_file("runs", runs_header + "r3,a,0,0,0\nr1,a,0,0,0\nr2,b,0,0,0\nr4,b,0,0,90\n")
+    write_working([("r1", 0, 2), ("r2", 0, 2), ("r3", 2, 4), ("r4", 2, 4)])
+    var rows = spread("r1", 0, 2, 20, "5,5") + spread("r1", 0, 2, 20, "25,5")
+    rows += spread("r2", 0, 2, 40, "5,5") + spread("r3", 2, 3, 60, "5,5")
+    rows += spread("r4", 2, 4, 40, "-5,5") + spread("r4", 2, 4, 30, "-5,25")
+    write_file("tracks", tracks_header + rows)
+    write_file(
+      "more",
+      tracks_header + spread("r2", 0, 2, 30, "25,5") + spread("r3", 2, 3, 5, "5,5"),
+    )
+
+    expected = [
+      "setup b is above its rates as a whole. If they're too low, candidates may be false.",
+      "setup b has one set of rates, but its runs r2 and r4 are rolled differently.",
+      "run r3 has tracks from the same time in tracks and more. Any repeats count twice.",
+      "run r2 has tracks from the same time in tracks and more. Any repeats count twice.",
+      "region 1 is an excess only with setup b, and the other setups disagree.",
+      "region 2 is an excess only with setup b, and the other setups disagree.",
+    ]
+    report = run_command("{inputs} tracks more").stdout
+    expect report.contains("\nWARNINGS\n{expected.join("\n")}\n\n")
+    expect report.contains(" 65  rejected: ")
+    expect run_command("{inputs} tracks more --bins").stderr
+      == expected.map(warning => "muon-survey: {warning}\n").join("")
+  })
+}
