@@ -14,10 +14,6 @@
 - **May two runs of one setup overlap in time?** No, since a setup is one detector. Otherwise a run
   that was entered under two names would be in both halves, and could give a false candidate. Twin
   detectors that work side by side each need a setup, even if their rates are the same.
-- **Is a repeated row the same muon?** The program takes it for another one, since coarse times and
-  angles do repeat, and refuses only whole copies (see below). Files that partly overlap raise a run's
-  rate, which is noticed only if the run is rejected or the setup gets a warning. A column of event
-  numbers would settle it.
 - **Should a series of short runs be judged together?** Each is judged alone, so a fault that lasts
   through many runs is kept if each has too few tracks to show it. Entering them as periods of one run
   finds the fault, and rejects them all.
@@ -33,7 +29,7 @@
 6. Tracks from one direction land in one bin, however their detectors were turned.
 7. A region is never a candidate when it rests on one setup and the others contradict it. One that
    the other setups also show, or have too little data to dispute, keeps its verdict.
-8. The warning about rolls changes no count and no verdict.
+8. The warnings about rolls and files change no count and no verdict.
 
 ## Other rules that a user would notice
 - A track with several faults is counted under the first, in the order that the report lists them.
@@ -72,3 +68,8 @@
   and names the first that is. The axes are lines, so a half turn is no difference, and an upright
   detector's azimuth turns it too. The angle is rounded to a millionth of a degree. A setup that gets
   the pointing warning doesn't get this one. For both, a bin is measured by its shorter side.
+- For each run, kept or not, a file's span goes from its earliest to its latest track in view. Two
+  spans overlap if each begins strictly before the other ends. A run is warned of once, with the first
+  file on the command line that overlaps an earlier one, after the first such earlier one, both named
+  as they were given.
+- Each setup's warnings come first, then the runs' in the order of RUNS, and then the regions' by rank.

@@ -100,6 +100,9 @@ the report's warnings. A solid pyramid can still give a candidate in these ways:
 - **An oblong detector is rolled** between the runs of one setup. There's a warning if a kept run's x
   axis is more than a bin from the first's, even for a symmetric detector, but the verdicts stand.
   There's none for a half turn, or if all of the runs have another roll than the rates assume.
+- **Rows are repeated,** since rows can't show whether they're one muon. Only whole copies are refused.
+  There's a warning if two files have a run's tracks from the same time, even if none repeats, but all
+  of them count. There's none for repeats within a file, or under another run's name.
 
 A real chamber can be `unconfirmed` if the setups are far apart, since they see it in different
 directions, or if the others see only a part of its region where it's faint.
@@ -114,7 +117,7 @@ Each of these is proved for every input, and is followed by where its proof stop
   direction within the edges of that bin.
   *Only tested:* reading every line of every file and the cells in it, turning angles into a
   direction, that a good track isn't rejected, which reason a bad one gets, and refusing copied
-  tracks. Files that only partly repeat each other aren't noticed, and their rows all count.
+  tracks. The rows of files that only partly repeat each other all count.
 - **Time off never adds to expected counts.** A run is on during its rows of the `--working` file and
   at no other time. Its working time is their sum, and they overlap neither each other nor another run
   of its setup. In each half, a bin's expected count is each setup's rate there times the hours that
@@ -140,11 +143,14 @@ Each of these is proved for every input, and is followed by where its proof stop
   as step 5 says, on their tracks in its bins, and the first that's contradicted is the one recorded.
   No candidate is lost this way unless another setup expects tracks there.
   *Only tested:* the same formulas, adding up expected counts over bins and setups, and the warning.
+- **Overlapping files are found.** Given the spans of time of a run's files, a pair is picked just when
+  some two overlap, and it's the first such pair.
+  *Only tested:* working out the spans, what it means for two to overlap, and the warning.
 - **`--bins` has a row for each examined bin,** with that bin's counts and its chance at the margin.
   *Only tested:* a row's edges and region, writing it as CSV, and all of the report and its warnings.
 
 The rotations are tested against the reverse calculation, the Poisson chances against exact sums, and
-the periods, regions, disputes between setups and printed accounts against plain models. The allowance is tested against a
+the periods, regions, disputes between setups, rolls, overlaps and printed accounts against plain models. The allowance is tested against a
 count of all shapes of up to 10 bins, and against a published bound for larger ones.
 
 The false alarm rate isn't proved. It's measured by simulating the pooled counts of solid pyramids,

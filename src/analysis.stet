@@ -1,5 +1,6 @@
 // Takes a survey from its counted tracks to its ranked regions.
 import ./findings { Criteria, Finding }
+import ./overlaps { Overlap }
 import ./pool { Bin, Count, Pool }
 import ./runs { Run }
 import ./stability { Fault }
@@ -11,6 +12,7 @@ import ./uptime { hours }
 pub type Analysis {
   pub readonly survey: Survey,
   pub readonly tally: Tally,
+  pub readonly overlaps: List<Overlap>,  // These are only warned of.
   pub readonly criteria: Criteria,
   pub readonly faults: List<Fault?>,  // For each run.
   pub readonly pool: Pool,
@@ -26,7 +28,12 @@ pub type Analysis {
   claim @pool.divides_kept_by_setup(@survey.rates, @survey.runs, @tally, @faults)
   claim @pool.is_mapped_by(@examined, @survey.rates)
 
-pub fn of(take survey: Survey, take tally: Tally, criteria: Criteria) -> Analysis {
+pub fn of(
+  take survey: Survey,
+  take tally: Tally,
+  take overlaps: List<Overlap>,
+  criteria: Criteria,
+) -> Analysis {
   proved require tracks.is_in_view(tally, survey.rates, survey.runs)
 
   claim identical(result.survey, survey)
@@ -40,7 +47,7 @@ pub fn of(take survey: Survey, take tally: Tally, criteria: Criteria) -> Analysi
   pooled = pool.of(survey.rates, survey.runs, survey.parts, tally, faults)
   examined = pooled.examined(survey.rates)
   ranked = findings.ranked(examined, criteria)
-  Analysis { survey, tally, criteria, faults, pool: pooled, examined, findings: ranked }
+  Analysis { survey, tally, overlaps, criteria, faults, pool: pooled, examined, findings: ranked }
 }
 
 // A setup's kept tracks, over all of its bins.

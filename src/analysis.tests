@@ -59,7 +59,7 @@ fn Drawn.analyze(self, criteria: Criteria) -> Analysis {
     }
   }
 
-  of(survey, tally, criteria)
+  of(survey, tally, [], criteria)
 }
 
 // The observed and expected tracks in a region, from the kept runs of some setups.

@@ -6,6 +6,7 @@ import ./analysis { Analysis }
 import ./bin_table
 import ./copies
 import ./findings { Criteria }
+import ./overlaps { Overlap, FileSpan }
 import ./rates
 import ./report
 import ./runs
@@ -89,16 +90,18 @@ fn refuse_repeats(files: [cli.File]) {
   }
 }
 
-// Returns the tally, and a warning for each file that has unreadable rows.
-fn count_tracks(files: [cli.File], survey: Survey) -> (Tally, List<Text>) {
+// Returns the tally, the files that overlap, and a warning for each file that has unreadable rows.
+fn count_tracks(files: [cli.File], survey: Survey) -> (Tally, List<Overlap>, List<Text>) {
   claim if succeeds { tracks.is_in_view(result.0, survey.rates, survey.runs) }
 
   var tally = survey.empty_tally(), seen = copies.Register.new(), damaged = List<Text>()
-  for file in files {
+  var spans = List.filled(survey.runs.size, List<FileSpan>())
+  for place, file in files {
     reading(file, path => {
       state = count_file(path, survey, edit tally)
-      for run, fingerprint in state.fingerprints {
-        seen.add(fingerprint, survey.runs[run].name, file.text())
+      for run, batch in state.batches {
+        seen.add(batch.fingerprint, survey.runs[run].name, file.text())
+        spans[run].push(FileSpan { file: place, span: batch.span })
       }
 
       if state.first_unreadable_line is some(line) {
@@ -107,7 +110,7 @@ fn count_tracks(files: [cli.File], survey: Survey) -> (Tally, List<Text>) {
     })
   }
 
-  (tally, damaged)
+  (tally, overlaps.find(spans, files.map(file => copy file.text())), damaged)
 }
 
 fn count_file(path: Path, survey: Survey, edit counts: Tally) -> TrackFile {
@@ -135,9 +138,9 @@ fn analyze(options: Options) -> Analysis {
 
   survey = read_survey(options)
   refuse_repeats(options.tracks)
-  (tally, damaged) = count_tracks(options.tracks, survey)
+  (tally, overlapping, damaged) = count_tracks(options.tracks, survey)
   for warning in damaged { Log.line(message_line(warning)) }
-  analysis.of(survey, tally, options.criteria())
+  analysis.of(survey, tally, overlapping, options.criteria())
 }
 
 fn message_line(message: Str) -> LogLine { "muon-survey: {system.unquoted_line(message)}" }

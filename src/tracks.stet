@@ -2,6 +2,7 @@
 import csv
 import time
 import ./copies { Fingerprint }
+import ./overlaps { TimeSpan }
 import ./parts { Part }
 import ./rates { Rates }
 import ./runs { Run }
@@ -115,13 +116,25 @@ fn Columns.track_in(self, row: [Text]) -> Track? {
   }
 }
 
+// What's kept of one run's tracks in view in one file, to tell whether they were given twice.
+pub data Batch { fingerprint: Fingerprint, span: TimeSpan }
+
+fn Batch.starting_at(instant: Instant) -> Batch {
+  Batch { fingerprint: Fingerprint.new(), span: TimeSpan.at(instant) }
+}
+
+fn Batch.add(edit self, track: Track) {
+  @fingerprint.add(track.instant, track.x, track.y)
+  @span = @span.including(track.instant)
+}
+
 // The state of reading one file of tracks.
 pub type TrackFile {
   rows: csv.LineReader,
   columns: Columns? = none,
   line: Int = 0,
   pub readonly first_unreadable_line: Int? = none,
-  pub readonly fingerprints: Map<Size, Fingerprint> = Map(),  // Of each run's tracks in view.
+  pub readonly batches: Map<Size, Batch> = Map(),  // By run.
 }
 
 pub fn TrackFile.new() -> TrackFile { TrackFile { rows: csv.line_reader(',') } }
@@ -158,8 +171,7 @@ pub fn TrackFile.add_line(edit self, line: [u8], survey: Survey, edit counts: Ta
     fate = survey.fate_of(track)
     counts.add(fate)
     if fate is :binned(sighting) {
-      @fingerprints.get_or_insert(sighting.run, Fingerprint.new())
-        .add(track.instant, track.x, track.y)
+      @batches.get_or_insert(sighting.run, Batch.starting_at(track.instant)).add(track)
     }
   } else {
     counts.add(:rejected(:unreadable))

@@ -21,6 +21,12 @@ pub fn about(analysis: Analysis) -> List<Text> {
     }
   }
 
+  for overlap in analysis.overlaps {
+    run = analysis.survey.runs[overlap.run].name
+    files = "{overlap.earlier} and {overlap.later}"
+    warnings.push("run {run} has tracks from the same time in {files}. Any repeats count twice.")
+  }
+
   for place, finding in analysis.findings {
     setup = finding.lone_setup else continue
     name = analysis.survey.rates.setups[setup].name

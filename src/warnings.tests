@@ -51,7 +51,7 @@ fn warnings_for(turned: [Turned], width: Int) -> List<Text> {
 
   survey = Survey.new(solid, listed)
   criteria = Criteria { false_alarm: 0.001, margin: 0.0, tolerance: 0.05 }
-  about(analysis.of(survey, survey.empty_tally(), criteria))
+  about(analysis.of(survey, survey.empty_tally(), [], criteria))
 }
 
 fn rolled(first: Int, other: Int) -> Text {
