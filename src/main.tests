@@ -730,3 +730,24 @@ test "warnings come by setup, then by run, kept or not, and then by region" with
       == expected.map(warning => "muon-survey: {warning}\n").join("")
   })
 }
+
+// The western bin has so few tracks that its chance rounds to 1.
+test "the bins have 0 and not -0, and their warnings go to standard error" with scenarios {
+  with_tool(() => {
+    write_file("runs", runs_header + "r1,a,0,0,0\nr2,a,0,0,90\n")
+    write_working([("r1", 0, 6), ("r2", 6, 12)])
+    rows =
+      spread("r1", 0, 6, 1, "5,5") + spread("r1", 0, 6, 8, "15,5") + spread("r2", 6, 12, 8, "-5,15")
+    write_file("tracks", tracks_header + rows)
+    expect run_command("{inputs} tracks --bins") == CommandResult {
+      exit_code: 0,
+      stdout: """
+        east_from,east_to,north_from,north_to,early_observed,early_expected,late_observed,late_expected,log10_p,region
+        0,10,0,10,1,6,0,6,0,
+        10,20,0,10,8,6,8,6,-0.808,
+
+        """,
+      stderr: "muon-survey: setup a has one set of rates, but its runs r1 and r2 are rolled differently.\n",
+    }
+  })
+}
