@@ -751,3 +751,33 @@ test "the bins have 0 and not -0, and their warnings go to standard error" with 
     }
   })
 }
+
+type FewTracks = Int where 0 <= it <= 30
+type PerHour = Int where 1 <= it <= 500
+
+// Every zero of the inputs is written as -0. Setup `b` sees nothing, and the run of `c` is so short
+// that one of its halves expects nothing.
+test "no cell of the bins is -0, whatever the counts" (per_hour: PerHour, count: FewTracks)
+    with scenarios {
+  with_tool(() => {
+    write_file(
+      "rates",
+      rates_header
+        + "a,-0,10,-10,-0,{per_hour}\na,-10,-0,-0,10,1\nb,-0,10,-10,-0,-0\nc,10,20,-0,10,1\n",
+    )
+    write_file("runs", runs_table + "blind,b,-0,-0,-0\nblink,c,0,0,0\n")
+    write_file(
+      "working",
+      working_table
+        + "blind,2026-03-01T00:00:00Z,2026-03-01T02:00:00Z\n"
+        + "blink,2026-03-01T00:00:00Z,2026-03-01T00:00:00.000001Z\n",
+    )
+    write_file(
+      "tracks",
+      tracks_header + spread("up", 0, 2, count, "5,-5") + spread("up", 0, 2, 2, "-5,5"),
+    )
+    rows = run_command("{inputs} tracks --bins --margin=-0").stdout.lines()
+    expect rows.size == 4
+    expect rows.filter(row => row.split(',').has("-0")) == []
+  })
+}
