@@ -73,3 +73,4 @@
   file on the command line that overlaps an earlier one, after the first such earlier one, both named
   as they were given.
 - Each setup's warnings come first, then the runs' in the order of RUNS, and then the regions' by rank.
+- `--bins` prints 0 and never -0.

@@ -69,4 +69,5 @@ fn rows_of(analysis: Analysis) -> List<Row> {
   })
 }
 
-fn rounded_log10(ln_chance: F64) -> F64 { (ln_chance / (10.0).ln()).round_to(3) }
+// A chance of nearly 1 rounds to -0, and adding 0 turns that into 0.
+fn rounded_log10(ln_chance: F64) -> F64 { (ln_chance / (10.0).ln()).round_to(3) + 0.0 }
