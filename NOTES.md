@@ -1,22 +1,7 @@
 # Notes
 
 ## Open questions about the spec
-- **Do tracks have times?** The spec names only their angles. The program needs a time on each, to
-  tell when its detector was off, whether its run was steady, and which half it belongs to. Emulsion
-  films, which record no times, can't be analyzed.
-- **What do the expected rates include?** The spec doesn't describe the detectors, so the program
-  assumes nothing about their size or response. The team gives rates for each *setup*, which is one
-  detector in one place and pointing one way, with all of that included.
-- **Are detectors in different places pooled?** Yes, by direction alone, as the spec says. Detectors
-  that are far apart see one chamber in different directions, and should be surveyed one at a time.
-- **Must a candidate show in both halves?** The spec only says that regions are checked there. The
-  program takes the safer reading, and a region that fails that check isn't a candidate.
-- **May two runs of one setup overlap in time?** No, since a setup is one detector. Otherwise a run
-  that was entered under two names would be in both halves, and could give a false candidate. Twin
-  detectors that work side by side each need a setup, even if their rates are the same.
-- **Should a series of short runs be judged together?** Each is judged alone, so a fault that lasts
-  through many runs is kept if each has too few tracks to show it. Entering them as periods of one run
-  finds the fault, and rejects them all.
+None.
 
 ## Rules that must always hold
 1. Every track is counted once, in one direction bin or under one rejection reason.
@@ -32,6 +17,12 @@
 8. The warnings about rolls and files change no count and no verdict.
 
 ## Other rules that a user would notice
+- Every track needs a time, so emulsion films, which record none, can't be analyzed.
+- The program assumes nothing about a detector's size or response. Its setup's rates include all that.
+- Detectors in different places are pooled by direction alone. Those that are far apart should be
+  surveyed one at a time.
+- Two runs of one setup can't overlap in time. Twin detectors that work side by side each need a
+  setup, even if their rates are the same.
 - A track with several faults is counted under the first, in the order that the report lists them.
   So a rejected run's `unstable run` count has only the tracks that would have been in a bin.
 - A row of tracks that can't be read is a rejected track, and doesn't change the exit code. Standard
@@ -41,8 +32,7 @@
 - Copied tracks stop the command too: ten or more tracks in view, which are all that one file has for
   one run, with just the times and angles of another such set. Other identical rows are all counted.
 - A working period or a bin includes its start and not its end. Directions are rounded to a millionth
-  of a degree first. A run's periods may come in any order and may touch, but can't overlap each
-  other or those of another run of its setup.
+  of a degree first. A run's periods may come in any order and may touch, but can't overlap.
 - Bins' edges are rounded in the same way, so bins of a third of a degree differ in size and are refused.
 - A rate of 0 means that the setup doesn't see the bin. Any other is from 1e-100 to 1e100.
 - The rates are used as given, and are never scaled to fit the data.
@@ -55,15 +45,17 @@
   it's the one with the lower rate. A setup's only run has nothing to be compared with.
 - Runs that differ from the others together are rejected one at a time, the furthest first. Within a
   standard deviation of a tie, one that's too fast goes before one that's too slow.
+- Each run is judged alone, however short. A series of short runs is never judged together.
 - A setup's halves are cut at one instant, where one of its runs began or was half done. It's the one
   that divides the kept time most evenly, and the earlier in a tie.
-- A region is checked in just two halves, and never in quarters or shorter stretches.
+- A region that fails in the halves isn't a candidate. There are just two, and never quarters.
 - Only a region that would otherwise be a candidate gets the warning that the setups disagree. It
   names the first such setup in the order of SETUPS. The region keeps its rank, its chances and its
   row under HALVES.
 - Regions that tie are ranked by their first bins, from south to north and then from west to east.
 - The report warns if a setup's whole view is five standard deviations further from its rates than
-  the margin plus 1%, or if a kept run's axis is more than a bin from that of its setup's first.
+  the margin plus 1%, or if a kept run's axis is more than a bin from that of its setup's first. At
+  exactly a bin, rounding decides.
 - It warns of rolls if a kept run's x axis is more than a bin from that of its setup's first kept run,
   and names the first that is. The axes are lines, so a half turn is no difference, and an upright
   detector's azimuth turns it too. The angle is rounded to a millionth of a degree. A setup that gets

@@ -100,9 +100,12 @@ the report's warnings. A solid pyramid can still give a candidate in these ways:
 - **An oblong detector is rolled** between the runs of one setup. There's a warning if a kept run's x
   axis is more than a bin from the first's, even for a symmetric detector, but the verdicts stand.
   There's none for a half turn, or if all of the runs have another roll than the rates assume.
-- **Rows are repeated,** since rows can't show whether they're one muon. Only whole copies are refused.
-  There's a warning if two files have a run's tracks from the same time, even if none repeats, but all
-  of them count. There's none for repeats within a file, or under another run's name.
+- **Rows are repeated,** since rows can't show whether they're one muon. Only whole copies of ten or
+  more of a run's tracks are refused. There's a warning if two files have a run's tracks from the same
+  time, even if none repeats, but all of them count. There's none for repeats within a file, under
+  another run's name, or only at the instant where one file ends and the next begins.
+- **A fault lasts through many short runs,** each with too few tracks to show it. They're judged one
+  at a time, and kept. Entering them as periods of one run finds the fault, and rejects them all.
 
 A real chamber can be `unconfirmed` if the setups are far apart, since they see it in different
 directions, or if the others see only a part of its region where it's faint.
@@ -143,8 +146,8 @@ Each of these is proved for every input, and is followed by where its proof stop
   as step 5 says, on their tracks in its bins, and the first that's contradicted is the one recorded.
   No candidate is lost this way unless another setup expects tracks there.
   *Only tested:* the same formulas, adding up expected counts over bins and setups, and the warning.
-- **Overlapping files are found.** Given the spans of time of a run's files, a pair is picked just when
-  some two overlap, and it's the first such pair.
+- **The first files that overlap are picked.** Given the spans of time of a run's files, a pair is
+  picked just when some two overlap, and it's the first such pair.
   *Only tested:* working out the spans, what it means for two to overlap, and the warning.
 - **`--bins` has a row for each examined bin,** with that bin's counts and its chance at the margin.
   *Only tested:* a row's edges and region, writing it as CSV, and all of the report and its warnings.
