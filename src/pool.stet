@@ -102,7 +102,6 @@ fn tracks_of_setup(
 
   var tracks = List.filled(bin_count, 0)
   for place, run in runs {
-    invariant tracks.size == bin_count
     invariant every bin in 0..bin_count {
       tracks[bin] == kept_tracks_of(setup, runs, tally, faults, bin, place)
     }
