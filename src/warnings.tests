@@ -1,4 +1,3 @@
-import arrays
 import random
 import ./fixtures { run_of }
 import ./findings { Criteria }
@@ -60,7 +59,7 @@ fn rolled(first: Int, other: Int) -> Text {
 
 // Written out as east, north and up, where the code applies one turn after another.
 fn Turned.x_axis(self) -> [F64; 3] {
-  [a, t, r] = arrays.map([@azimuth, @tilt, @roll], degrees => F64(degrees).to_radians())
+  (a, t, r) = (F64(@azimuth).to_radians(), F64(@tilt).to_radians(), F64(@roll).to_radians())
   [
     r.cos() * a.cos() - r.sin() * t.cos() * a.sin(),
     -r.cos() * a.sin() - r.sin() * t.cos() * a.cos(),
