@@ -8,13 +8,17 @@ None.
 2. Time when a detector was off never adds to expected counts.
 3. A rejected run adds nothing to the map, neither its tracks nor its working time.
 4. A region is called a candidate only after allowing for the number of directions examined, so a
-   solid pyramid gives a candidate no more often than the false alarm rate that was asked for.
+   solid pyramid gives a candidate no more often than the false alarm rate that was asked for. With
+   `--broad`, a patch allows for the squares examined, and the two searches together keep to that rate.
 5. The two halves share no track and no working time, and together they are all of the kept data.
    All of a setup's early half comes before its late half.
 6. Tracks from one direction land in one bin, however their detectors were turned.
-7. A region is never a candidate when it rests on one setup and the others contradict it. One that
-   the other setups also show, or have too little data to dispute, keeps its verdict.
+7. A region or a patch is never a candidate when it rests on one setup and the others contradict it.
+   One that the other setups also show, or have too little data to dispute, keeps its verdict.
 8. The warnings about rolls and files change no count and no verdict.
+9. Rates that are too low by one factor over a setup's whole view make a patch a candidate no more
+   often than the false alarm rate.
+10. No bin is in two patches, or in both a patch and a region that's `CANDIDATE` or `unconfirmed`.
 
 ## Other rules that a user would notice
 - Every track needs a time, so emulsion films, which record none, can't be analyzed.
@@ -35,7 +39,8 @@ None.
   of a degree first. A run's periods may come in any order and may touch, but can't overlap.
 - Bins' edges are rounded in the same way, so bins of a third of a degree differ in size and are refused.
 - A rate of 0 means that the setup doesn't see the bin. Any other is from 1e-100 to 1e100.
-- The rates are used as given, and are never scaled to fit the data.
+- Regions and all printed counts use the rates as given. Only squares use raised ones, and a setup's
+  are raised by the same fraction in both halves. No rate is ever lowered to fit the data.
 - A direction is examined if a kept run has a rate for it.
 - A run with no tracks in view is rejected if at least 15 were expected. Otherwise it's compared with
   its setup's other runs, like any run.
@@ -49,10 +54,16 @@ None.
 - A setup's halves are cut at one instant, where one of its runs began or was half done. It's the one
   that divides the kept time most evenly, and the earlier in a tie.
 - A region that fails in the halves isn't a candidate. There are just two, and never quarters.
-- Only a region that would otherwise be a candidate gets the warning that the setups disagree. It
-  names the first such setup in the order of SETUPS. The region keeps its rank, its chances and its
-  row under HALVES.
+- Only a region or a patch that would otherwise be a candidate gets the warning that the setups
+  disagree. It names the first such setup in the order of SETUPS. The region or patch keeps its rank,
+  its chances and its row of halves.
 - Regions that tie are ranked by their first bins, from south to north and then from west to east.
+- A square's side is measured on the grid, across any bins that weren't examined. Its center may be a
+  bin that it doesn't hold. Squares that meet only in bins that neither holds can both be patches.
+- Of squares that tie, the smaller side goes first, and then centers go from south to north and from
+  west to east. A square's raised count is rounded to about ten digits, so that equal sums tie.
+- `--others` applies to the regions and to the patches separately. If no patch is listed, the report
+  has neither of their tables.
 - The report warns if a setup's whole view is five standard deviations further from its rates than
   the margin plus 1%, or if a kept run's axis is more than a bin from that of its setup's first. At
   exactly a bin, rounding decides.
@@ -64,5 +75,6 @@ None.
   spans overlap if each begins strictly before the other ends. A run is warned of once, with the first
   file on the command line that overlaps an earlier one, after the first such earlier one, both named
   as they were given.
-- Each setup's warnings come first, then the runs' in the order of RUNS, and then the regions' by rank.
-- `--bins` prints 0 and never -0.
+- Each setup's warnings come first, then the runs' in the order of RUNS, then the regions' by rank,
+  and then the patches' by rank.
+- `--bins` prints 0 and never -0. It has the `patch` column just with `--broad`, even if it's empty.
