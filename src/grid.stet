@@ -7,6 +7,10 @@ pub data Span { from: Angle, to: Angle } where from < to
 // A bin's place. Columns count toward the east, and rows toward the north.
 pub data Cell { column: Int, row: Int }
 
+pub fn Cell.plus(self, offset: Cell) -> Cell {
+  Cell { column: @column + offset.column, row: @row + offset.row }
+}
+
 // The four bins that share an edge with this one.
 pub fn Cell.neighbors(self) -> [Cell; 4] {
   [

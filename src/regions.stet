@@ -119,11 +119,11 @@ pub fn join(bins: [Bin], margin: F64) -> List<Region> {
   regions
 }
 
-spec fn is_among(bin: Bin, bins: [Bin]) -> Bool {
+pub spec fn is_among(bin: Bin, bins: [Bin]) -> Bool {
   any other in bins { identical(other, bin) }
 }
 
-spec fn times_in(regions: [Region], cell: Cell) -> Int {
+pub spec fn times_in(regions: [Region], cell: Cell) -> Int {
   regions.sum(region => region.bins.count(bin => bin.cell == cell))
 }
 
