@@ -3,12 +3,19 @@
 import ./chance
 import ./pool { Bin, Count }
 import ./regions { Region }
+import ./squares { Side }
 
-// Each of these is a fraction, so 0.05 is 5%.
+// Each of the floats is a fraction, so 0.05 is 5%.
 pub data Criteria {
-  false_alarm: F64,  // How often a solid pyramid may give a candidate.
-  margin: F64,       // How far the expected rates may be too low.
-  tolerance: F64,    // How much a rate may really vary with time.
+  false_alarm: F64,     // How often a solid pyramid may give a candidate.
+  margin: F64,          // How far the expected rates may be too low.
+  tolerance: F64,       // How much a rate may really vary with time.
+  broad: Side? = none,  // The widest square, if patches are searched for too.
+}
+
+// If there are two searches, they share the false alarm rate, so each chance anywhere is doubled.
+pub fn Criteria.ln_searches(self) -> F64 {
+  if @broad is none { 0.0 } else { (2.0).ln() }
 }
 
 pub table Halves | label: Str {
@@ -35,7 +42,7 @@ pub data Finding {
 // Returns every region of the examined bins, with the least likely first.
 pub fn ranked(examined: [Bin], criteria: Criteria) -> List<Finding> {
   // A candidate's chance is within the limit even when it's multiplied by the number of directions
-  // examined, and by the allowance for its shape.
+  // examined, by the allowance for its shape, and by the number of searches.
   claim every finding in result {
     (finding.verdict == :candidate)
       == (finding.halves == :agree
@@ -43,6 +50,7 @@ pub fn ranked(examined: [Bin], criteria: Criteria) -> List<Finding> {
         and finding.ln_chance_here
             + F64(examined.size).ln()
             + ln_shape_allowance(finding.region.bins.size)
+            + criteria.ln_searches()
           <= criteria.false_alarm.ln())
   }
 
@@ -53,7 +61,8 @@ pub fn ranked(examined: [Bin], criteria: Criteria) -> List<Finding> {
         finding.ln_chance_anywhere,
         finding.ln_chance_here
           + F64(examined.size).ln()
-          + ln_shape_allowance(finding.region.bins.size),
+          + ln_shape_allowance(finding.region.bins.size)
+          + criteria.ln_searches(),
       )
       and finding.halves == compare_halves(finding.region.early(), finding.region.late(), criteria)
   }
@@ -94,7 +103,10 @@ pub fn ranked(examined: [Bin], criteria: Criteria) -> List<Finding> {
 // its chance by both counts bounds the chance of one as strong anywhere (Bonferroni's bound).
 fn judge(region: Region, directions: Size, criteria: Criteria) -> Finding {
   ln_chance_here = region.ln_chance_here(criteria.margin)
-  ln_chance_anywhere = ln_chance_here + F64(directions).ln() + ln_shape_allowance(region.bins.size)
+  ln_chance_anywhere = ln_chance_here
+    + F64(directions).ln()
+    + ln_shape_allowance(region.bins.size)
+    + criteria.ln_searches()
   halves = compare_halves(region.early(), region.late(), criteria)
   is_significant = ln_chance_anywhere <= criteria.false_alarm.ln()
   lone_setup = if is_significant and halves == :agree {

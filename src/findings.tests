@@ -29,6 +29,16 @@ test "the same excess is a candidate among 10 directions, and not among 10,000" 
   expect outcomes(10_000, [(133, 133)]) == [(:insignificant, :agree)]
 }
 
+test "with a search for patches too, a region's chance anywhere is doubled before its verdict" {
+  bins = row_of(10, [(133, 133)])
+  alone = ranked(bins, usual)[0]
+  criteria = Criteria { ..usual, false_alarm: 1.5 * alone.ln_chance_anywhere.exp() }
+  shared = ranked(bins, Criteria { ..criteria, broad: each(3, 51) })[0]
+  expect shared.ln_chance_here == alone.ln_chance_here
+  expect (shared.ln_chance_anywhere - alone.ln_chance_anywhere).exp().is_near(2.0, 1e-9)
+  expect (ranked(bins, criteria)[0].verdict, shared.verdict) == (:candidate, :insignificant)
+}
+
 test "an excess that comes and goes isn't a candidate, however strong" {
   expect outcomes(10, [each((900, 100), (100, 900))]) == [(:unconfirmed, :one_weak)]
   expect outcomes(10, [each((900, 140), (140, 900))]) == [(:unconfirmed, :differ)]
