@@ -30,6 +30,7 @@ pub table Verdict | label: Str {
   insignificant   | "may be chance"
 }
 
+// A region or a patch, with its verdict.
 pub data Finding {
   region: Region,
   ln_chance_here: F64,
@@ -119,7 +120,7 @@ fn judge(region: Region, directions: Size, criteria: Criteria) -> Finding {
   Finding { region, ln_chance_here, ln_chance_anywhere, halves, lone_setup, verdict }
 }
 
-table verdict_for(is_significant: Bool, halves: Halves, lone_setup: Size?) -> Verdict {
+pub table verdict_for(is_significant: Bool, halves: Halves, lone_setup: Size?) -> Verdict {
   true  | :agree | none => :candidate
   true  | _      | _    => :unconfirmed
   false | _      | _    => :insignificant
@@ -146,7 +147,7 @@ fn ln_shape_allowance(size: Size) -> F64 {
 const unequal_sigmas = 3.0
 
 // A chamber is there all the time, so it should be an excess in each half, and about as large.
-fn compare_halves(early: Count, late: Count, criteria: Criteria) -> Halves {
+pub fn compare_halves(early: Count, late: Count, criteria: Criteria) -> Halves {
   claim (result != :one_weak)
     == (regions.is_excess(early, criteria.margin) and regions.is_excess(late, criteria.margin))
 
@@ -164,7 +165,7 @@ fn compare_halves(early: Count, late: Count, criteria: Criteria) -> Halves {
 }
 
 // A fault that lasts through a setup's time is in both halves, but isn't in the other setups.
-fn first_contradicted(setups: [Count], criteria: Criteria) -> Size? {
+pub fn first_contradicted(setups: [Count], criteria: Criteria) -> Size? {
   // The others contradict the setup that's returned, and none before it.
   claim if result is some(found) {
     found < setups.size and is_contradicted(setups[found], all_but(found, setups), criteria)

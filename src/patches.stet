@@ -1,0 +1,119 @@
+// The search for broad, faint chambers, whose bins needn't be excesses alone. Its patches are
+// judged as regions are, but on raised counts.
+import ./findings { Criteria, Finding, compare_halves, first_contradicted }
+import ./grid { Cell }
+import ./pool { Bin }
+import ./raises { Raise }
+import ./regions { Region }
+import ./squares { Side }
+
+// Returns every patch, with the least likely first. `found` is the regions of the same bins.
+pub fn ranked(
+  examined: [Bin],
+  found: [Finding],
+  raised_by: [Raise],
+  widest: Side,
+  criteria: Criteria,
+) -> List<Finding> {
+  // A patch is made of examined bins, with their counts unraised.
+  claim every patch in result {
+    every bin in patch.region.bins { regions.is_among(bin, examined) }
+  }
+
+  claim keep_apart(result, found)
+
+  // Its chances and its halves come from its own bins, raised, and with no further margin.
+  claim every patch in result {
+    identical(patch.ln_chance_here, squares.ln_chance_of(raised(patch.region, raised_by).whole()))
+      and identical(
+        patch.ln_chance_anywhere,
+        patch.ln_chance_here + F64(squares.examined_count(examined.size, widest)).ln() + (2.0).ln(),
+      )
+      and patch.halves
+        == compare_halves(
+          raised(patch.region, raised_by).early(),
+          raised(patch.region, raised_by).late(),
+          Criteria { ..criteria, margin: 0.0 },
+        )
+  }
+
+  // It's a candidate just when it's significant, its halves agree, and no setup is contradicted.
+  claim every patch in result {
+    (patch.verdict != :insignificant) == (patch.ln_chance_anywhere <= criteria.false_alarm.ln())
+      and (patch.verdict == :candidate)
+        == (patch.verdict != :insignificant
+          and patch.halves == :agree
+          and first_contradicted(raised(patch.region, raised_by).setups(), Criteria {
+            ..criteria,
+            margin: 0.0,
+            tolerance: 0.0,
+          }) is none)
+  }
+
+  // A setup is named just when it's all that keeps a patch from being a candidate.
+  claim every patch in result {
+    patch.lone_setup
+      == if patch.verdict == :unconfirmed and patch.halves == :agree {
+        first_contradicted(raised(patch.region, raised_by).setups(), Criteria {
+          ..criteria,
+          margin: 0.0,
+          tolerance: 0.0,
+        })
+      } else {
+        none
+      }
+  }
+
+  square_count = squares.examined_count(examined.size, widest)
+  squares.pick(examined, significant_cells(found), raised_by, widest)
+    .map(patch => judge(patch, raised_by, square_count, criteria))
+}
+
+// No bin is in two patches, or in both a patch and a region that's a candidate or unconfirmed.
+pub spec fn keep_apart(patches: [Finding], found: [Finding]) -> Bool {
+  (every cell: Cell { times_held(patches, cell) <= 1 }) and every finding in found {
+    finding.verdict == :insignificant
+      or every bin in finding.region.bins { times_held(patches, bin.cell) == 0 }
+  }
+}
+
+spec fn times_held(patches: [Finding], cell: Cell) -> Int {
+  regions.times_in(patches.map(patch => patch.region), cell)
+}
+
+fn significant_cells(found: [Finding]) -> Set<Cell> {
+  claim every finding in found {
+    finding.verdict == :insignificant or every bin in finding.region.bins { result.has(bin.cell) }
+  }
+
+  var cells = Set<Cell>()
+  for finding in found {
+    if finding.verdict == :insignificant { continue }
+    for bin in finding.region.bins { cells.add(bin.cell) }
+  }
+
+  cells
+}
+
+fn raised(patch: Region, raised_by: [Raise]) -> Region {
+  Region { bins: patch.bins.map(bin => raises.apply(raised_by, bin)) }
+}
+
+fn judge(patch: Region, raised_by: [Raise], square_count: Int, criteria: Criteria) -> Finding {
+  counts = raised(patch, raised_by)
+  ln_chance_here = squares.ln_chance_of(counts.whole())
+  ln_chance_anywhere = ln_chance_here + F64(square_count).ln() + (2.0).ln()
+  is_significant = ln_chance_anywhere <= criteria.false_alarm.ln()
+
+  // The margin is already in the counts. Between setups, the tolerance could hide all of the
+  // excess.
+  halves = compare_halves(counts.early(), counts.late(), Criteria { ..criteria, margin: 0.0 })
+  lone_setup = if is_significant and halves == :agree {
+    first_contradicted(counts.setups(), Criteria { ..criteria, margin: 0.0, tolerance: 0.0 })
+  } else {
+    none
+  }
+
+  verdict = findings.verdict_for(is_significant, halves, lone_setup)
+  Finding { region: patch, ln_chance_here, ln_chance_anywhere, halves, lone_setup, verdict }
+}
