@@ -1,7 +1,9 @@
-// Takes a survey from its counted tracks to its ranked regions.
+// Takes a survey from its counted tracks to its ranked regions and patches.
 import ./findings { Criteria, Finding }
 import ./overlaps { Overlap }
+import ./patches
 import ./pool { Bin, Count, Pool }
+import ./raises { Raise }
 import ./runs { Run }
 import ./stability { Fault }
 import ./tally { Tally }
@@ -18,6 +20,7 @@ pub type Analysis {
   pub readonly pool: Pool,
   pub readonly examined: List<Bin>,
   pub readonly findings: List<Finding>,
+  pub readonly patches: List<Finding>,
 }
   // Every track that was read is in an examined bin, or under a rejection reason.
   claim @tally.tracks_read
@@ -27,6 +30,8 @@ pub type Analysis {
   claim @pool.has_just_kept(@survey.rates, @survey.runs, @tally, @faults)
   claim @pool.divides_kept_by_setup(@survey.rates, @survey.runs, @tally, @faults)
   claim @pool.is_mapped_by(@examined, @survey.rates)
+
+  claim patches.keep_apart(@patches, @findings)
 
 pub fn of(
   take survey: Survey,
@@ -43,22 +48,72 @@ pub fn of(
   // The regions are found among all of the examined bins.
   claim identical(result.findings, findings.ranked(result.examined, criteria))
 
+  // So are the patches, if they're asked for, with each setup raised for its own whole view.
+  claim if criteria.broad is some(widest) {
+    identical(
+      result.patches,
+      patches.ranked(
+        result.examined,
+        result.findings,
+        raises_of(survey, tally, result.faults, result.pool, criteria.margin),
+        widest,
+        criteria,
+      ),
+    )
+  } else {
+    result.patches.is_empty()
+  }
+
   faults = stability.faults(survey, tally, criteria.tolerance)
   pooled = pool.of(survey.rates, survey.runs, survey.parts, tally, faults)
   examined = pooled.examined(survey.rates)
   ranked = findings.ranked(examined, criteria)
-  Analysis { survey, tally, overlaps, criteria, faults, pool: pooled, examined, findings: ranked }
+  broad = if criteria.broad is some(widest) {
+    raised_by = raises_of(survey, tally, faults, pooled, criteria.margin)
+    patches.ranked(examined, ranked, raised_by, widest, criteria)
+  } else {
+    List<Finding>()
+  }
+
+  Analysis {
+    survey,
+    tally,
+    overlaps,
+    criteria,
+    faults,
+    pool: pooled,
+    examined,
+    findings: ranked,
+    patches: broad,
+  }
+}
+
+fn raises_of(
+  survey: Survey,
+  tally: Tally,
+  faults: [Fault?],
+  pooled: Pool,
+  margin: F64,
+) -> List<Raise> {
+  List.filled_by(survey.rates.setups.size, setup => {
+    view = view_of(setup, survey, tally, faults, pooled)
+    raises.of(view, pooled.early.worked[setup], pooled.late.worked[setup], margin)
+  })
 }
 
 // A setup's kept tracks, over all of its bins.
 pub fn Analysis.whole_view(self, setup: Size) -> Count {
+  view_of(setup, @survey, @tally, @faults, @pool)
+}
+
+fn view_of(setup: Size, survey: Survey, tally: Tally, faults: [Fault?], pooled: Pool) -> Count {
   var observed = 0
-  for place, run in @survey.runs {
-    if run.setup == setup and @faults[place] is none { observed += @tally.runs[place].slices.sum() }
+  for place, run in survey.runs {
+    if run.setup == setup and faults[place] is none { observed += tally.runs[place].slices.sum() }
   }
 
-  worked = hours(@pool.early.worked[setup] + @pool.late.worked[setup])
-  Count { observed, expected: @survey.rates.setups[setup].per_hour.sum() * worked }
+  worked = hours(pooled.early.worked[setup] + pooled.late.worked[setup])
+  Count { observed, expected: survey.rates.setups[setup].per_hour.sum() * worked }
 }
 
 pub fn Analysis.kept_runs(self, setup: Size) -> List<Run> {

@@ -1,5 +1,6 @@
 import random
 import ./fixtures { add_tracks, run_of }
+import ./chance
 import ./rates
 import ./tally { Sighting }
 import ./warnings
@@ -134,4 +135,43 @@ test "a candidate is lost, with a warning, just when the other setups contradict
   }
 
   expect upheld > 0 and contradicted > 0
+}
+
+// What a setup's kept runs expect in a bin, once that's raised.
+fn Drawn.raised(self, setup: Int, bin: Int, faults: [Fault?], margin: F64) -> F64 {
+  var observed = 0, kept = 0
+  for place, run in @runs {
+    if run.setup != setup or faults[place] is not none { continue }
+    observed += run.tracks.sum(((first, second)) => first + second)
+    kept += 1
+  }
+
+  expected = F64(2 * kept * @per_hour[setup][bin])
+  if expected == 0.0 { return 0.0 }
+  expected * max(1.0 + margin, F64(observed) / F64(2 * kept * @per_hour[setup].sum()))
+}
+
+test "a patch is judged with each setup raised for its own kept runs" (seed: u64) {
+  set_time_limit(120s)
+  var rng = random.new(seed), judged = 0
+  for _ in 0..200 {  // About one survey in nine has a patch.
+    drawn = draw(edit rng)
+    margin = pick(edit rng, [0.0, 0.2])
+    analysis = drawn.analyze(Criteria { false_alarm: 1e-30, margin, tolerance: 0.05, broad: 3 })
+    for patch in analysis.patches {
+      var expected = 0.0
+      for bin, column in columns {
+        if not patch.region.bins.any(member => member.cell.column == column) { continue }
+        for setup in 0..drawn.per_hour.size {
+          expected += drawn.raised(setup, bin, analysis.faults, margin)
+        }
+      }
+
+      observed = drawn.count(patch, analysis.faults, _ => true).0
+      expect patch.ln_chance_here.is_near(chance.ln_at_least(observed, expected), 1e-6)
+      judged += 1
+    }
+  }
+
+  expect judged > 0
 }
