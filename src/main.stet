@@ -11,6 +11,7 @@ import ./rates
 import ./report
 import ./runs
 import ./sheet { BadInput }
+import ./squares { Side }
 import ./tally { Tally }
 import ./tracks { Survey, TrackFile }
 import ./warnings
@@ -25,7 +26,8 @@ data Options {
   false_alarm: Probability = 0.001,  // how often a solid pyramid may give a candidate
   margin: Percent = 0.0,  // how far the expected rates may be too low
   tolerance: Percent = 5.0,  // how much a steady run's rate may vary
-  others: Size = 5,  // how many regions to list that may be chance
+  broad: Side?,  // also search squares of up to N by N bins, for broad, faint chambers
+  others: Size = 5,  // how many regions, and how many patches, to list that may be chance
   bins: Bool,  // print every bin as CSV, in place of the report
 }
 
@@ -38,10 +40,16 @@ Options is cli.Cli {
   false_alarm as "--false-alarm P"
   margin as "--margin PERCENT"
   tolerance as "--tolerance PERCENT"
+  broad as "--broad N"
 }
 
 fn Options.criteria(self) -> Criteria {
-  Criteria { false_alarm: @false_alarm, margin: @margin / 100.0, tolerance: @tolerance / 100.0 }
+  Criteria {
+    false_alarm: @false_alarm,
+    margin: @margin / 100.0,
+    tolerance: @tolerance / 100.0,
+    broad: @broad,
+  }
 }
 
 // An input that can't be used, with the message for the user.

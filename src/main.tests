@@ -781,3 +781,139 @@ test "no cell of the bins is -0, whatever the counts" (per_hour: PerHour, count:
     expect rows.filter(row => row.split(',').has("-0")) == []
   })
 }
+
+// A setup's tracks in a rectangle of bins, in each of its two hours. The edges are in degrees, and
+// the bins are 2 by 2. Where blocks overlap, the later one counts.
+data Block { setup: Str = "a", east: (Int, Int), north: (Int, Int), tracks: (Int, Int)? }
+
+// Each setup has one run, and they work one after another. A block with no count has no rates.
+fn write_blocks(per_hour: Int, blocks: [Block]) {
+  var setups = List<Text>(), bins = Map<(Text, Int, Int), (Int, Int)?>()
+  for block in blocks {
+    _ = setups.push_unique(block.setup)
+    for north in block.north.0..block.north.1 by 2 {
+      for east in block.east.0..block.east.1 by 2 {
+        bins[(copy block.setup, east, north)] = block.tracks
+      }
+    }
+  }
+
+  var solid: Text = rates_header, rows: Text = tracks_header
+  for (setup, east, north), tracks in bins {
+    (early, late) = tracks else continue
+    start = 2 * (setups.find(setup) else panic("each block's setup is listed"))
+    solid += "{setup},{east},{east + 2},{north},{north + 2},{per_hour}\n"
+    rows += hour_of("{setup}1", start, early, "{east + 1},{north + 1}")
+    rows += hour_of("{setup}1", start + 1, late, "{east + 1},{north + 1}")
+  }
+
+  write_file("rates", solid)
+  write_file("tracks", rows)
+  write_file("runs", runs_header + setups.map(setup => "{setup}1,{setup},0,0,0\n").join(""))
+  names = setups.map(setup => "{setup}1")
+  write_working(List.filled_by(names.size, at => (names[at][..], 2 * at, 2 * at + 2)))
+}
+
+const broad_chamber_report: [u8] = embed "../test/golden/broad_chamber.txt"
+const two_raises_report: [u8] = embed "../test/golden/two_raises.txt"
+const region_and_patch_report: [u8] = embed "../test/golden/region_and_patch.txt"
+const doubled_region_report: [u8] = embed "../test/golden/doubled_region.txt"
+const passing_patch_report: [u8] = embed "../test/golden/passing_patch.txt"
+
+test "a chamber with no bin that's an excess is found just with --broad" with scenarios {
+  with_tool(() => {
+    write_blocks(2, [
+      Block { east: (-10, 10), north: (-10, 10), tracks: (2, 2) },
+      Block { east: (-6, 4), north: (-4, 6), tracks: (4, 4) },
+    ])
+    expect run_command("{inputs} tracks --broad 7") == printed(broad_chamber_report)
+    expect run_command("{inputs} tracks").stdout
+      .starts_with("0 candidates among 100 directions examined.")
+  })
+}
+
+test "a setup whose whole view is high gives no patch, and doesn't hide another's" with scenarios {
+  with_tool(() => {
+    write_blocks(5, [
+      Block { east: (0, 10), north: (0, 6), tracks: (8, 8) },
+      Block { setup: "b", east: (10, 18), north: (0, 6), tracks: (4, 4) },
+      Block { setup: "b", east: (18, 24), north: (0, 6), tracks: (8, 9) },
+    ])
+    expect run_command("{inputs} tracks --broad 3 --false-alarm 0.01 --margin 4")
+      == printed(two_raises_report)
+  })
+}
+
+test "a patch goes around an unconfirmed region and a bin that wasn't examined" with scenarios {
+  with_tool(() => {
+    write_blocks(5, [
+      Block { east: (0, 18), north: (0, 14), tracks: (5, 4) },
+      Block { east: (0, 8), north: (0, 6), tracks: (8, 8) },
+      Block { east: (2, 4), north: (2, 4), tracks: (6, 34) },
+      Block { east: (4, 6), north: (0, 2), tracks: none },
+    ])
+    expect run_command("{inputs} tracks --broad 5") == printed(region_and_patch_report)
+  })
+}
+
+test "a region that fails once its chance is doubled may be in a patch" with scenarios {
+  with_tool(() => {
+    write_blocks(5, [
+      Block { east: (0, 8), north: (0, 8), tracks: (5, 4) },
+      Block { east: (0, 2), north: (0, 2), tracks: (7, 6) },
+      Block { east: (2, 4), north: (2, 4), tracks: (13, 14) },
+      Block { east: (4, 6), north: (2, 4), tracks: (7, 7) },
+    ])
+    command = "{inputs} tracks --false-alarm 0.0003"
+    expect run_command("{command} --broad 3") == printed(doubled_region_report)
+    expect run_command(command).stdout.starts_with("1 candidate")
+    expect not run_command("{command} --broad 3 --others 0").stdout.contains("PATCH")
+  })
+}
+
+test "a patch that's in one half is unconfirmed, and is listed with no others" with scenarios {
+  with_tool(() => {
+    write_blocks(5, [
+      Block { east: (0, 20), north: (0, 10), tracks: (4, 4) },
+      Block { east: (0, 6), north: (2, 8), tracks: (4, 12) },
+      Block { east: (14, 20), north: (0, 6), tracks: (7, 7) },
+    ])
+    expect run_command("{inputs} tracks --broad 3 --others 0") == printed(passing_patch_report)
+    expect run_command("{inputs} tracks --broad 3 --others 1").stdout.contains("PATCHES, 2 of 2\n")
+  })
+}
+
+// The halves have 5 hours and 3. With the margin, the western bin expects 100 tracks and 60.
+test "halves of unequal length are each raised for their own time" with scenarios {
+  with_tool(() => {
+    write_file("rates", rates_header + "a,0,10,0,10,10\na,50,60,0,10,100\n")
+    write_file("runs", runs_header + "r1,a,0,0,0\nr2,a,0,0,0\n")
+    write_working([("r1", 0, 2), ("r2", 2, 8)])
+    (early, late, halves) =
+      each((121, 77, "in both"), (120, 77, "not in both"), (121, 76, "not in both"))
+    var rows = spread("r1", 0, 2, 200, "55,5") + spread("r2", 2, 8, 600, "55,5")
+    rows += spread("r1", 0, 2, 48, "5,5") + spread("r2", 2, 5, early - 48, "5,5")
+    write_file("tracks", tracks_header + rows + spread("r2", 5, 8, late, "5,5"))
+    report = run_command("{inputs} tracks --broad 3 --margin 100").stdout
+    expect report.cut_text("PATCH HALVES\n").1?.cut_text("\n\n").0.ends_with("%  {halves}") == true
+  })
+}
+
+test "--broad is odd and from 3 to 51" with scenarios {
+  with_tool(() => {
+    for bad in ["4", "1", "2", "0", "-3", "52", "53", "3.5", "wide", ""] {
+      result = run_command("{inputs} tracks --broad {bad}")
+      expect result.exit_code == 2 and result.stdout == "" and result.stderr.contains("--broad")
+    }
+
+    expect run_command("{inputs} tracks --broad 51").stdout
+      .starts_with("0 candidates among 2 directions and 50 squares examined.\n")
+  })
+}
+
+test "--broad changes nothing in the report if no direction was examined" with scenarios {
+  with_tool(() => {
+    write_file("working", "run,start,end\n")
+    expect run_command("{inputs} tracks --broad 3") == run_command("{inputs} tracks")
+  })
+}

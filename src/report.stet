@@ -3,15 +3,16 @@ import unicode
 import ./analysis { Analysis }
 import ./chance { Rate }
 import ./findings { Finding }
-import ./grid { Span }
+import ./grid { Grid, Span }
 import ./pool { Count }
 import ./sky { to_degrees }
+import ./squares
 import ./stability { Fault }
 import ./tally { Reason }
 import ./uptime { hours }
 import ./warnings
 
-// Lists every region that's significant, and up to `others` of the rest.
+// Lists every region and patch that's significant, and up to `others` more of each.
 pub fn text(analysis: Analysis, others: Size) -> Text {
   var sections: List<Text> = [summary(analysis)]
   doubts = warnings.about(analysis)
@@ -19,11 +20,16 @@ pub fn text(analysis: Analysis, others: Size) -> Text {
     sections.push(table_of("WARNINGS", doubts.map(doubt => List.filled(1, doubt)), 0, 0))
   }
 
-  significant = analysis.findings.count(finding => finding.verdict != :insignificant)
-  shown = analysis.findings.first_items(significant + others)
-  if not shown.is_empty() {
-    sections.push(regions_section(analysis, shown))
-    sections.push(halves_section(shown))
+  for (all, title, halves_title) in [
+    (analysis.findings[..], "REGIONS", "HALVES"),
+    (analysis.patches[..], "PATCHES", "PATCH HALVES"),
+  ] {
+    shown = all.first_items(all.count(finding => finding.verdict != :insignificant) + others)
+    if shown.is_empty() { continue }
+    sections.push(
+      findings_section("{title}, {shown.size} of {all.size}", shown, analysis.survey.rates.grid)
+    )
+    sections.push(halves_section(halves_title, shown))
   }
 
   sections.push(runs_section(analysis))
@@ -38,17 +44,22 @@ fn summary(analysis: Analysis) -> Text {
   }
 
   candidates = analysis.findings.count(finding => finding.verdict == :candidate)
-  directions = analysis.examined.size.with_noun("direction", "directions")
+    + analysis.patches.count(patch => patch.verdict == :candidate)
   criteria = analysis.criteria
+  var searched = analysis.examined.size.with_noun("direction", "directions")
+  if criteria.broad is some(widest) {
+    square_count = squares.examined_count(analysis.examined.size, widest)
+    searched.add(" and {square_count.with_noun("square", "squares")}")
+  }
+
   """
-    {candidates.with_noun("candidate", "candidates")} among {directions} examined.
+    {candidates.with_noun("candidate", "candidates")} among {searched} examined.
     False alarm rate {criteria.false_alarm}, margin {percent(criteria.margin)}, tolerance {percent(criteria.tolerance)}.
 
     """
 }
 
-fn regions_section(analysis: Analysis, shown: [Finding]) -> Text {
-  grid = analysis.survey.rates.grid
+fn findings_section(title: Str, shown: [Finding], grid: Grid) -> Text {
   var rows: List<List<Text>> = [
     [
       "rank", "east", "north", "bins", "observed", "expected", "excess", "p here", "p anywhere",
@@ -73,10 +84,10 @@ fn regions_section(analysis: Analysis, shown: [Finding]) -> Text {
     )
   }
 
-  table_of("REGIONS, {shown.size} of {analysis.findings.size}", rows, 0, 9)
+  table_of(title, rows, 0, 9)
 }
 
-fn halves_section(shown: [Finding]) -> Text {
+fn halves_section(title: Str, shown: [Finding]) -> Text {
   var rows: List<List<Text>> = [
     ["rank", "early", "expected", "excess", "late", "expected", "excess", "excess is"],
   ]
@@ -88,7 +99,7 @@ fn halves_section(shown: [Finding]) -> Text {
     rows.push(row)
   }
 
-  table_of("HALVES", rows, 0, 7)
+  table_of(title, rows, 0, 7)
 }
 
 fn runs_section(analysis: Analysis) -> Text {
