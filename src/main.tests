@@ -917,3 +917,39 @@ test "--broad changes nothing in the report if no direction was examined" with s
     expect run_command("{inputs} tracks --broad 3") == run_command("{inputs} tracks")
   })
 }
+
+// Only setup `a` has an excess in the southwest.
+const lone_patch = [
+  Block { east: (0, 16), north: (0, 8), tracks: (4, 4) },
+  Block { east: (0, 6), north: (0, 6), tracks: (11, 11) },
+  Block { setup: "b", east: (0, 16), north: (0, 8), tracks: (5, 5) },
+  Block { setup: "b", east: (0, 6), north: (0, 6), tracks: (3, 4) },
+]
+
+const lone_patch_report: [u8] = embed "../test/golden/lone_patch.txt"
+
+test "a patch in one setup is unconfirmed, whatever the tolerance" with scenarios {
+  with_tool(() => {
+    write_blocks(5, lone_patch)
+    expect run_command("{inputs} tracks --broad 3 --false-alarm 0.01 --tolerance 100")
+      == printed(lone_patch_report)
+  })
+}
+
+test "the patches' warnings come after the regions', in the report and with the bins"
+    with scenarios {
+  with_tool(() => {
+    write_blocks(
+      5,
+      lone_patch + [Block { setup: "b", east: (14, 16), north: (6, 8), tracks: (30, 30) }],
+    )
+    expected = [
+      "region 1 is an excess only with setup b, and the other setups disagree.",
+      "patch 1 is an excess only with setup a, and the other setups disagree.",
+    ]
+    command = "{inputs} tracks --broad 3 --false-alarm 0.01"
+    expect run_command(command).stdout.contains("\nWARNINGS\n{expected.join("\n")}\n\n")
+    expect run_command("{command} --bins").stderr
+      == expected.map(warning => "muon-survey: {warning}\n").join("")
+  })
+}

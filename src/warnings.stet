@@ -27,12 +27,14 @@ pub fn about(analysis: Analysis) -> List<Text> {
     warnings.push("run {run} has tracks from the same time in {files}. Any repeats count twice.")
   }
 
-  for place, finding in analysis.findings {
-    setup = finding.lone_setup else continue
-    name = analysis.survey.rates.setups[setup].name
-    warnings.push(
-      "region {place + 1} is an excess only with setup {name}, and the other setups disagree."
-    )
+  for (kind, found) in [("region", analysis.findings[..]), ("patch", analysis.patches[..])] {
+    for place, finding in found {
+      setup = finding.lone_setup else continue
+      name = analysis.survey.rates.setups[setup].name
+      warnings.push(
+        "{kind} {place + 1} is an excess only with setup {name}, and the other setups disagree."
+      )
+    }
   }
 
   warnings
