@@ -1,6 +1,7 @@
 // The pooled map as CSV, for plotting.
 import csv
 import ./analysis { Analysis }
+import ./findings { Finding }
 import ./grid { Cell }
 import ./pool { Count }
 import ./regions
@@ -17,13 +18,17 @@ data Row {
   late_expected: F64,
   log10_p: F64,
   region: Int?,  // The rank of the region that the bin is in.
+  patch: Int?,   // The same for a patch. This column is only there if they were searched for.
 }
 
 Row is csv.Csv
 
 pub fn text(analysis: Analysis) -> Text {
   var writer = csv.Writer.for_programs(',', line_ending: :lf)
-  writer.write_header<Row>()
+  columns =
+    csv.column_names<Row>().filter(name => name != "patch" or analysis.criteria.broad is not none)
+  writer.write_row(columns)
+  writer.use_header(columns)
   for row in rows_of(analysis) {
     writer.write_record(row) catch _ { panic("a row of finite numbers can be written") }
   }
@@ -49,11 +54,7 @@ fn rows_of(analysis: Analysis) -> List<Row> {
   claim analysis.tally.tracks_read
     == result.sum(row => row.early_observed + row.late_observed) + analysis.pool.rejections.total()
 
-  var ranks = Map<Cell, Int>()
-  for place, finding in analysis.findings {
-    for bin in finding.region.bins { ranks[bin.cell] = place + 1 }
-  }
-
+  (region_ranks, patch_ranks) = (ranks_of(analysis.findings), ranks_of(analysis.patches))
   grid = analysis.survey.rates.grid
   analysis.examined.map(bin => Row {
     east_from: to_degrees(grid.east.edge(bin.cell.column)),
@@ -65,8 +66,18 @@ fn rows_of(analysis: Analysis) -> List<Row> {
     late_observed: bin.late.observed,
     late_expected: bin.late.expected,
     log10_p: rounded_log10(regions.ln_chance_of(bin.whole(), analysis.criteria.margin)),
-    region: ranks.get(bin.cell),
+    region: region_ranks.get(bin.cell),
+    patch: patch_ranks.get(bin.cell),
   })
+}
+
+fn ranks_of(found: [Finding]) -> Map<Cell, Int> {
+  var ranks = Map<Cell, Int>()
+  for place, finding in found {
+    for bin in finding.region.bins { ranks[bin.cell] = place + 1 }
+  }
+
+  ranks
 }
 
 // A chance of nearly 1 rounds to -0, and adding 0 turns that into 0.

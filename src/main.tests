@@ -953,3 +953,28 @@ test "the patches' warnings come after the regions', in the report and with the 
       == expected.map(warning => "muon-survey: {warning}\n").join("")
   })
 }
+
+const patch_bins: [u8] = embed "../test/golden/patch_bins.txt"
+
+test "the bins have their patch's rank, listed or not" with scenarios {
+  with_tool(() => {
+    write_blocks(5, [
+      Block { east: (0, 14), north: (0, 6), tracks: (3, 4) },
+      Block { east: (0, 6), north: (0, 6), tracks: (8, 8) },
+      Block { east: (2, 4), north: (2, 4), tracks: (20, 20) },
+      Block { east: (12, 14), north: (0, 2), tracks: (9, 9) },
+    ])
+    expect run_command("{inputs} tracks --broad 3 --bins") == printed(patch_bins)
+    unlisted = "{inputs} tracks --broad 3 --false-alarm 1e-6 --others 0"
+    expect not run_command(unlisted).stdout.contains("PATCH")
+    expect run_command("{unlisted} --bins") == printed(patch_bins)
+  })
+}
+
+test "the bins have a column for patches even if there are none" with scenarios {
+  with_tool(() => {
+    plain = run_command("{inputs} tracks --bins").stdout.lines()
+    expect run_command("{inputs} tracks --bins --broad 3").stdout.lines().map(line => "{line}")
+      == ["{plain[0]},patch", "{plain[1]},", "{plain[2]},"]
+  })
+}
