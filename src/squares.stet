@@ -46,6 +46,9 @@ pub fn pick(
 
   var raised = Map<Cell, Count>(), unclaimed = Map<Cell, Size>()
   for at, bin in examined {
+    invariant points_into(unclaimed, examined)
+    invariant is_at_most_once([], [], unclaimed, left_out)
+
     if left_out.has(bin.cell) { continue }
     raised[bin.cell] = raises.apply(raised_by, bin).whole()
     unclaimed[bin.cell] = at
@@ -54,6 +57,9 @@ pub fn pick(
   offsets = outward(widest)
   var patches = List<Region>()
   for square in excesses(examined, raised, offsets, widest) {
+    invariant points_into(unclaimed, examined)
+    invariant is_at_most_once(patches, [], unclaimed, left_out)
+
     within = offsets[..square.side * square.side]
     is_dropped = within.any(offset => {
       cell = square.center.plus(offset)
@@ -63,6 +69,9 @@ pub fn pick(
     if is_dropped { continue }
     var bins = List<Bin>()
     for offset in within {
+      invariant points_into(unclaimed, examined)
+      invariant is_at_most_once(patches, bins, unclaimed, left_out)
+
       if unclaimed.swap_remove(square.center.plus(offset)) is some(at) { bins.push(examined[at]) }
     }
 
@@ -70,6 +79,26 @@ pub fn pick(
   }
 
   patches
+}
+
+spec fn points_into(places: Map<Cell, Size>, bins: [Bin]) -> Bool {
+  every cell, at in places { at < bins.size and bins[at].cell == cell }
+}
+
+// A direction is in one place at most: in a finished patch, in the one that's growing, unclaimed or
+// left out.
+spec fn is_at_most_once(
+  patches: [Region],
+  growing: [Bin],
+  unclaimed: Map<Cell, Size>,
+  left_out: Set<Cell>,
+) -> Bool {
+  every cell: Cell {
+    regions.times_in(patches, cell)
+        + growing.count(bin => bin.cell == cell)
+        + (if unclaimed.has(cell) { 1 } else { 0 })
+      <= if left_out.has(cell) { 0 } else { 1 }
+  }
 }
 
 // The places in the widest square, from its center outward, so that each smaller square is a
