@@ -5,31 +5,13 @@ import parallel
 import random
 import /src/findings { Criteria }
 import /src/grid { Cell }
-import /src/pool { Bin, Count }
+import /src/pool { Bin }
+import ./poisson { Poisson }
 
 const pyramids = 40_000
 const columns = 50
 const rows = 40
 const criteria = Criteria { false_alarm: 0.001, margin: 0.0, tolerance: 0.05 }
-
-// A Poisson distribution, tabulated in a way that shares nothing with the code's tails.
-data Poisson { mean: F64, at_most: List<F64> }
-
-fn Poisson.new(mean: F64) -> Poisson {
-  var at_most = List<F64>(), sum = 0.0, term = (-mean).exp()
-  for count in 0..512 {
-    sum += term
-    at_most.push(sum)
-    term *= mean / F64(count + 1)
-  }
-
-  Poisson { mean, at_most }
-}
-
-fn Poisson.draw(self, edit rng: random.Rng) -> Count {
-  level = rng.float()
-  Count { observed: @at_most.partition_point(chance => chance < level), expected: @mean }
-}
 
 fn raises_alarm(pyramid: Int, by_row: [Poisson]) -> Bool {
   var rng = random.stream(1, pyramid), bins = List<Bin>()

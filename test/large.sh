@@ -27,9 +27,14 @@ awk 'BEGIN {
 }'
 
 "$PROGRAM" --rates rates.csv --runs runs.csv --working working.csv tracks-*.csv > report
+
+# The margin makes up for the rates, so no region is left out and every square is full.
+"$PROGRAM" --rates rates.csv --runs runs.csv --working working.csv tracks-*.csv \
+  --broad 51 --margin 200 > broad
 rm tracks-*.csv
 
 grep -qE '^ +1 +-50 to 50 +-50 to 50 +10000 +5,040,000 +1680000.0 ' report
 grep -q '^setup a is above its rates as a whole' report
 grep -qE '^in a direction bin +5,040,000$' report
 grep -qE '^total read +5,040,000$' report
+grep -q '^0 candidates among 10,000 directions and 250,000 squares examined.$' broad

@@ -1,0 +1,22 @@
+// Draws counts of tracks, for the scripts that simulate surveys.
+import random
+import /src/pool { Count }
+
+// A Poisson distribution, tabulated in a way that shares nothing with the code's tails.
+pub data Poisson { mean: F64, at_most: List<F64> }
+
+pub fn Poisson.new(mean: F64) -> Poisson {
+  var at_most = List<F64>(), sum = 0.0, term = (-mean).exp()
+  for count in 0..512 {
+    sum += term
+    at_most.push(sum)
+    term *= mean / F64(count + 1)
+  }
+
+  Poisson { mean, at_most }
+}
+
+pub fn Poisson.draw(self, edit rng: random.Rng) -> Count {
+  level = rng.float()
+  Count { observed: @at_most.partition_point(chance => chance < level), expected: @mean }
+}
