@@ -55,11 +55,11 @@ test "in a tie, the smaller side goes first, and then the south, and then the we
   expect picked(["    #", "     ", "#   #"], 3) == ["    1", "     ", "2   3"]
 }
 
-// Added up from the west, one of these rows expects 0.6 tracks and the other 0.6000000000000001.
+// Added up from the center, one of these rows expects 0.6 tracks and the other 0.6000000000000001.
 test "the order of adding up doesn't decide a tie" {
   (south, north) = each(([0.1, 0.2, 0.3], [0.3, 0.2, 0.1]), ([0.3, 0.2, 0.1], [0.1, 0.2, 0.3]))
-  bins = List.filled_by(3, at => bin_with(at, 0, 50, south[at]))
-    + List.filled_by(3, at => bin_with(at, 9, 50, north[at]))
+  bins = List.filled_by(3, at => bin_with(at, 0, 2, south[at]))
+    + List.filled_by(3, at => bin_with(at, 9, 2, north[at]))
   expect pick(bins, Set(), unraised, 3).map(patch => patch.bins[0].cell.row) == [0, 9]
 }
 
