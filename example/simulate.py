@@ -1,7 +1,8 @@
-"""Writes a made-up survey of three months: python3 simulate.py FOLDER [--solid]
+"""Writes a made-up survey of three months: python3 simulate.py FOLDER [--solid | --faint]
 
-Unless it's --solid, the pyramid has a chamber 8 to 14 degrees east and 4 to 8 degrees north.
-Either way, the detectors misbehave. One run loses half its tracks for three days, another has a
+Unless it's --solid, the pyramid has a chamber 8 to 14 degrees east and 4 to 8 degrees north. With
+--faint, that's a broad one of +4% instead, 0 to 18 degrees east and from 8 south to 10 north.
+In any case, the detectors misbehave. One run loses half its tracks for three days, another has a
 noisy direction for a while, and a few tracks are logged while a detector is off.
 """
 import itertools
@@ -55,12 +56,14 @@ def arrival_days(start, end, per_hour):
         yield day
 
 
-def track_rows(is_solid):
+def track_rows(is_solid, is_faint):
     for name, setup, roll, periods in RUNS:
         rates = solid_rates(setup)
         for east, north in rates:
-            if not is_solid and 8 <= east < 14 and 4 <= north < 8:
+            if not is_solid and not is_faint and 8 <= east < 14 and 4 <= north < 8:
                 rates[east, north] *= 1.25
+            if is_faint and 0 <= east < 18 and -8 <= north < 10:
+                rates[east, north] *= 1.04
         corners, totals = list(rates), list(itertools.accumulate(rates.values()))
         for start, end in periods:
             for day in arrival_days(start, end + 0.01, totals[-1]):
@@ -91,7 +94,8 @@ def main():
     write(folder / "working.csv", "run,start,end", [
         f"{name},{timestamp(start)},{timestamp(end)}"
         for name, _, _, periods in RUNS for start, end in periods])
-    write(folder / "tracks.csv", "run,time,x_angle,y_angle", track_rows("--solid" in sys.argv))
+    write(folder / "tracks.csv", "run,time,x_angle,y_angle",
+          track_rows("--solid" in sys.argv, "--faint" in sys.argv))
 
 
 main()

@@ -1,10 +1,13 @@
 #!/bin/sh
-# Analyzes the made-up survey of README.md, with its chamber and without.
+# Analyzes the made-up survey of README.md, with its chamber, without it, and with a faint one.
 set -eu
 simulate="$(dirname "$0")/../example/simulate.py"
 
 analyze() {
-  "$PROGRAM" --rates "$1/rates.csv" --runs "$1/runs.csv" --working "$1/working.csv" "$1/tracks.csv"
+  folder=$1
+  shift
+  "$PROGRAM" --rates "$folder/rates.csv" --runs "$folder/runs.csv" --working "$folder/working.csv" \
+    "$folder/tracks.csv" "$@"
 }
 
 expect_line() {
@@ -19,6 +22,15 @@ expect_line hollow.txt '^ +1 +8 to 14 +4 to 8 +6 .* CANDIDATE$'
 python3 "$simulate" solid --solid
 analyze solid > solid.txt
 expect_line solid.txt '^0 candidates among 692 directions'
+analyze solid --broad 11 > solid-broad.txt
+expect_line solid-broad.txt '^0 candidates among 692 directions and 3,460 squares'
+
+python3 "$simulate" faint --faint
+analyze faint > faint.txt
+expect_line faint.txt '^0 candidates among 692 directions'
+analyze faint --broad 11 > faint-broad.txt
+expect_line faint-broad.txt '^1 candidate among 692 directions and 3,460 squares'
+expect_line faint-broad.txt '^ +1 +0 to 18 +-8 to 10 +81 .* CANDIDATE$'
 
 for survey in hollow solid; do
   expect_line $survey.txt ' -12 to -10 +-8 to -6 +1 .* unconfirmed$'
