@@ -3,7 +3,7 @@
 `muon-survey` pools months of detector runs by viewing direction, and ranks the patches where more
 muons crossed a pyramid than solid stone would allow. It rejects unstable runs, joins neighboring
 excesses into regions, and checks each region in the early and the late half of the data and
-between the setups.
+between the setups. With `--broad`, it also searches for broad, faint chambers.
 
 ## Try it
 
@@ -24,13 +24,33 @@ report begins like this, and goes on to the halves, each run and setup, and the 
        2  -12 to -10  -8 to -6     1       403     213.0  +89.2%  3.4e-31     4.7e-28  unconfirmed
        3  -22 to -20   -2 to 0     1       179     145.6  +23.0%   4.1e-3           1  may be chance
 
+A broad, faint chamber is missed that way, since few of its bins are excesses alone. This survey has
+one, and gives no candidate without `--broad`. From the project's top:
+
+    python3 example/simulate.py tmp/faint --faint
+    cd tmp/faint
+    ../muon-survey --rates rates.csv --runs runs.csv --working working.csv tracks.csv --broad 11 --others 0
+
+The patches come after the regions.
+
+    1 candidate among 692 directions and 3,460 squares examined.
+    ...
+    PATCHES, 1 of 3
+    rank     east     north  bins  observed  expected  excess   p here  p anywhere  verdict
+       1  0 to 18  -8 to 10    81    49,049   47023.8   +4.3%  4.5e-15     3.1e-11  CANDIDATE
+
+    PATCH HALVES
+    rank   early  expected  excess    late  expected  excess  excess is
+       1  23,257   22497.5   +3.4%  25,792   24526.3   +5.2%  in both
+
 | Option | Default | Meaning |
 |-|-|-|
 | `--false-alarm P` | 0.001 | How often a solid pyramid may give a candidate |
 | `--margin PERCENT` | 0 | How far the expected rates may be too low. An excess has to clear this |
 | `--tolerance PERCENT` | 5 | How much a steady rate may vary, as it does with the weather |
-| `--others N` | 5 | How many regions to list that may be chance |
-| `--bins` | | Print every bin as CSV for plotting, in place of the report. Warnings go to standard error |
+| `--broad N` | | Also search squares of up to N by N bins. N is odd, and from 3 to 51 |
+| `--others N` | 5 | How many regions, and how many patches, to list that may be chance |
+| `--bins` | | Print every bin as CSV for plotting, in place of the report. Warnings go to standard error. With `--broad`, a last column has the rank of the bin's patch |
 
 It exits with 0 whether or not there's a candidate, with 1 if no direction could be examined, with 2
 if an input or an option can't be used, and with 3 if output was lost. It only reads the files that
@@ -84,9 +104,27 @@ A region whose `p anywhere` is within the false alarm rate is a `CANDIDATE` if i
 halves and no setup is contradicted, and is otherwise `unconfirmed`. If it fails only between the
 setups, a warning names the setup.
 
+With `--broad N`, a second search follows. The two share the false alarm rate, so each region's
+`p anywhere` is doubled before its verdict.
+
+6. **Squares.** Each examined bin is the center of a square of each side 3, 5 and so on up to N. A
+   square holds the examined bins within it, except those of regions that are `CANDIDATE` or
+   `unconfirmed`. Every square counts as examined, even if it's empty.
+7. **Raised rates.** Over many bins, rates that are a few percent low would look like a chamber. So
+   each setup's expected counts are raised by the margin or by its excess in SETUPS, whichever is
+   greater. Every chance and comparison for a square uses them, with no further margin. The tables
+   show the counts unraised.
+8. **Patches.** A square's `p here` is the Poisson chance of at least its tracks, and its `p anywhere`
+   is that times the number of squares, times 2. Of the squares whose `p here` is at most 0.02275, the
+   least likely is patch 1. Those that hold any of its bins are dropped, and so on with the rest.
+
+A patch gets its verdict and its warning as a region does, except that the setups are compared with no
+tolerance, which could hide all of so faint an excess.
+
 It reads a few million tracks a second and keeps none of them. It needs 16 bytes for each bin of each
 run, so 2,000 runs on 10,000 bins take 320 MB. Runs that take turns with a detector need more, and at
-most 16 bytes a bin for each turn. Each setup needs up to about 80 bytes a bin.
+most 16 bytes a bin for each turn. Each setup needs up to about 80 bytes a bin. On 10,000 bins with
+5 million tracks, `--broad 21` adds about half a second, and `--broad 51` up to about two.
 
 ## What it can't tell
 
@@ -109,6 +147,15 @@ the report's warnings. A solid pyramid can still give a candidate in these ways:
 
 A real chamber can be `unconfirmed` if the setups are far apart, since they see it in different
 directions, or if the others see only a part of its region where it's faint.
+
+`--broad` has limits of its own:
+
+- **One chamber may show as several patches,** or as a region and a patch. The first line counts each.
+- **Rates that are low in just part of a view** can still give a candidate. Raising them only makes up
+  for one factor over a setup's whole view, and only for patches.
+- **Trying several N and keeping the best** is a search that nothing allows for. Choose N beforehand.
+- **A chamber raises its own setup's rates,** so one that fills much of a view is weakened or missed.
+  A strong region or a noisy bin raises them too.
 
 ## What's proved, and what's only tested
 
@@ -137,8 +184,9 @@ Each of these is proved for every input, and is followed by where its proof stop
   *Only tested:* reading the options, and that a region is the excesses that share edges.
 - **A candidate allows for the directions examined.** A region is a candidate exactly when its halves
   agree, no setup is contradicted, and its chance is within the false alarm rate after it's multiplied
-  by the number of directions examined and the allowance for its shape. The halves agree exactly when
-  each is an excess, and they're less than three standard deviations further apart than the tolerance.
+  by the number of directions examined and the allowance for its shape, and doubled with `--broad`.
+  The halves agree exactly when each is an excess, and they're less than three standard deviations
+  further apart than the tolerance.
   *Only tested:* the formulas for an excess, a chance, the allowance and the standard deviations,
   including what each does with the margin or the tolerance, and adding up a region's expected counts.
 - **A candidate doesn't rest on one setup against the others.** In each bin, a setup has just the
@@ -146,15 +194,26 @@ Each of these is proved for every input, and is followed by where its proof stop
   as step 5 says, on their tracks in its bins, and the first that's contradicted is the one recorded.
   No candidate is lost this way unless another setup expects tracks there.
   *Only tested:* the same formulas, adding up expected counts over bins and setups, and the warning.
+- **No bin is in two patches,** or in both a patch and a region that's `CANDIDATE` or `unconfirmed`.
+  Patches are made of examined bins, with their counts unraised.
+  *Only tested:* that a patch is a square, and which squares are picked and in what order.
+- **A patch allows for the squares examined.** It's a candidate exactly when its halves agree, no setup
+  is contradicted, and its chance is within the false alarm rate after it's multiplied by twice the
+  number of squares. All three come from its own bins, raised, with no further margin, and with no
+  tolerance between the setups. Raising changes no count of tracks, and a setup's fraction is the
+  greater of the margin and its excess.
+  *Only tested:* the formulas, adding up a setup's whole view, sharing its fraction between the halves
+  and adding it to the expected counts, and so that none is lowered.
 - **The first files that overlap are picked.** Given the spans of time of a run's files, a pair is
   picked just when some two overlap, and it's the first such pair.
   *Only tested:* working out the spans, what it means for two to overlap, and the warning.
 - **`--bins` has a row for each examined bin,** with that bin's counts and its chance at the margin.
-  *Only tested:* a row's edges and region, writing it as CSV, and all of the report and its warnings.
+  *Only tested:* a row's edges, region and patch, writing it as CSV, and all of the report and its warnings.
 
 The rotations are tested against the reverse calculation, the Poisson chances against exact sums, and
-the periods, regions, disputes between setups, rolls, overlaps and printed accounts against plain models. The allowance is tested against a
-count of all shapes of up to 10 bins, and against a published bound for larger ones.
+the periods, regions, patches, disputes between setups, rolls, overlaps and printed accounts against
+plain models. The allowance is tested against a count of all shapes of up to 10 bins, and against a
+published bound for larger ones.
 
 The false alarm rate isn't proved. It's measured by simulating the pooled counts of solid pyramids,
 and counting `unconfirmed` regions as alarms too:
@@ -164,6 +223,18 @@ and counting `unconfirmed` regions as alarms too:
 | 0.001 | 40,000, with 2,000 bins of 200 to 590 tracks | 22 alarms, where the limit allows 40 |
 | 0.001 | 10,000 bins of 150 tracks, or of 500 with rates too low by a 3% margin | by weighted sampling, regions of each size from 1 to 8 bins keep within their share of the limit |
 | 0.2 | 1,000, with 100 bins of 1 to 67 tracks | within the limit |
+
+With `--broad`, it's measured in the same way. For solid pyramids, an alarm is from either search. For
+low rates, it's from a patch, since regions use the rates as given.
+
+| Limit | N | Surveys | Result |
+|-|-|-|-|
+| 0.001 | 7 | 30,000 solid, with 400 bins of 200 tracks | 11 alarms, where the limit allows 30 |
+| 0.2 | 21 | 300 solid, with 2,000 bins of 200 tracks | 19 alarms, where it allows 60 |
+| 0.001 | 7 | 20,000 on 400 bins, with two setups that get 2% and 6% more than their rates | 1 alarm, where it allows 20 |
+| 0.2 | 7 | 5,000 on 400 bins of a few tracks, with two setups that get 1.5 and 3 times their rates | no alarm |
+
+On 2,000 bins of 200 tracks, `--broad 21` found a chamber of 10 by 10 bins at +7% in all of 100 surveys.
 
 No real detector's data has been tried. Indexes and sums are checked at run time, and the proofs don't
 rule out that such a check stops the command.
