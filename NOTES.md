@@ -1,7 +1,12 @@
 # Notes
 
 ## Open questions about the spec
-None.
+- **What should `--split` do when a setup's runs take turns across TIME?** Say that a kept run began
+  before TIME, and works again after a kept run of the same setup has begun at TIME or later. The
+  ticket asks for halves of whole runs, but then some of the early half would come after some of the
+  late, against rule 5, and one passing fault could be "in both". The ticket doesn't name that rule, so
+  it's kept: what the earlier run did after the later one began is late, and the report warns of it.
+  Whole runs there would mean giving up rule 5's order with `--split`.
 
 ## Rules that must always hold
 1. Every track is counted once, in one direction bin or under one rejection reason.
@@ -51,8 +56,16 @@ None.
 - Runs that differ from the others together are rejected one at a time, the furthest first. Within a
   standard deviation of a tie, one that's too fast goes before one that's too slow.
 - Each run is judged alone, however short. A series of short runs is never judged together.
-- A setup's halves are cut at one instant, where one of its runs began or was half done. It's the one
-  that divides the kept time most evenly, and the earlier in a tie.
+- A setup's halves are cut at one instant. Without `--split`, that's where one of its runs began or was
+  half done: the one that divides the kept time most evenly, and the earlier in a tie.
+- With `--split`, it's the start of the setup's first kept run that began at TIME or after, and a setup
+  with none is all early. A run begins with its earliest working period. So, but for the question above,
+  a run that began before TIME is all early, even if it was under way then, and any other is all late.
+- `--split` never changes which runs are kept, a bin's total of tracks, or the counts in TRACKS.
+- TIME may have an offset or a fraction, as a working period's may, and counts to the microsecond. The
+  report gives it as it was typed, unless no direction was examined.
+- With `--split`, a half is warned of as empty if some direction was examined and no setup has kept
+  working time in it. The time of a setup that sees no bin counts too.
 - A region that fails in the halves isn't a candidate. There are just two, and never quarters.
 - Only a region or a patch that would otherwise be a candidate gets the warning that the setups
   disagree. It names the first such setup in the order of SETUPS. The region or patch keeps its rank,
@@ -75,6 +88,7 @@ None.
   spans overlap if each begins strictly before the other ends. A run is warned of once, with the first
   file on the command line that overlaps an earlier one, after the first such earlier one, both named
   as they were given.
-- Each setup's warnings come first, then the runs' in the order of RUNS, then the regions' by rank,
-  and then the patches' by rank.
+- The warning of an empty half comes first. Then come each setup's, the runs' in the order of RUNS, the
+  regions' by rank, and the patches' by rank. A setup's last is that `--split` has left a run in both
+  halves, and names the first such run in the order of RUNS.
 - `--bins` prints 0 and never -0. It has the `patch` column just with `--broad`, even if it's empty.
