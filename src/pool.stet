@@ -4,6 +4,7 @@ import ./grid { Cell }
 import ./parts { Part }
 import ./rates { Rates }
 import ./runs { Run }
+import ./split { Split }
 import ./stability { Fault }
 import ./tally { Rejections, Tally }
 import ./tracks { is_in_view }
@@ -28,6 +29,7 @@ pub fn of(
   run_parts: [List<Part>],
   tally: Tally,
   faults: [Fault?],
+  split_at: Split? = none,
 ) -> Pool {
   require tally.runs.size == runs.size, faults.size == runs.size
 
@@ -53,7 +55,12 @@ pub fn of(
   }
 
   var early = copy empty, late = copy empty, rejections = copy tally.rejections
-  cuts = choose_cuts(runs, run_parts, faults, rates.setups.size)
+  cuts = if split_at is some(chosen) {
+    List.filled_by(rates.setups.size, setup => chosen.cut(setup, runs, faults))
+  } else {
+    middle_cuts(runs, run_parts, faults, rates.setups.size)
+  }
+
   for place, run in runs {
     invariant early.tracks.sum() + late.tracks.sum() + rejections.total()
       == tally.rejections.total() + tally.runs[..place].sum(counts => counts.total())
@@ -73,9 +80,12 @@ pub fn of(
       continue
     }
 
-    cut = cuts[run.setup] else panic("a run that was never on has a fault")
-    early_parts = run_parts[place].count(part => part.start < cut)
-    early_time = run.uptime.worked_before(cut)
+    (early_parts, early_time) = if cuts[run.setup] is some(cut) {
+      (run_parts[place].count(part => part.start < cut), run.uptime.worked_before(cut))
+    } else {
+      (counts.parts.size, run.uptime.total)  // Its setup has no late half.
+    }
+
     early.add(counts.parts[..early_parts], run.setup, early_time)
     late.add(counts.parts[early_parts..], run.setup, run.uptime.total - early_time)
   }
@@ -246,7 +256,7 @@ fn add_part(edit totals: List<Int>, tracks: [Int]) {
 
 // When each setup's late half begins, if it has a kept run. Each is cut near the middle of its own
 // kept time, so both halves see the same directions, and a passing fault tends to be in only one.
-fn choose_cuts(
+fn middle_cuts(
   runs: [Run],
   run_parts: [List<Part>],
   faults: [Fault?],

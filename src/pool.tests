@@ -1,3 +1,4 @@
+import random
 import ./fixtures { add_tracks, run_of, survey_of }
 import ./tally { Sighting }
 import ./tracks { Survey, TrackFile }
@@ -140,5 +141,93 @@ test "all of the early half comes before the late half, however the runs take tu
   for half in [pool.early, pool.late] {
     expect half.tracks.sum() == half.worked[0]
     expect 4 * half.worked[0] >= kept - 3
+  }
+}
+
+fn split_after(since: Duration) -> Split { Split { typed: "", instant: since.micros() } }
+
+// The runs are of setup 0 or 1, and each works for some of twelve microseconds.
+data TickRun { setup: Size, ticks: List<Int>, is_kept: Bool }
+
+// A detector tends to stay with a run, so that some runs take turns and others don't.
+fn draw_tick_runs(edit rng: random.Rng) -> List<TickRun> {
+  var drawn =
+    List.filled_by(6, place => TickRun { setup: place / 3, ticks: [], is_kept: rng.chance(0.8) })
+  for setup in 0..2 {
+    var owner = rng.below(3)
+    for tick in 0..12 {
+      if rng.chance(0.4) { owner = rng.below(3) }
+      if rng.chance(0.8) { drawn[3 * setup + owner].ticks.push(tick) }
+    }
+  }
+
+  for edit run in drawn { run.is_kept = run.is_kept and not run.ticks.is_empty() }
+  rng.shuffle(edit drawn)
+  drawn
+}
+
+// Each microsecond of each setup has one track, in a bin of its own.
+fn TickRun.bin(self, tick: Int) -> Int { 12 * @setup + tick }
+
+fn pool_ticks(given: [TickRun], split_at: Split?) -> Pool {
+  var solid = "setup,east_from,east_to,north_from,north_to,per_hour\n"
+  for east in 0..24 { solid.add("s{east / 12},{east},{east + 1},0,1,1\n") }
+
+  var listed = List<Run>(), lines: List<Text> = ["run,time,x_angle,y_angle"]
+  for place, model in given {
+    var run = run_of(model.setup, place, 0)
+    for tick in model.ticks {
+      expect run.uptime.append(Period { start: tick, end: tick + 1 })
+      lines.push("{run.name},1970-01-01T00:00:00.{tick.zero_pad(6)}Z,{model.bin(tick)}.5,0.5")
+    }
+
+    listed.push(run)
+  }
+
+  survey = Survey.new(rates.parse(solid), listed)
+  var file = TrackFile.new(), tally = survey.empty_tally(), faults = List<Fault?>()
+  for line in lines { file.add_line(line, survey, edit tally) }
+  for model in given {
+    faults.push(if model.is_kept { none } else { :no_tracks })
+  }
+
+  of(survey.rates, survey.runs, survey.parts, tally, faults, split_at)
+}
+
+test "a split puts a run where it began, but for what follows a late run's start" (seed: u64) {
+  set_time_limit(120s)
+  var rng = random.new(seed)
+  for _ in 0..20 {
+    (given, time) = (draw_tick_runs(edit rng), rng.between(-1, 13))
+    pool = pool_ticks(given, split_after(time * 1us))
+
+    empty = Half { tracks: List.filled(24, 0), worked: [0, 0] }
+    var early = copy empty, late = copy empty
+    kept = given.filter(run => run.is_kept)
+    for run in kept {
+      for tick in run.ticks {
+        is_resumed = kept.any(other => other.setup == run.setup and time <= other.ticks[0] < tick)
+        edit half = if run.ticks[0] < time and not is_resumed { early } else { late }
+        half.tracks[run.bin(tick)] += 1
+        half.worked[run.setup] += 1
+      }
+    }
+
+    // Nothing but the halves differs from the pool with no split.
+    expect pool == Pool { ..pool_ticks(given, none), early, late }
+  }
+}
+
+test "nothing in a setup's late half comes before the split or its early half" (seed: u64) {
+  set_time_limit(120s)
+  var rng = random.new(seed)
+  for _ in 0..20 {
+    time = rng.between(-1, 13)
+    pool = pool_ticks(draw_tick_runs(edit rng), split_after(time * 1us))
+    for from in [0, 12] {
+      first_late = pool.late.tracks[from..from + 12].find(1) else continue
+      expect first_late >= time
+      expect pool.early.tracks[from + first_late..from + 12].sum() == 0
+    }
   }
 }
