@@ -65,7 +65,7 @@ pub fn of(
   }
 
   faults = stability.faults(survey, tally, criteria.tolerance)
-  pooled = pool.of(survey.rates, survey.runs, survey.parts, tally, faults)
+  pooled = pool.of(survey.rates, survey.runs, survey.parts, tally, faults, criteria.split)
   examined = pooled.examined(survey.rates)
   ranked = findings.ranked(examined, criteria)
   broad = if criteria.broad is some(widest) {

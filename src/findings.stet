@@ -3,14 +3,16 @@
 import ./chance
 import ./pool { Bin, Count }
 import ./regions { Region }
+import ./split { Split }
 import ./squares { Side }
 
 // Each of the floats is a fraction, so 0.05 is 5%.
 pub data Criteria {
-  false_alarm: F64,     // How often a solid pyramid may give a candidate.
-  margin: F64,          // How far the expected rates may be too low.
-  tolerance: F64,       // How much a rate may really vary with time.
-  broad: Side? = none,  // The widest square, if patches are searched for too.
+  false_alarm: F64,      // How often a solid pyramid may give a candidate.
+  margin: F64,           // How far the expected rates may be too low.
+  tolerance: F64,        // How much a rate may really vary with time.
+  broad: Side? = none,   // The widest square, if patches are searched for too.
+  split: Split? = none,  // Where the halves are divided, if not near each setup's middle.
 }
 
 // If there are two searches, they share the false alarm rate, so each chance anywhere is doubled.

@@ -11,6 +11,7 @@ import ./rates
 import ./report
 import ./runs
 import ./sheet { BadInput }
+import ./split { Split }
 import ./squares { Side }
 import ./tally { Tally }
 import ./tracks { Survey, TrackFile }
@@ -27,6 +28,7 @@ data Options {
   margin: Percent = 0.0,  // how far the expected rates may be too low
   tolerance: Percent = 5.0,  // how much a steady run's rate may vary
   broad: Side?,  // also search squares of up to N by N bins, for broad, faint chambers
+  split: Split?,  // make the late half of the runs that began at TIME or after
   others: Size = 5,  // how many regions, and how many patches, to list that may be chance
   bins: Bool,  // print every bin as CSV, in place of the report
 }
@@ -41,6 +43,7 @@ Options is cli.Cli {
   margin as "--margin PERCENT"
   tolerance as "--tolerance PERCENT"
   broad as "--broad N"
+  split as "--split TIME"
 }
 
 fn Options.criteria(self) -> Criteria {
@@ -49,6 +52,7 @@ fn Options.criteria(self) -> Criteria {
     margin: @margin / 100.0,
     tolerance: @tolerance / 100.0,
     broad: @broad,
+    split: @split,
   }
 }
 

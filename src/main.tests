@@ -978,3 +978,142 @@ test "the bins have a column for patches even if there are none" with scenarios 
       == ["{plain[0]},patch", "{plain[1]},", "{plain[2]},"]
   })
 }
+
+// A working period, in hours from the start of March. In each hour, it has `inside` tracks in every
+// bin of the chamber, and `outside` in every other.
+data Stint { run: Str, setup: Str = "a", hours: (Int, Int), inside: Int, outside: Int = 2 }
+
+// Every setup expects 2 tracks an hour in each bin, and the bins are 2 degrees by 2. The chamber is
+// a square of `side` bins, from the second column and the second row.
+fn write_stints(columns: Int, rows: Int, stints: [Stint], side: Int = 1) {
+  var solid = List<Text>(), listed = List<Text>(), seen: Text = tracks_header
+  for stint in stints {
+    _ = listed.push_unique("{stint.run},{stint.setup},0,0,0\n")
+    var angles = List<Text>()
+    for bin in 0..columns * rows {
+      (east, north) = (2 * (bin % columns), 2 * (bin / columns))
+      _ = solid.push_unique("{stint.setup},{east},{east + 2},{north},{north + 2},2\n")
+      is_inside = 0 < east <= 2 * side and 0 < north <= 2 * side
+      count = if is_inside { stint.inside } else { stint.outside }
+      angles.grow_by(Size(count), "{east + 1},{north + 1}")
+    }
+
+    for hour in stint.hours.0..stint.hours.1 {
+      for at, pair in angles {
+        seen += "{stint.run},{in_march(hour * 1h + at * 1h / angles.size)},{pair}\n"
+      }
+    }
+  }
+
+  write_file("rates", rates_header + solid.join(""))
+  write_file("runs", runs_header + listed.join(""))
+  write_working(stints.map(stint => (stint.run, stint.hours.0, stint.hours.1)))
+  write_file("tracks", seen)
+}
+
+fn run_split(hour: Int, more: Str = "") -> CommandResult {
+  run_command("{inputs} tracks --split 2026-03-01T{hour.zero_pad(2)}:00:00Z {more}")
+}
+
+const split_fault_report: [u8] = embed "../test/golden/split_fault.txt"
+const split_under_way_report: [u8] = embed "../test/golden/split_under_way.txt"
+const split_setups_report: [u8] = embed "../test/golden/split_setups.txt"
+const split_patch_report: [u8] = embed "../test/golden/split_patch.txt"
+
+test "a fault of the first campaign passes for a chamber only without --split" with scenarios {
+  with_tool(() => {
+    write_stints(3, 3, [
+      Stint { run: "r1", hours: (0, 2), inside: 2 },
+      Stint { run: "r2", hours: (2, 6), inside: 12 },
+      Stint { run: "r3", hours: (6, 8), inside: 2 },
+    ])
+    expect run_split(6) == printed(split_fault_report)
+    expect run_command("{inputs} tracks").stdout.starts_with("1 candidate")
+  })
+}
+
+test "a run that's under way at the split is all early" with scenarios {
+  with_tool(() => {
+    write_stints(3, 2, [
+      Stint { run: "r1", hours: (0, 2), inside: 8 },
+      Stint { run: "r2", hours: (3, 7), inside: 8 },
+      Stint { run: "r3", hours: (8, 10), inside: 8 },
+    ])
+    expect run_split(4) == printed(split_under_way_report)
+  })
+}
+
+test "a setup may be wholly in one half" with scenarios {
+  with_tool(() => {
+    write_stints(2, 2, [
+      Stint { run: "a1", hours: (0, 2), inside: 8 },
+      Stint { run: "a2", hours: (4, 7), inside: 8 },
+      Stint { run: "b1", setup: "b", hours: (3, 6), inside: 8 },
+      Stint { run: "c1", setup: "c", hours: (5, 7), inside: 8 },
+    ])
+    expect run_split(4) == printed(split_setups_report)
+  })
+}
+
+test "the bins follow the split, and a run begins with its earliest period" with scenarios {
+  with_tool(() => {
+    write_stints(2, 2, [
+      Stint { run: "r2", hours: (9, 11), inside: 6 },
+      Stint { run: "r1", hours: (5, 8), inside: 5 },
+      Stint { run: "r1", hours: (0, 2), inside: 5 },
+    ])
+    expect run_split(3, "--bins") == printed("""
+      east_from,east_to,north_from,north_to,early_observed,early_expected,late_observed,late_expected,log10_p,region
+      0,2,0,2,10,10,4,4,-0.271,
+      2,4,0,2,10,10,4,4,-0.271,
+      0,2,2,4,10,10,4,4,-0.271,
+      2,4,2,4,25,10,12,4,-6.616,1
+
+      """)
+  })
+}
+
+test "a patch's halves follow the split" with scenarios {
+  with_tool(() => {
+    stints = [
+      Stint { run: "r1", hours: (0, 2), inside: 3, outside: 1 },
+      Stint { run: "r2", hours: (2, 4), inside: 3, outside: 1 },
+      Stint { run: "r3", hours: (4, 5), inside: 3, outside: 1 },
+    ]
+    write_stints(9, 7, stints, side: 5)
+    expect run_split(4, "--broad 5 --others 0") == printed(split_patch_report)
+  })
+}
+
+test "--split refuses the times that the working periods do" with scenarios {
+  with_tool(() => {
+    for bad in ["April", "2026-03-01", "2026-03-01T00:00:00", "2026-02-30T00:00:00Z", "0", ""] {
+      write_file("working", working_table)
+      result = run_command("{inputs} tracks --split={bad}")
+      expect result.exit_code == 2 and result.stdout == "" and result.stderr.contains("--split")
+
+      write_file("working", "run,start,end\nup,{bad},2026-03-09T00:00:00Z\n")
+      expect run_command("{inputs} tracks").exit_code == 2
+    }
+  })
+}
+
+test "the split is printed as it was typed, and counts to the microsecond" with scenarios {
+  with_tool(() => {
+    write_stints(1, 1, [
+      Stint { run: "r1", hours: (0, 1), inside: 2 },
+      Stint { run: "r2", hours: (1, 3), inside: 2 },
+      Stint { run: "r3", hours: (3, 7), inside: 2 },
+    ])
+    for (typed, hours) in [
+      ("2026-03-01T03:00:00+02:00", "1.0         6.0"),
+      ("2026-03-01T01:00:00.000Z", "1.0         6.0"),
+      ("2026-03-01T01:00:00.000001Z", "3.0         4.0"),
+      ("2026-02-28T23:00:00-03:00", "3.0         4.0"),
+    ] {
+      report = run_command("{inputs} tracks --split {typed}").stdout
+      expect report.lines()[1].ends_with("tolerance 5%, split at {typed}.")
+      expect report.contains("\na              {hours}  ")
+    }
+  })
+}

@@ -52,9 +52,11 @@ fn summary(analysis: Analysis) -> Text {
     searched.add(" and {square_count.with_noun("square", "squares")}")
   }
 
+  split_at = if criteria.split is some(chosen) { ", split at {chosen}" } else { "" }
+
   """
     {candidates.with_noun("candidate", "candidates")} among {searched} examined.
-    False alarm rate {criteria.false_alarm}, margin {percent(criteria.margin)}, tolerance {percent(criteria.tolerance)}.
+    False alarm rate {criteria.false_alarm}, margin {percent(criteria.margin)}, tolerance {percent(criteria.tolerance)}{split_at}.
 
     """
 }
