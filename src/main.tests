@@ -1117,3 +1117,64 @@ test "the split is printed as it was typed, and counts to the microsecond" with 
     }
   })
 }
+
+const no_late_half_report: [u8] = embed "../test/golden/no_late_half.txt"
+const no_early_half_report: [u8] = embed "../test/golden/no_early_half.txt"
+
+test "a late half with only a rejected run is empty, and the bins say so too" with scenarios {
+  with_tool(() => {
+    write_stints(3, 2, [
+      Stint { run: "r1", hours: (0, 4), inside: 10 },
+      Stint { run: "r2", hours: (5, 8), inside: 0, outside: 0 },
+    ])
+    expect run_split(5) == printed(no_late_half_report)
+
+    bins = run_split(5, "--bins")
+    expect bins.exit_code == 0
+    expect bins.stderr == "muon-survey: the late half is empty, so nothing can be a candidate.\n"
+  })
+}
+
+test "the warning of an empty half comes first" with scenarios {
+  with_tool(() => {
+    write_stints(2, 2, [Stint { run: "r1", hours: (24, 28), inside: 14, outside: 3 }])
+    expect run_split(0) == printed(no_early_half_report)
+  })
+}
+
+test "a mistyped year gets a warning, and no region or patch is a candidate" with scenarios {
+  with_tool(() => {
+    (year, half) = each(("0000", "early"), ("2025", "early"), ("2027", "late"), ("9999", "late"))
+    write_stints(
+      9,
+      7,
+      [Stint { run: "r1", hours: (0, 4), inside: each(3, 9), outside: 1 }],
+      side: 5,
+    )
+    command = "{inputs} tracks --broad 5"
+    expect run_command(command).stdout.starts_with("1 candidate")
+
+    report = run_command("{command} --split {year}-03-01T02:00:00Z").stdout
+    expect report.starts_with("0 candidates")
+    expect report.contains("WARNINGS\nthe {half} half is empty, so nothing can be a candidate.\n")
+  })
+}
+
+test "no half is warned of if no direction was examined" with scenarios {
+  with_tool(() => {
+    write_file("rates", rates_header + "a,0,10,0,10,0\n")
+    all_early = run_command("{inputs} tracks").stdout.replace("1.0         1.0", "2.0         0.0")
+    expect run_split(1) == CommandResult { exit_code: 1, stdout: all_early }
+
+    write_file("working", "run,start,end\n")
+    expect run_split(1) == run_command("{inputs} tracks")
+  })
+}
+
+test "without --split, a run too short to halve gets no warning" with scenarios {
+  with_tool(() => {
+    write_file("working", "run,start,end\nup,2026-03-01T00:00:00Z,2026-03-01T00:00:00.000001Z\n")
+    result = run_command("{inputs} tracks")
+    expect result.exit_code == 0 and not result.stdout.contains("WARNINGS")
+  })
+}

@@ -10,6 +10,10 @@ pub fn about(analysis: Analysis) -> List<Text> {
   grid = analysis.survey.rates.grid
   bin_degrees = to_degrees(min(grid.east.to - grid.east.from, grid.north.to - grid.north.from))
   var warnings = List<Text>()
+  if empty_half(analysis) is some(half) {
+    warnings.push("the {half} half is empty, so nothing can be a candidate.")
+  }
+
   for place, setup in analysis.survey.rates.setups {
     if level_warning(analysis.whole_view(place), analysis.criteria.margin) is some(warning) {
       warnings.push("setup {setup.name} {warning}")
@@ -38,6 +42,14 @@ pub fn about(analysis: Analysis) -> List<Text> {
   }
 
   warnings
+}
+
+// A split in the wrong year leaves no candidate, which mustn't pass for a solid pyramid.
+fn empty_half(analysis: Analysis) -> Text? {
+  if analysis.criteria.split is none or analysis.examined.is_empty() { return none }
+  if analysis.pool.early.worked.all(time => time == 0) { return "early" }
+  if analysis.pool.late.worked.all(time => time == 0) { return "late" }
+  none
 }
 
 // A chamber seldom adds more than this to a whole view.
