@@ -1178,3 +1178,42 @@ test "without --split, a run too short to halve gets no warning" with scenarios 
     expect result.exit_code == 0 and not result.stdout.contains("WARNINGS")
   })
 }
+
+// The fault lasts from hour 2 to hour 6. As whole runs, each half would have two hours of it.
+test "a passing fault isn't confirmed by runs that take turns across the split" with scenarios {
+  with_tool(() => {
+    write_stints(5, 5, [
+      Stint { run: "r1", hours: (0, 2), inside: 2 },
+      Stint { run: "r2", hours: (2, 4), inside: 10 },
+      Stint { run: "r1", hours: (4, 6), inside: 10 },
+      Stint { run: "r2", hours: (6, 8), inside: 2 },
+    ])
+    report = run_split(each(1, 2)).stdout
+    expect report.starts_with("0 candidates")
+    expect report.contains("4       4.0   +0.0%    44      12.0  +266.7%  not in both\n")
+    expect report.contains("""
+      WARNINGS
+      setup a has runs that take turns across the split, so run r1 is in both halves.
+
+
+      """)
+  })
+}
+
+test "a run stays whole around one that's early, rejected or of another setup" with scenarios {
+  with_tool(() => {
+    (between, hours) = each(
+      (Stint { run: "r2", hours: (2, 4), inside: 2 }, "6.0         1.0"),
+      (Stint { run: "r2", hours: (3, 4), inside: 0, outside: 0 }, "4.0         1.0"),
+      (Stint { run: "r2", setup: "b", hours: (3, 4), inside: 2 }, "4.0         1.0"),
+    )
+    write_stints(3, 3, [
+      Stint { run: "r1", hours: (0, 2), inside: 2 },
+      between,
+      Stint { run: "r1", hours: (4, 6), inside: 2 },
+      Stint { run: "r3", hours: (6, 7), inside: 2 },
+    ])
+    report = run_split(3).stdout
+    expect report.contains("\na              {hours}  ") and not report.contains("WARNINGS")
+  })
+}

@@ -23,6 +23,10 @@ pub fn about(analysis: Analysis) -> List<Text> {
     if (pointing_warning(kept, bin_degrees) else roll_warning(kept, bin_degrees)) is some(warning) {
       warnings.push("setup {setup.name} {warning}")
     }
+
+    if turns_warning(analysis, place, kept) is some(warning) {
+      warnings.push("setup {setup.name} {warning}")
+    }
   }
 
   for overlap in analysis.overlaps {
@@ -82,4 +86,13 @@ fn roll_warning(runs: [Run], bin_degrees: F64) -> Text? {
   other =
     try runs.first_where(run => run.orientation.x_degrees_from(first.orientation) > bin_degrees)
   "has one set of rates, but its runs {first.name} and {other.name} are rolled differently."
+}
+
+// A split promises halves of whole runs, so the user has to hear of one that it couldn't keep
+// whole.
+fn turns_warning(analysis: Analysis, setup: Int, kept: [Run]) -> Text? {
+  chosen = try analysis.criteria.split
+  cut = try chosen.cut(setup, analysis.survey.runs, analysis.faults)
+  divided = try kept.first_where(run => 0 < run.uptime.worked_before(cut) < run.uptime.total)
+  "has runs that take turns across the split, so run {divided.name} is in both halves."
 }
