@@ -31,6 +31,9 @@ pub type Analysis {
   claim @pool.divides_kept_by_setup(@survey.rates, @survey.runs, @tally, @faults)
   claim @pool.is_mapped_by(@examined, @survey.rates)
 
+  // The halves follow the user's split.
+  claim if @criteria.split is some(chosen) { @pool.is_cut_for(chosen, @survey.runs, @faults) }
+
   claim patches.keep_apart(@patches, @findings)
 
 pub fn of(
@@ -44,6 +47,9 @@ pub fn of(
   claim identical(result.survey, survey)
     and identical(result.tally, tally)
     and identical(result.criteria, criteria)
+
+  // Of the criteria, only the tolerance decides which runs are kept.
+  claim identical(result.faults, stability.faults(survey, tally, criteria.tolerance))
 
   // The regions are found among all of the examined bins.
   claim identical(result.findings, findings.ranked(result.examined, criteria))

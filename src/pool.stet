@@ -40,6 +40,8 @@ pub fn of(
   claim result.has_just_kept(rates, runs, tally, faults)
   claim result.divides_kept_by_setup(rates, runs, tally, faults)
 
+  claim if split_at is some(chosen) { result.is_cut_for(chosen, runs, faults) }
+
   // If the runs have tracks only where they expect some, so does the pool.
   claim if is_in_view(tally, rates, runs) { result.watches_its_tracks(rates) } by {
     prove every bin in 0..rates.cells.size {
@@ -70,6 +72,10 @@ pub fn of(
 
     invariant every setup in 0..rates.setups.size {
       early.worked[setup] + late.worked[setup] == kept_time(runs, faults, setup, place)
+    }
+
+    invariant every setup in 0..rates.setups.size {
+      early.worked[setup] == kept_time_before(cuts[setup], runs, faults, setup, place)
     }
 
     invariant early.fits(rates) and late.fits(rates)
@@ -158,6 +164,13 @@ pub spec fn Pool.divides_kept_by_setup(
   }
 }
 
+// Each setup's early half has just the working time of its kept runs from before the split's cut.
+pub spec fn Pool.is_cut_for(self, chosen: Split, runs: [Run], faults: [Fault?]) -> Bool {
+  faults.size == runs.size and every setup, time in @early.worked {
+    time == kept_time_before(chosen.cut(setup, runs, faults), runs, faults, setup, runs.size)
+  }
+}
+
 spec fn Half.fits(self, rates: Rates) -> Bool {
   @tracks.size == rates.cells.size
     and @worked.size == rates.setups.size
@@ -195,6 +208,21 @@ spec fn kept_time(runs: [Run], faults: [Fault?], setup: Int, end: Int) -> Int {
   before = kept_time(runs, faults, setup, end - 1)
   (some(run), some(none)) = (runs.get(end - 1), faults.get(end - 1)) else return before
   if run.setup == setup { before + run.uptime.total } else { before }
+}
+
+// The part of that time that came before a cut, or all of it if there's none.
+spec fn kept_time_before(
+  cut: Instant?,
+  runs: [Run],
+  faults: [Fault?],
+  setup: Int,
+  end: Int,
+) -> Int {
+  if end <= 0 { return 0 }
+  before = kept_time_before(cut, runs, faults, setup, end - 1)
+  (some(run), some(none)) = (runs.get(end - 1), faults.get(end - 1)) else return before
+  if run.setup != setup { return before }
+  before + if cut is some(instant) { run.uptime.time_before(instant) } else { run.uptime.total }
 }
 
 proof fn no_tracks_without_time(

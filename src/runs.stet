@@ -134,6 +134,11 @@ fn add_rows(edit runs: List<Run>, rows: [(Int, WorkingRow)]) {
 
   // No two runs share a name, so a run's shifts are just the rows that name it.
   prove every place, run in runs { time_in(shifts, place) == listed_time(rows, run.name) }
+  prove every place, run in runs {
+    every instant: Int {
+      is_during(shifts, place, instant) == is_listed(rows, run.name, instant)
+    }
+  }
 
   add_shifts(edit runs, shifts)
   refuse_shared_time(runs, shifts)

@@ -20,6 +20,9 @@ pub type Uptime { entries: List<Entry> = [], pub readonly total: Int = 0 }
     every earlier in 0..later { @entries[earlier].period.end <= @entries[later].period.start }
   }
   claim @total >= 0
+  claim every at, entry in @entries {
+    entry.worked_before == @entries[..at].sum(done => done.period.end - done.period.start)
+  }
   claim every entry in @entries {
     0 <= entry.worked_before <= @total - (entry.period.end - entry.period.start)
   }
@@ -51,7 +54,14 @@ pub fn Uptime.append(edit self, period: Period) -> Bool {
 }
 
 // When the detector first came on, if it ever did.
-pub fn Uptime.start(self) -> Instant? { @entries.first()?.period.start }
+pub fn Uptime.start(self) -> Instant? {
+  claim if result is some(first) { @is_on(first) }
+  claim every instant: Int {
+    if @is_on(instant) { result is some(first) and first <= instant }
+  }
+
+  @entries.first()?.period.start
+}
 
 // Reads a clock that runs only while the detector works. Returns none if it was off.
 pub fn Uptime.worked_by(self, instant: Instant) -> Int? {
@@ -65,9 +75,20 @@ pub fn Uptime.worked_by(self, instant: Instant) -> Int? {
   entry.worked_before + (instant - entry.period.start)
 }
 
+// How much of the periods lies before an instant.
+pub spec fn Uptime.time_before(self, instant: Int) -> Int {
+  claim result == 0 or any earlier: Int { earlier < instant and @is_on(earlier) }
+  claim result == @total or any later: Int { later >= instant and @is_on(later) }
+
+  prove every entry in @entries { @is_on(entry.period.start) and @is_on(entry.period.end - 1) }
+
+  @entries.sum(entry => max(min(instant, entry.period.end) - entry.period.start, 0))
+}
+
 // The working time that came before an instant, whether or not the detector was on then.
 pub fn Uptime.worked_before(self, instant: Instant) -> Int {
   claim 0 <= result <= @total
+  claim result == @time_before(instant)
 
   begun = @entries.partition_point(entry => entry.period.start <= instant)
   if begun == 0 { return 0 }
