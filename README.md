@@ -43,12 +43,29 @@ The patches come after the regions.
     rank   early  expected  excess    late  expected  excess  excess is
        1  23,257   22497.5   +3.4%  25,792   24526.3   +5.2%  in both
 
+To ask whether a second campaign shows what the first did, give `--split` a time between them. The
+runs that began before it are the early half, and the rest are the late half. In tmp/demo:
+
+    ../muon-survey --rates rates.csv --runs runs.csv --working working.csv tracks.csv --split 2026-04-01T00:00:00Z
+
+**Choose the time beforehand,** since trying several and keeping the best weakens the check. The
+report gives it as you typed it, and warns if it leaves a half empty.
+
+    1 candidate among 692 directions examined.
+    False alarm rate 0.001, margin 0%, tolerance 5%, split at 2026-04-01T00:00:00Z.
+    ...
+    HALVES
+    rank  early  expected  excess   late  expected   excess  excess is
+       1  2,163    1773.3  +22.0%  2,399    1939.1   +23.7%  in both
+       2    116     104.6  +10.9%    287     108.4  +164.7%  not in both
+
 | Option | Default | Meaning |
 |-|-|-|
 | `--false-alarm P` | 0.001 | How often a solid pyramid may give a candidate |
 | `--margin PERCENT` | 0 | How far the expected rates may be too low. An excess has to clear this |
 | `--tolerance PERCENT` | 5 | How much a steady rate may vary, as it does with the weather |
 | `--broad N` | | Also search squares of up to N by N bins. N is odd, and from 3 to 51 |
+| `--split TIME` | | Make the late half of the runs that began at TIME or after. Write it as in the working periods |
 | `--others N` | 5 | How many regions, and how many patches, to list that may be chance |
 | `--bins` | | Print every bin as CSV for plotting, in place of the report. Warnings go to standard error. With `--broad`, a last column has the rank of the bin's patch |
 
@@ -94,7 +111,11 @@ All are CSV with a header, and other columns are ignored. Angles are in degrees,
    and shapes that a region could have had. It errs on the high side, and regions are ranked by it.
 4. **Halves.** Each setup's kept working time is cut in two near its middle. A region has to be an
    excess in each half alone, and the halves have to agree to within three standard deviations
-   beyond the tolerance.
+   beyond the tolerance. With `--split`, the halves are whole runs instead. A run begins with its
+   earliest working period, and is early if that's before TIME, even if it was still under way then.
+   The halves may be very unequal, and a setup may be wholly in one. The exception is an early run
+   that works again after a late run of its setup has begun. The rest of it is late, with a warning,
+   so that all of the setup's early half still comes before its late half.
 5. **Setups.** Over the region's bins, each setup's ratio of observed to expected is compared with
    that of the other setups together. They contradict it if it's above theirs by three standard
    deviations or more beyond the tolerance, and they aren't an excess there themselves. Others that
@@ -132,9 +153,10 @@ The checks aren't a second experiment. Set `--margin` to the real uncertainty of
 the report's warnings. A solid pyramid can still give a candidate in these ways:
 
 - **The rates are too low** in some directions. There's a warning only if a setup's whole view is off.
-- **A fault spans the middle of a setup's time,** even briefly, and so is in both halves. Only the
-  other setups can catch that. They don't if there are none, if they see too little of the region, or
-  if they're an excess there too, by a fault of their own or by chance. There's no warning then.
+- **A fault spans the middle of a setup's time,** or with `--split` its last early run and first late
+  one, even briefly, and so is in both halves. Only the other setups can catch that. They don't if
+  there are none, if they see too little of the region, or if they're an excess there too, by a fault
+  of their own or by chance. There's no warning then.
 - **An oblong detector is rolled** between the runs of one setup. There's a warning if a kept run's x
   axis is more than a bin from the first's, even for a symmetric detector, but the verdicts stand.
   There's none for a half turn, or if all of the runs have another roll than the rates assume.
@@ -146,7 +168,8 @@ the report's warnings. A solid pyramid can still give a candidate in these ways:
   at a time, and kept. Entering them as periods of one run finds the fault, and rejects them all.
 
 A real chamber can be `unconfirmed` if the setups are far apart, since they see it in different
-directions, or if the others see only a part of its region where it's faint.
+directions, or if the others see only a part of its region where it's faint. With `--split`, it can
+also be if one half is short, or has no setup that sees it. There's no warning unless a half is empty.
 
 `--broad` has limits of its own:
 
@@ -176,8 +199,14 @@ Each of these is proved for every input, and is followed by where its proof stop
 - **A rejected run adds nothing.** Each setup is credited with just the working time of its kept runs,
   and each bin with just their tracks, with nothing lost or doubled between the halves. The examined
   bins are those that a kept run saw while it worked, each once and with those counts.
-  *Only tested:* which runs are rejected, where the halves are cut, and that a track is in the same
-  half as its time.
+  *Only tested:* which runs are rejected, where the halves are cut without `--split`, and that a track
+  is in the same half as its time.
+- **`--split` divides the working time by runs.** A kept run that began at TIME or after has all of its
+  time in the late half. One that began before has all of it in the early half, but for any that came
+  after a late run of its setup began. So no time from before TIME is late, and all of a setup's early
+  time comes before its late time. The split has no say in which runs are kept, or in a bin's total.
+  *Only tested:* reading TIME, that a track is in the same half as its time, that each rejection
+  reason's count stays the same, and the warnings.
 - **Regions come from those bins.** Each excess is in one region, and regions hold nothing else. Each
   region is ranked once, by its `p anywhere`. Its chances and halves are worked out from its own bins,
   with the margin and the tolerance of the analysis.

@@ -18,6 +18,10 @@ python3 "$simulate" hollow
 analyze hollow > hollow.txt
 expect_line hollow.txt '^1 candidate among 692 directions'
 expect_line hollow.txt '^ +1 +8 to 14 +4 to 8 +6 .* CANDIDATE$'
+analyze hollow --split 2026-04-01T00:00:00Z > split.txt
+expect_line split.txt '^1 candidate among 692 directions'
+expect_line split.txt '^upright +648.0 +672.0 '
+expect_line split.txt '^leaning +960.0 +1080.0 '
 
 python3 "$simulate" solid --solid
 analyze solid > solid.txt
@@ -41,3 +45,7 @@ for survey in hollow solid; do
   counted=$(tr -d , < $survey.txt | awk '/^(in a direction bin|rejected:)/ { n += $NF } END { print n }')
   test "$counted" = $(($(wc -l < $survey/tracks.csv) - 1))
 done
+
+# The split changes neither the runs that are kept nor the counts of tracks.
+accounts() { sed -n -e '/^RUNS$/,/^$/p' -e '/^TRACKS$/,$p' "$1"; }
+test "$(accounts split.txt)" = "$(accounts hollow.txt)"

@@ -31,6 +31,10 @@ awk 'BEGIN {
 # The margin makes up for the rates, so no region is left out and every square is full.
 "$PROGRAM" --rates rates.csv --runs runs.csv --working working.csv tracks-*.csv \
   --broad 51 --margin 200 > broad
+
+# The first run of March is under way at the split, so 1,345 runs are early and 671 are late.
+"$PROGRAM" --rates rates.csv --runs runs.csv --working working.csv tracks-*.csv \
+  --split 2026-03-01T00:25:00Z > split
 rm tracks-*.csv
 
 grep -qE '^ +1 +-50 to 50 +-50 to 50 +10000 +5,040,000 +1680000.0 ' report
@@ -38,3 +42,5 @@ grep -q '^setup a is above its rates as a whole' report
 grep -qE '^in a direction bin +5,040,000$' report
 grep -qE '^total read +5,040,000$' report
 grep -q '^0 candidates among 10,000 directions and 250,000 squares examined.$' broad
+grep -qE '^a +1120.8 +559.2 +5,040,000 ' split
+grep -qE '^ +1 +3,362,500 .* 1,677,500 .* in both$' split
