@@ -182,62 +182,66 @@ also be if one half is short, or has no setup that sees it. There's no warning u
 
 ## What's proved, and what's only tested
 
-Each of these is proved for every input, and is followed by where its proof stops.
+The proofs show that the command follows the rules below, and not that a candidate is a chamber. They
+all stop short of these jobs, which are only tested:
+
+- Reading the options and the files, and which of them are refused.
+- The formulas for an excess, a chance and the standard deviations, including what each does with the
+  margin or the tolerance, and adding up the expected counts of a region or a patch.
+- Printing the report, the warnings and the CSV.
+
+Each rule is proved for every input, and is followed by anything else in it that's only tested.
 
 - **Every track is counted once.** Each line after a track file's header that isn't empty is one
   track, and the examined bins and the rejection reasons add up to the tracks read. A track that's put
   in a bin is counted for the run that it names, came in that run's working periods, and has a
   direction within the edges of that bin.
-  *Only tested:* reading every line of every file and the cells in it, turning angles into a
-  direction, that a good track isn't rejected, which reason a bad one gets, and refusing copied
-  tracks. The rows of files that only partly repeat each other all count.
+  *Only tested:* turning angles into a direction, that a good track isn't rejected, and which reason
+  a bad one gets.
 - **Time off never adds to expected counts.** A run is on during its rows of the `--working` file and
   at no other time. Its working time is their sum, and they overlap neither each other nor another run
   of its setup. In each half, a bin's expected count is each setup's rate there times the hours that
   it worked, added up in floating point. It's exactly 0 if no setup that sees the bin worked then.
-  *Only tested:* reading CSV, timestamps and the rates, and which files are accepted.
 - **A rejected run adds nothing.** Each setup is credited with just the working time of its kept runs,
   and each bin with just their tracks, with nothing lost or doubled between the halves. The examined
   bins are those that a kept run saw while it worked, each once and with those counts.
   *Only tested:* which runs are rejected, where the halves are cut without `--split`, and that a track
   is in the same half as its time.
-- **`--split` divides the working time by runs.** A kept run that began at TIME or after has all of its
-  time in the late half. One that began before has all of it in the early half, but for any that came
-  after a late run of its setup began. So no time from before TIME is late, and all of a setup's early
-  time comes before its late time. The split has no say in which runs are kept, or in a bin's total.
-  *Only tested:* reading TIME, that a track is in the same half as its time, that each rejection
-  reason's count stays the same, and the warnings.
-- **Regions come from those bins.** Each excess is in one region, and regions hold nothing else. Each
-  region is ranked once, by its `p anywhere`. Its chances and halves are worked out from its own bins,
-  with the margin and the tolerance of the analysis.
-  *Only tested:* reading the options, and that a region is the excesses that share edges.
-- **A candidate allows for the directions examined.** A region is a candidate exactly when its halves
-  agree, no setup is contradicted, and its chance is within the false alarm rate after it's multiplied
-  by the number of directions examined and the allowance for its shape, and doubled with `--broad`.
-  The halves agree exactly when each is an excess, and they're less than three standard deviations
-  further apart than the tolerance.
-  *Only tested:* the formulas for an excess, a chance, the allowance and the standard deviations,
-  including what each does with the margin or the tolerance, and adding up a region's expected counts.
+- **`--split` divides the working time by runs.** A kept run that began at TIME or after is all late.
+  One that began before is early, except for any work after a late run of its setup began. So no time
+  from before TIME is late, and within each setup, all early time comes before all late time. The split
+  doesn't change which runs are kept, or a bin's total of tracks.
+  *Only tested:* that a track is in the same half as its time, and that the split leaves each rejection
+  reason's count the same.
+- **Regions come from the examined bins.** Each bin that's an excess is in one region, and regions hold
+  nothing else. Each region is ranked once, by its `p anywhere`. Its chances and halves are worked out
+  from its own bins.
+  *Only tested:* that excesses are joined just when they share edges.
+- **A candidate allows for the directions examined.** A region's `p anywhere` is its chance times the
+  number of directions examined, times an allowance. It's a candidate exactly when that's within the
+  false alarm rate, its halves agree, and no setup is contradicted. The halves agree exactly when each
+  is an excess, and they're less than three standard deviations further apart than the tolerance.
+  *Only tested:* that the allowance covers the region's size and shape and is doubled with `--broad`,
+  and whether any other region is `unconfirmed` or `may be chance`.
 - **A candidate doesn't rest on one setup against the others.** In each bin, a setup has just the
   tracks of its own kept runs, and expects its rate times their hours. A region's setups are compared
-  as step 5 says, on their tracks in its bins, and the first that's contradicted is the one recorded.
-  No candidate is lost this way unless another setup expects tracks there.
-  *Only tested:* the same formulas, adding up expected counts over bins and setups, and the warning.
+  as step 5 says, on their tracks in its bins. No candidate is lost this way unless another setup
+  expects tracks there.
+  *Only tested:* that the first setup that's contradicted is named.
 - **No bin is in two patches,** or in both a patch and a region that's `CANDIDATE` or `unconfirmed`.
   Patches are made of examined bins, with their counts unraised.
   *Only tested:* that a patch is a square, and which squares are picked and in what order.
-- **A patch allows for the squares examined.** It's a candidate exactly when its halves agree, no setup
-  is contradicted, and its chance is within the false alarm rate after it's multiplied by twice the
-  number of squares. All three come from its own bins, raised, with no further margin, and with no
-  tolerance between the setups. Raising changes no count of tracks, and a setup's fraction is the
-  greater of the margin and its excess.
-  *Only tested:* the formulas, adding up a setup's whole view, sharing its fraction between the halves
-  and adding it to the expected counts, and so that none is lowered.
+- **A patch allows for the squares examined.** Its `p anywhere` is its chance times twice the number of
+  squares. It's a candidate exactly when that's within the false alarm rate, its halves agree, and no
+  setup is contradicted. These checks use its own bins' raised counts, with no further margin, and with
+  no tolerance between the setups. Raising changes no count of tracks.
+  *Only tested:* that each setup's expected counts are raised by the greater of the margin and its
+  excess, in both halves, and are never lowered.
 - **The first files that overlap are picked.** Given the spans of time of a run's files, a pair is
   picked just when some two overlap, and it's the first such pair.
-  *Only tested:* working out the spans, what it means for two to overlap, and the warning.
+  *Only tested:* working out the spans, and what it means for two to overlap.
 - **`--bins` has a row for each examined bin,** with that bin's counts and its chance at the margin.
-  *Only tested:* a row's edges, region and patch, writing it as CSV, and all of the report and its warnings.
+  *Only tested:* a row's edges, region and patch.
 
 The rotations are tested against the reverse calculation, the Poisson chances against exact sums, and
 the periods, regions, patches, disputes between setups, rolls, overlaps and printed accounts against
