@@ -95,3 +95,88 @@ A real chamber was lost:
   its only setup doesn't see the chamber, or sees no bin at all.
 - If servicing adds 10% to the rate, the second campaign is rejected, and the late half is warned of as empty.
 - `--broad 9` misses a chamber of +5% that fills 81 of 100 bins, and the warning blames the rates.
+
+## 2027-01-08, at 0eb20b1: two more bugs
+
+The code is the same as above, so those three bugs stand. This review looked elsewhere.
+
+Tried on the built program, with no fault found:
+- 1,200 random surveys with tilted and rolled detectors and offset, oblong grids, against a model of
+  the rotations, each track's fate and which runs are kept. Shuffling every file's rows, and dividing
+  the tracks between two files in another way, changed nothing in `--bins`.
+- Odd spellings of times and numbers, CR alone, blank rows, huge cells, and files that end in zeros.
+- A million working periods (1 s), 360 setups on 10,000 bins (3 s), 20,000 runs that take turns (3 s),
+  and 202,500 bins (4 s, or 18 s with `--broad 51`).
+
+### Bugs, worst first
+
+**1. A chamber that both setups show is `unconfirmed`, and the report says that only one shows it.**
+No detector has a fault, and the rates are right. Setups a and b both see a chamber of +6% in 9 by 9
+bins. Setup b also sees a strong one, 10 degrees away, as it might a known gallery. Use `--broad 9`.
+
+```python
+import random
+random.seed(1)
+views = {"a": (range(0, 30), 0.5), "b": (range(20, 50), 0.25)}
+bins = [(s, x, y, rate) for s, (xs, rate) in views.items() for x in xs for y in range(30)]
+def write(name, *rows): open(name + ".csv", "w").write("\n".join(rows) + "\n")
+def tracks():
+    for s, x, y, rate in bins:
+        hour, more = 0, 1.06 if 21 <= x < 30 and y < 9 else 1.5 if 40 <= x < 45 and y < 20 else 1
+        while (hour := hour + random.expovariate(rate * more)) < 600:
+            day, at = divmod(int(hour * 60), 1440)
+            yield f"{s},2026-03-{day + 1:02}T{at // 60:02}:{at % 60:02}:00Z,{x}.5,{y}.5"
+write("rates", "setup,east_from,east_to,north_from,north_to,per_hour",
+      *(f"{s},{x},{x + 1},{y},{y + 1},{rate}" for s, x, y, rate in bins))
+write("runs", "run,setup,azimuth,tilt,roll", *(f"{s},{s},0,0,0" for s in views))
+write("working", "run,start,end", *(f"{s},2026-03-01T00:00:00Z,2026-03-26T00:00:00Z" for s in views))
+write("tracks", "run,time,x_angle,y_angle", *tracks())
+```
+
+- *Right answer:* two candidates, and no word of a dispute. In the patch's bins, a has 25,901 tracks for
+  24,300 (+6.6%), and b has 12,768 for 12,150 (+5.1%, or over five standard deviations). NOTES.md's rule 7
+  says that a patch "that the other setups also show" keeps its verdict.
+- *What it did:* "1 candidate". The patch has `p anywhere` 3.2e-9 and is "in both", but is `unconfirmed`:
+  "patch 1 is an excess only with setup a, and the other setups disagree." That sends the team looking
+  for a fault in a. With seeds 1 to 100, 86 got such a warning, and 77 had no candidate at the faint
+  chamber. Without setup b, or without the strong chamber, all 100 had one, and none got the warning.
+- It also happens if b is a follow-up that sees just the chamber's bins, or has one very noisy bin far
+  away. In those two, both setups had exactly the same excess in the patch.
+- The verdict follows step 7 and the ticket for `--broad`, so those conflict with rule 7. README.md says
+  that raised rates can weaken a chamber, but not that they can turn a setup that agrees against it.
+
+**2. A setup takes twice the memory that README.md allows.** This is minor.
+Give `--rates` 100 setups with 10,000 bins each, with one run and no tracks.
+
+- *Right answer:* about 80 MB, since "each setup needs up to about 80 bytes a bin".
+- *What it did:* it peaked at 160 MB. With 360 setups and a run for each, it was 568 MB.
+
+### For the owner to decide
+
+Each of these follows the rules as written, and could hurt a user. Each was run.
+
+A solid pyramid gave a CANDIDATE with no warning:
+- **The whole view is under 1% above its rates,** as the weather alone could make it. With 10 by 10 bins
+  that expect 30,720 and get 0.8% more, each of 10 surveys gave 1 to 4 candidates. The warning begins at
+  1%, however many tracks there are. Where it was tried, `--margin 1` removed them.
+- **The same 0.8% lets a setup back up another's fault.** Two setups expect 3,000 in each of 30 by 30
+  bins, and a has 3,900 in 5 by 5 of them. If b has 3,000 everywhere, that's `unconfirmed`. If it has
+  3,024 everywhere, it's a CANDIDATE, at +30% against +0.8%. Halves can be "unequal", but setups can't.
+- **A fault comes back.** A run of 1,000 hours expects 1,000 in each of 20 by 20 bins. One bin has 100
+  more at one instant of hour 100, and again at hour 800. That's "in both". README.md doesn't list it.
+
+The faulty run was kept and the good one rejected, since it was a little longer (510 hours against 490).
+Each of 10 by 10 bins has a rate of 1, and the only warning blames the rates:
+- If the longer run has one bin at 11 times its rate, that bin is a CANDIDATE. The run that matches the
+  rates, and shows nothing there, is rejected.
+- If the longer run has one track in all, it's kept. The other is rejected, since "its setup usually has
+  2.0e-3 an hour", and its chamber of +50% is lost.
+
+Data was left out with little or no notice:
+- **An option that's given twice keeps only its last value.** With `--rates west.csv --rates east.csv`,
+  a chamber in the west is lost, with "0 candidates" and no warning. Its tracks are under `no expected
+  rate`. `--working` does the same. Files of tracks add up, so a user may expect these to.
+- **`--bins` says nothing of rejected runs.** With one of two runs rejected, standard error is empty.
+  With all of them rejected, it prints just the header, and exits with 1 with no message.
+- **Other columns aren't quite ignored.** A note of `12" tube`, or of `20°C` in Latin-1, makes a track
+  unreadable, and makes any other file be refused. Two ignored columns of one name do only the latter.
