@@ -1217,3 +1217,55 @@ test "a run stays whole around one that's early, rejected or of another setup" w
     expect report.contains("\na              {hours}  ") and not report.contains("WARNINGS")
   })
 }
+
+// A run's tracks in bins of 1 degree, by rows from the south. They're spread evenly over its hours.
+data Mapped { run: Str, setup: Str = "a", hours: (Int, Int), rows: List<List<Int>> }
+
+// A setup expects a track an hour in each bin where its runs have any, and sees no other.
+fn write_maps(maps: [Mapped]) {
+  var solid = Set<Text>(), seen: Text = tracks_header
+  for map in maps {
+    for north, row in map.rows {
+      for east, count in row {
+        if count > 0 {
+          solid.add("{map.setup},{east},{east + 1},{north},{north + 1},1\n")
+        }
+
+        seen += spread(map.run, map.hours.0, map.hours.1, count, "{east}.5,{north}.5")
+      }
+    }
+  }
+
+  write_file("rates", rates_header + solid.keys().join(""))
+  write_file("runs", runs_header + maps.map(map => "{map.run},{map.setup},0,0,0\n").join(""))
+  write_working(maps.map(map => (map.run, map.hours.0, map.hours.1)))
+  write_file("tracks", seen)
+}
+
+const one_campaign_report: [u8] = embed "../test/golden/one_campaign.txt"
+
+// Run r1 has a fault in 4 by 4 bins. There r2 has just the 160 tracks that it expects, and the
+// region is the bins where it happens to be high.
+test "a fault of one campaign isn't confirmed by the other's luck" with scenarios {
+  with_tool(() => {
+    (faulty, plain) = (List.filled(4, 18) + List.filled(4, 10), List.filled(8, 10))
+    write_maps([
+      Mapped { run: "r1", hours: (0, 10), rows: List.filled(4, faulty) + List.filled(2, plain) },
+      Mapped {
+        run: "r2",
+        hours: (10, 20),
+        rows: [
+          [13, 13, 13, 13, 10, 10, 10, 10],
+          [13, 7, 13, 7, 10, 10, 10, 10],
+          [13, 7, 13, 7, 10, 10, 10, 10],
+          [7, 7, 7, 7, 10, 10, 10, 10],
+          plain,
+          plain,
+        ],
+      },
+    ])
+    expect run_split(10) == printed(one_campaign_report)
+    expect run_command("{inputs} tracks").stdout
+      == one_campaign_report.utf8_lossy().replace(", split at 2026-03-01T10:00:00Z", "")
+  })
+}
