@@ -6,11 +6,11 @@ import /src/pool { Count }
 pub data Poisson { mean: F64, at_most: List<F64> }
 
 pub fn Poisson.new(mean: F64) -> Poisson {
-  var at_most = List<F64>(), sum = 0.0, term = (-mean).exp()
-  for count in 0..512 {
-    sum += term
+  var at_most = List<F64>(), sum = 0.0, ln_term = -mean
+  while F64(at_most.size) < mean + 10.0 * mean.sqrt() + 20.0 {
+    sum += ln_term.exp()
     at_most.push(sum)
-    term *= mean / F64(count + 1)
+    ln_term += (mean / F64(at_most.size)).ln()
   }
 
   Poisson { mean, at_most }

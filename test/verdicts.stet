@@ -1,0 +1,156 @@
+// Simulates the pooled counts of surveys, to count how often a fault passes for a chamber, and how
+// often a real chamber is lost.
+import parallel
+import random
+import /src/findings { Criteria, Finding }
+import /src/grid { Cell }
+import /src/patches
+import /src/pool { Bin, Count }
+import /src/raises
+import /src/squares { Side }
+import ./poisson { Poisson }
+
+// A square of bins, which has `factors` times the usual tracks in the early half and in the late.
+data Block { column: Int = 0, row: Int = 0, side: Int, factors: (F64, F64) = (1.0, 1.0) }
+
+fn Block.has(self, cell: Cell) -> Bool {
+  0 <= cell.column - @column < @side and 0 <= cell.row - @row < @side
+}
+
+const side = 20
+
+// A setup expects `per_half` tracks in each bin of its view. Its blocks don't overlap, and the
+// view's factors apply to them too.
+data Setup { per_half: F64, view: Block = Block { side }, blocks: List<Block> }
+
+// The distribution of each half in each block, and lastly in the rest of the view.
+fn Setup.sources(self) -> List<(Poisson, Poisson)> {
+  (@blocks.map(block => block.factors) + [(1.0, 1.0)]).map(
+    ((early, late)) => (
+      Poisson.new(@per_half * @view.factors.0 * early),
+      Poisson.new(@per_half * @view.factors.1 * late),
+    )
+  )
+}
+
+fn draw(setups: [Setup], sources: [List<(Poisson, Poisson)>], edit rng: random.Rng) -> List<Bin> {
+  var bins = List<Bin>()
+  for at in 0..side * side {
+    cell = Cell { column: at % side, row: at / side }
+    var bin = Bin { cell, early: Count {}, late: Count {}, setups: setups.map(_ => Count {}) }
+    for place, setup in setups {
+      if not setup.view.has(cell) { continue }
+      source =
+        sources[place][setup.blocks.find_where(block => block.has(cell)) else setup.blocks.size]
+      early = Count { ..source.0.draw(edit rng), expected: setup.per_half }
+      late = Count { ..source.1.draw(edit rng), expected: setup.per_half }
+      bin.early = bin.early.plus(early)
+      bin.late = bin.late.plus(late)
+      bin.setups[place] = early.plus(late)
+    }
+
+    bins.push(bin)
+  }
+
+  bins
+}
+
+fn patches_of(
+  bins: [Bin],
+  regions: [Finding],
+  setups: [Setup],
+  criteria: Criteria,
+) -> List<Finding> {
+  widest = criteria.broad else return []
+  raised_by = List.filled_by(setups.size, place => {
+    view = Count {
+      observed: bins.sum(bin => bin.setups[place].observed),
+      expected: bins.sum(bin => bin.setups[place].expected),
+    }
+
+    raises.of(view, 1, 1, criteria.margin)
+  })
+
+  patches.ranked(bins, regions, raised_by, widest, criteria)
+}
+
+// How many of 1,000 surveys have a candidate in the first setup's first block.
+fn found(setups: [Setup], broad: Side? = none) -> Int {
+  criteria = Criteria { false_alarm: 0.001, margin: 0.0, tolerance: 0.05, broad }
+  sources = setups.map(setup => setup.sources())
+  outcomes = parallel.filled_by(1000, survey => {
+    var rng = random.stream(1, survey)
+    bins = draw(setups, sources, edit rng)
+    regions = findings.ranked(bins, criteria)
+    (regions + patches_of(bins, regions, setups, criteria)).any(finding => {
+      finding.verdict == :candidate
+        and finding.region.bins.any(bin => setups[0].blocks[0].has(bin.cell))
+    })
+  })
+
+  outcomes.count(outcome => outcome)
+}
+
+fn under(limit: Int, count: Int, what: Str) -> Bool {
+  Console.print("{count} candidates, where under {limit} pass: {what}")
+  count < limit
+}
+
+fn at_least(limit: Int, count: Int, what: Str) -> Bool {
+  Console.print("{count} candidates, where {limit} or more pass: {what}")
+  count >= limit
+}
+
+// A survey with one setup and one block.
+fn alone(per_half: F64, block: Block, view: (F64, F64) = (1.0, 1.0)) -> List<Setup> {
+  [Setup { per_half, view: Block { side, factors: view }, blocks: [block] }]
+}
+
+fn square(width: Int, early: F64, late: F64) -> Block {
+  Block { column: 4, row: 4, side: width, factors: (early, late) }
+}
+
+// The faults are 2 to 4 standard deviations in each bin, where luck decides which bins are picked.
+fn faults_of_one_half() -> List<Bool> {
+  var passed = List<Bool>()
+  for per_half in [3.0, 30.0, 3000.0] {
+    for width in [3, 8] {
+      for sigmas in [2.0, 3.0, 4.0] {
+        factor = 1.0 + sigmas / per_half.sqrt()
+        for (half, early, late) in [("early", factor, 1.0), ("late", 1.0, factor)] {
+          what = "{sigmas} deviations on {per_half}, {width} bins wide, in the {half} half"
+          passed.push(under(200, found(alone(per_half, square(width, early, late))), what))
+        }
+      }
+    }
+  }
+
+  fault = alone(3000.0, square(8, 1.06, 1.0))
+  passed + [
+    under(200, found(fault), "a fault of 6% in one half"),
+    under(200, found(fault, 9), "the same with --broad 9"),
+    under(400, found(alone(3000.0, square(14, 1.04, 1.0))), "a wide fault of 4% in one half"),
+  ]
+}
+
+fn chambers_of_both_halves() -> List<Bool> {
+  chamber = square(8, 1.06, 1.06)
+  [
+    at_least(950, found(alone(3000.0, chamber, (1.02, 0.98))), "a chamber of 6% as the view falls"),
+    at_least(950, found(alone(3000.0, chamber, (0.98, 1.02))), "the same as it rises"),
+    at_least(950, found(alone(30_000.0, square(1, 1.06, 1.06), (1.02, 0.98))), "one bright bin"),
+    at_least(900, found(alone(3000.0, square(3, 1.04, 1.04))), "a small chamber of 4%"),
+    at_least(400, found(alone(3000.0, square(8, 1.02, 1.02))), "a marginal chamber of 2%"),
+    at_least(950, found(alone(3000.0, square(8, 1.02, 1.02)), 9), "the same with --broad 9"),
+    at_least(
+      200,
+      found(alone(3000.0, square(8, 1.02, 1.02), (1.005, 0.995))),
+      "and as the view falls",
+    ),
+  ]
+}
+
+fn main() -> u8 {
+  passed = faults_of_one_half() + chambers_of_both_halves()
+  if passed.has(false) { 1 } else { 0 }
+}
