@@ -66,6 +66,8 @@
   report gives it as it was typed, unless no direction was examined.
 - With `--split`, a half is warned of as empty if some direction was examined and no setup has kept
   working time in it. The time of a setup that sees no bin counts too.
+- Every region's halves are checked for luck, even if it may be chance. `not in both` goes before
+  `unequal`. The luck is in no printed count.
 - A region that fails in the halves isn't a candidate. There are just two, and never quarters.
 - Only a region or a patch that would otherwise be a candidate gets the warning that the setups
   disagree. It names the first such setup in the order of SETUPS. The region or patch keeps its rank,

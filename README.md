@@ -111,7 +111,12 @@ All are CSV with a header, and other columns are ignored. Angles are in degrees,
    and shapes that a region could have had. It errs on the high side, and regions are ranked by it.
 4. **Halves.** Each setup's kept working time is cut in two near its middle. A region has to be an
    excess in each half alone, and the halves have to agree to within three standard deviations
-   beyond the tolerance. With `--split`, the halves are whole runs instead. A run begins with its
+   beyond the tolerance. If one is two standard deviations below the other, with no tolerance, it also
+   has to be an excess with its **luck** added to its expected count, or the region is `not in both`.
+   Bins are picked for being high, so even a half with nothing there looks high in them. Its luck is
+   that gain: in each bin, how much more than usual solid stone gives it on average, given that it had
+   enough tracks to make the bin an excess with the other half's.
+   With `--split`, the halves are whole runs instead. A run begins with its
    earliest working period, and is early if that's before TIME, even if it was still under way then.
    The halves may be very unequal, and a setup may be wholly in one. The exception is an early run
    that works again after a late run of its setup has begun. The rest of it is late, with a warning,
@@ -139,8 +144,8 @@ With `--broad N`, a second search follows. The two share the false alarm rate, s
    is that times the number of squares, times 2. Of the squares whose `p here` is at most 0.02275, the
    least likely is patch 1. Those that hold any of its bins are dropped, and so on with the rest.
 
-A patch gets its verdict and its warning as a region does, except that the setups are compared with no
-tolerance, which could hide all of so faint an excess.
+A patch gets its verdict and its warning as a region does, except that there's no allowance for luck,
+and the setups are compared with no tolerance, which could hide all of so faint an excess.
 
 It reads a few million tracks a second and keeps none of them. It needs 16 bytes for each bin of each
 run, so 2,000 runs on 10,000 bins take 320 MB. Runs that take turns with a detector need more, and at
@@ -157,6 +162,8 @@ the report's warnings. A solid pyramid can still give a candidate in these ways:
   one, even briefly, and so is in both halves. Only the other setups can catch that. They don't if
   there are none, if they see too little of the region, or if they're an excess there too, by a fault
   of their own or by chance. There's no warning then.
+- **A broad, faint fault of one half** has luck in the other. The last section says how often. It's
+  likelier if the other half's whole view is a little high, as the weather can make it.
 - **An oblong detector is rolled** between the runs of one setup. There's a warning if a kept run's x
   axis is more than a bin from the first's, even for a symmetric detector, but the verdicts stand.
   There's none for a half turn, or if all of the runs have another roll than the rates assume.
@@ -220,9 +227,10 @@ Each rule is proved for every input, and is followed by anything else in it that
 - **A candidate allows for the directions examined.** A region's `p anywhere` is its chance times the
   number of directions examined, times an allowance. It's a candidate exactly when that's within the
   false alarm rate, its halves agree, and no setup is contradicted. The halves agree exactly when each
-  is an excess, and they're less than three standard deviations further apart than the tolerance.
-  *Only tested:* that the allowance covers the region's size and shape and is doubled with `--broad`,
-  and whether any other region is `unconfirmed` or `may be chance`.
+  is an excess, they're less than three standard deviations further apart than the tolerance, and
+  neither is put down to luck.
+  *Only tested:* when a half is put down to luck, that the allowance covers the region's size and
+  shape and is doubled with `--broad`, and whether any other region is `unconfirmed` or `may be chance`.
 - **A candidate doesn't rest on one setup against the others.** In each bin, a setup has just the
   tracks of its own kept runs, and expects its rate times their hours. A region's setups are compared
   as step 5 says, on their tracks in its bins. No candidate is lost this way unless another setup
@@ -268,6 +276,22 @@ low rates, it's from a patch, since regions use the rates as given.
 | 0.2 | 7 | 5,000 on 400 bins of a few tracks, with two setups that get 1.5 and 3 times their rates | no alarm |
 
 On 2,000 bins of 200 tracks, `--broad 21` found a chamber of 10 by 10 bins at +7% in all of 100 surveys.
+
+What the allowance for luck misses and costs is measured too. Each row is 1,000 simulated surveys of
+20 by 20 bins that expect 3,000 tracks in each half, and counts those with a candidate.
+
+| In the survey | With no allowance | With it |
+|-|-:|-:|
+| A fault of +6% in 8 by 8 bins, in one half | 684 | 29 |
+| A fainter one, of +3.7% | 423 | 106 |
+| A wider one, of +4% in 14 by 14 bins | 929 | 278 |
+| A chamber of +6% in 8 by 8 bins, with the whole view 2% high in one half and 2% low in the other | 1,000 | 1,000 |
+| A chamber of +4% in 3 by 3 bins | 992 | 978 |
+| A marginal chamber of +2% in 8 by 8 bins | 814 | 793 |
+| The same, with the whole view 0.5% high in one half and 0.5% low in the other | 808 | 730 |
+
+With `--broad 11`, the made-up survey's faint chamber gave a candidate in 95 of 100 draws, with the
+allowance or without. In the other five it may be chance. slow/faint.sh counts them.
 
 No real detector's data has been tried. Indexes and sums are checked at run time, and the proofs don't
 rule out that such a check stops the command.

@@ -1,4 +1,4 @@
-"""Writes a made-up survey of three months: python3 simulate.py FOLDER [--solid | --faint]
+"""Writes a made-up survey of three months: python3 simulate.py FOLDER [--solid | --faint] [--seed N]
 
 Unless it's --solid, the pyramid has a chamber 8 to 14 degrees east and 4 to 8 degrees north. With
 --faint, that's a broad one of +4% instead, 0 to 18 degrees east and from 8 south to 10 north.
@@ -82,7 +82,7 @@ def write(path, header, rows):
 
 
 def main():
-    random.seed(1)
+    random.seed(int(sys.argv[sys.argv.index("--seed") + 1]) if "--seed" in sys.argv else 1)
     folder = Path(sys.argv[1])
     folder.mkdir(parents=True, exist_ok=True)
     write(folder / "rates.csv", "setup,east_from,east_to,north_from,north_to,per_hour", [

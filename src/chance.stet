@@ -16,6 +16,12 @@ pub fn ln_at_most(count: Int, mean: F64) -> F64 {
   ln_lower_tail(count, mean)
 }
 
+// How far above `mean` a count is on average, if it's known to be at least `least`.
+pub fn lift_of_at_least(least: Int, mean: F64) -> F64 {
+  if least <= 0 { return 0.0 }
+  F64(least) * (ln_exactly(least, mean) - ln_at_least(least, mean)).exp()
+}
+
 fn ln_complement(ln_chance: F64) -> F64 { (-ln_chance.exp()).log1p() }
 
 fn ln_exactly(count: Int, mean: F64) -> F64 {

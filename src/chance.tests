@@ -27,6 +27,18 @@ test "both tails agree with a plain sum" (count: u8, tenths: u8) {
   expect ln_at_least(Int(count) + 1, mean).exp().is_near(1.0 - at_most, 1e-11)
 }
 
+test "the lift of a count that's known to be high agrees with a plain sum" (least: u8, tenths: u8) {
+  mean = F64(Int(tenths) + 1) / 10.0
+  var term = 1.0, chance = 0.0, tracks = 0.0
+  for count in Int(least)..Int(least) + 200 {
+    chance += term
+    tracks += term * F64(count)
+    term *= mean / F64(count + 1)
+  }
+
+  expect lift_of_at_least(least, mean).is_near(tracks / chance - mean, 1e-8)
+}
+
 test "two rates are apart only by what exceeds the tolerance" {
   high = Rate { tracks: 130, exposure: 2.0 }
   low = Rate { tracks: 100, exposure: 2.0 }

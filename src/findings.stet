@@ -67,7 +67,12 @@ pub fn ranked(examined: [Bin], criteria: Criteria) -> List<Finding> {
           + ln_shape_allowance(finding.region.bins.size)
           + criteria.ln_searches(),
       )
-      and finding.halves == compare_halves(finding.region.early(), finding.region.late(), criteria)
+      and finding.halves
+        == if has_lucky_half(finding.region, criteria.margin) {
+          :one_weak
+        } else {
+          compare_halves(finding.region.early(), finding.region.late(), criteria)
+        }
   }
 
   // A setup is named just when it's all that keeps a region from being a candidate.
@@ -110,7 +115,12 @@ fn judge(region: Region, directions: Size, criteria: Criteria) -> Finding {
     + F64(directions).ln()
     + ln_shape_allowance(region.bins.size)
     + criteria.ln_searches()
-  halves = compare_halves(region.early(), region.late(), criteria)
+  halves = if has_lucky_half(region, criteria.margin) {
+    Halves.one_weak
+  } else {
+    compare_halves(region.early(), region.late(), criteria)
+  }
+
   is_significant = ln_chance_anywhere <= criteria.false_alarm.ln()
   lone_setup = if is_significant and halves == :agree {
     first_contradicted(region.setups(), criteria)
@@ -144,6 +154,19 @@ fn ln_shape_allowance(size: Size) -> F64 {
   }
 
   ln_shapes + (F64(size) * F64(size + 1)).ln()
+}
+
+const weaker_sigmas = 2.0
+
+// Whether one half is weaker than the other, and no more than the luck of picking the bins would
+// make it. Picking lifts both halves alike, so it can't hide that they differ. The tolerance could.
+fn has_lucky_half(region: Region, margin: F64) -> Bool {
+  (early, late) = (region.early(), region.late())
+  if chance.sigmas_apart(early.rate(), late.rate(), 0.0) < weaker_sigmas { return false }
+
+  is_early = early.rate().value() < late.rate().value()
+  luck = regions.luck_in(region.bins, bin => if is_early { bin.early } else { bin.late }, margin)
+  not regions.is_excess_beyond(luck, if is_early { early } else { late }, margin)
 }
 
 const unequal_sigmas = 3.0

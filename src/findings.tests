@@ -58,8 +58,26 @@ test "a region's chance is measured from its rates plus the margin" {
 // Chance gives 131 tracks for 110 with probability 0.0278, and 132 with 0.0226.
 test "each half has to clear the margin by itself" {
   criteria = Criteria { ..usual, margin: 0.1 }
-  expect outcomes(10, [each((170, 131), (131, 170))], criteria) == [(:unconfirmed, :one_weak)]
-  expect outcomes(10, [each((170, 132), (132, 170))], criteria) == [(:candidate, :agree)]
+  expect outcomes(10, [each((185, 131), (131, 185))], criteria) == [(:unconfirmed, :one_weak)]
+  expect outcomes(10, [each((185, 132), (132, 185))], criteria) == [(:candidate, :agree)]
+}
+
+fn halves_of_sixteen(early: Int, late: Int) -> List<Halves> {
+  outcomes(20, List.filled(16, each((early, late), (late, early)))).map(outcome => outcome.1)
+}
+
+// A bin needs 230 tracks to be picked. Over 16 bins, 122 and 114 are 2.08 standard deviations
+// apart, and 122 and 115 are 1.82.
+test "a half has to clear its luck from two standard deviations below the other" {
+  expect halves_of_sixteen(115, 115) == [:agree]
+  expect halves_of_sixteen(122, 115) == [:agree]
+  expect halves_of_sixteen(122, 114) == [:one_weak]
+}
+
+// By exact sums, the weaker half's chance with its luck is 0.0231 for 113, and 0.0089 for 114.
+test "a weaker half stands if it's an excess beyond its luck" {
+  expect halves_of_sixteen(130, 113) == [:one_weak]
+  expect halves_of_sixteen(130, 114) == [:agree]
 }
 
 // Beside 200 tracks, `most` is 2.96 to 3 standard deviations beyond the tolerance, and one more

@@ -17,6 +17,30 @@ pub fn is_excess(count: Count, margin: F64) -> Bool {
   ln_chance_of(count, margin) <= excess_chance.ln()
 }
 
+// The fewest tracks that are an excess. No count under two standard deviations is one.
+fn least_excess(expected: F64, margin: F64) -> Int {
+  mean = expected * (1.0 + margin)
+  var observed = (mean + 2.0 * mean.sqrt()).floor().to_int() else panic("a count was above this")
+  while not is_excess(Count { observed, expected }, margin) { observed += 1 }
+  observed
+}
+
+// A region's bins were picked for being excesses, which favors those where any part of the data was
+// high by luck. This is how many tracks that adds to a part on average, if the part has no excess
+// of its own: in each bin, it had to have enough to make an excess with the rest.
+pub fn luck_in(picked: [Bin], part: fn(Bin) -> Count, margin: F64) -> F64 {
+  picked.sum(bin => {
+    (whole, own) = (bin.whole(), part(bin))
+    needed = least_excess(whole.expected, margin) - (whole.observed - own.observed)
+    chance.lift_of_at_least(needed, own.expected * (1.0 + margin))
+  })
+}
+
+// Whether a count is an excess even when `luck` more tracks are expected.
+pub fn is_excess_beyond(luck: F64, count: Count, margin: F64) -> Bool {
+  is_excess(Count { ..count, expected: count.expected + luck / (1.0 + margin) }, margin)
+}
+
 pub data Region { bins: List<Bin> }
 
 pub fn Region.early(self) -> Count {

@@ -66,3 +66,20 @@ test "regions match a plain model on any 8 by 4 picture" (marks: u32) {
     .map(region => region.bins.map(bin => bin.cell.row * 8 + bin.cell.column).sorted())
   expect found == groups.values()
 }
+
+test "the least excess is one, and a track fewer isn't" (hundredths: u32, percent: u8) {
+  expected = each(1e-100, 1e-6, 0.01) * F64(Int(hundredths) + 1)
+  margin = F64(percent) / 100.0
+  least = least_excess(expected, margin)
+  expect is_excess(Count { observed: least, expected }, margin)
+  expect not is_excess(Count { observed: least - 1, expected }, margin)
+}
+
+// With the margin, each half may expect 100 tracks, and the bin needs 230. By an exact sum, a count
+// that's at least 105 is 11.23 above 100 on average.
+test "a part's luck comes from what it needed, and is none if the rest was enough" {
+  bins = [bin_with(0, 0, 250), bin_with(1, 0, 460)]
+  expect luck_in(bins[..1], bin => bin.early, 1.0).is_near(11.23181035080391, 1e-9)
+  expect luck_in(bins[1..], bin => bin.early, 1.0) == 0.0
+  expect luck_in(bins, _ => Count {}, 1.0) == 0.0
+}

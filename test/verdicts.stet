@@ -130,6 +130,7 @@ fn faults_of_one_half() -> List<Bool> {
     under(200, found(fault), "a fault of 6% in one half"),
     under(200, found(fault, 9), "the same with --broad 9"),
     under(400, found(alone(3000.0, square(14, 1.04, 1.0))), "a wide fault of 4% in one half"),
+    under(400, found(alone(3000.0, square(8, 1.06, 1.0), (1.0, 1.005))), "the other half high"),
   ]
 }
 
@@ -139,11 +140,11 @@ fn chambers_of_both_halves() -> List<Bool> {
     at_least(950, found(alone(3000.0, chamber, (1.02, 0.98))), "a chamber of 6% as the view falls"),
     at_least(950, found(alone(3000.0, chamber, (0.98, 1.02))), "the same as it rises"),
     at_least(950, found(alone(30_000.0, square(1, 1.06, 1.06), (1.02, 0.98))), "one bright bin"),
-    at_least(900, found(alone(3000.0, square(3, 1.04, 1.04))), "a small chamber of 4%"),
-    at_least(400, found(alone(3000.0, square(8, 1.02, 1.02))), "a marginal chamber of 2%"),
+    at_least(950, found(alone(3000.0, square(3, 1.04, 1.04))), "a small chamber of 4%"),
+    at_least(750, found(alone(3000.0, square(8, 1.02, 1.02))), "a marginal chamber of 2%"),
     at_least(950, found(alone(3000.0, square(8, 1.02, 1.02)), 9), "the same with --broad 9"),
     at_least(
-      200,
+      650,
       found(alone(3000.0, square(8, 1.02, 1.02), (1.005, 0.995))),
       "and as the view falls",
     ),
