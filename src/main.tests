@@ -1231,7 +1231,12 @@ fn write_maps(maps: [Mapped]) {
           solid.add("{map.setup},{east},{east + 1},{north},{north + 1},1\n")
         }
 
-        seen += spread(map.run, map.hours.0, map.hours.1, count, "{east}.5,{north}.5")
+        // Each bin has its own lag, so that the bins' tracks don't come in bunches.
+        (bins, lag) = (map.rows.size * row.size, north * row.size + east)
+        for at in 0..count {
+          since = (map.hours.1 - map.hours.0) * (at * bins + lag) * 1h / (count * bins)
+          seen += "{map.run},{in_march(map.hours.0 * 1h + since)},{east}.5,{north}.5\n"
+        }
       }
     }
   }
@@ -1267,5 +1272,29 @@ test "a fault of one campaign isn't confirmed by the other's luck" with scenario
     expect run_split(10) == printed(one_campaign_report)
     expect run_command("{inputs} tracks").stdout
       == one_campaign_report.utf8_lossy().replace(", split at 2026-03-01T10:00:00Z", "")
+  })
+}
+
+// A map with `inside` tracks in 5 by 5 bins, from the second column and the second row.
+fn with_chamber(columns: Size, rows: Size, inside: Int, outside: Int) -> List<List<Int>> {
+  List.filled_by(rows, north => List.filled_by(columns, east => {
+    if 1 <= east <= 5 and 1 <= north <= 5 { inside } else { outside }
+  }))
+}
+
+const noisy_backer_report: [u8] = embed "../test/golden/noisy_backer.txt"
+const follow_up_report: [u8] = embed "../test/golden/follow_up.txt"
+
+test "a setup backs up a patch even if it has a noisy bin, or sees only the patch" with scenarios {
+  with_tool(() => {
+    var noisy = with_chamber(16, 12, 6, 4)
+    noisy[0][15] = 400
+    (rows, report) =
+      each((noisy, noisy_backer_report), (with_chamber(6, 6, 6, 0), follow_up_report))
+    write_maps([
+      Mapped { run: "a1", hours: (0, 10), rows: with_chamber(16, 12, 16, 10) },
+      Mapped { run: "b1", setup: "b", hours: (0, 4), rows },
+    ])
+    expect run_command("{inputs} tracks --broad 5 --others 0") == printed(report)
   })
 }
