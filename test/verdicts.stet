@@ -74,31 +74,39 @@ fn patches_of(
   patches.ranked(bins, regions, raised_by, widest, criteria)
 }
 
-// How many of 1,000 surveys have a candidate in the first setup's first block.
-fn found(setups: [Setup], broad: Side? = none) -> Int {
+// How many of 1,000 surveys pass `is_counted`, which is given their regions and their patches.
+fn count(setups: [Setup], broad: Side?, is_counted: fn([Finding], [Finding]) -> Bool) -> Int {
   criteria = Criteria { false_alarm: 0.001, margin: 0.0, tolerance: 0.05, broad }
   sources = setups.map(setup => setup.sources())
   outcomes = parallel.filled_by(1000, survey => {
     var rng = random.stream(1, survey)
     bins = draw(setups, sources, edit rng)
     regions = findings.ranked(bins, criteria)
-    (regions + patches_of(bins, regions, setups, criteria)).any(finding => {
-      finding.verdict == :candidate
-        and finding.region.bins.any(bin => setups[0].blocks[0].has(bin.cell))
-    })
+    is_counted(regions, patches_of(bins, regions, setups, criteria))
   })
 
   outcomes.count(outcome => outcome)
 }
 
-fn under(limit: Int, count: Int, what: Str) -> Bool {
-  Console.print("{count} candidates, where under {limit} pass: {what}")
-  count < limit
+fn has_candidate(all: [Finding], block: Block) -> Bool {
+  all.any(finding => {
+    finding.verdict == :candidate and finding.region.bins.any(bin => block.has(bin.cell))
+  })
 }
 
-fn at_least(limit: Int, count: Int, what: Str) -> Bool {
-  Console.print("{count} candidates, where {limit} or more pass: {what}")
-  count >= limit
+// How many have a candidate in the first setup's first block.
+fn found(setups: [Setup], broad: Side? = none) -> Int {
+  count(setups, broad, (regions, wide) => has_candidate(regions + wide, setups[0].blocks[0]))
+}
+
+fn under(limit: Int, surveys: Int, what: Str) -> Bool {
+  Console.print("{surveys} surveys, where under {limit} pass: {what}")
+  surveys < limit
+}
+
+fn at_least(limit: Int, surveys: Int, what: Str) -> Bool {
+  Console.print("{surveys} surveys, where {limit} or more pass: {what}")
+  surveys >= limit
 }
 
 // A survey with one setup and one block.
@@ -151,7 +159,39 @@ fn chambers_of_both_halves() -> List<Bool> {
   ]
 }
 
+// Whatever else the second setup sees, it backs up a chamber that it shows, and disputes a fault of
+// the first that it doesn't.
+fn patches_of_two_setups() -> List<Bool> {
+  var passed = List<Bool>()
+  (chamber, whole) = (square(9, 1.06, 1.06), Block { side })
+  corner = Block { column: 14, row: 14, side: 6, factors: (1.6, 1.6) }
+  sights: List<(Str, Block, List<Block>)> = [
+    ("nothing else", whole, []),
+    ("a strong chamber", whole, [corner]),
+    ("a noisy bin", whole, [Block { ..corner, side: 1, factors: (25.0, 25.0) }]),
+    ("a bin that's noisy for a while", whole, [Block { ..corner, side: 1, factors: (50.0, 1.0) }]),
+    ("only the patch", square(9, 1.0, 1.0), []),
+    ("little but the patch", square(10, 1.0, 1.0), []),
+  ]
+
+  for (name, view, blocks) in sights {
+    both = alone(150.0, chamber) + [Setup { per_half: 75.0, view, blocks: blocks + [chamber] }]
+    disputed = count(both, 9, (_, wide) => wide.any(patch => patch.lone_setup is not none))
+    passed.push(under(20, disputed, "a chamber is disputed by a setup that sees {name}"))
+    passed.push(disputes_fault(Setup { per_half: 10.0, view, blocks }, name))
+  }
+
+  high = Setup { per_half: 10.0, view: Block { side, factors: (1.1, 1.1) }, blocks: [] }
+  passed + [disputes_fault(high, "10% more than its rates")]
+}
+
+fn disputes_fault(other: Setup, sight: Str) -> Bool {
+  fault = square(9, 1.2, 1.2)
+  missed = count(alone(20.0, fault) + [other], 9, (_, wide) => has_candidate(wide, fault))
+  under(100, missed, "a fault's patch gets past a setup that sees {sight}")
+}
+
 fn main() -> u8 {
-  passed = faults_of_one_half() + chambers_of_both_halves()
+  passed = faults_of_one_half() + chambers_of_both_halves() + patches_of_two_setups()
   if passed.has(false) { 1 } else { 0 }
 }
