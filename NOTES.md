@@ -46,6 +46,8 @@
 - A rate of 0 means that the setup doesn't see the bin. Any other is from 1e-100 to 1e100.
 - Regions and all printed counts use the rates as given. Only squares use raised ones, and a setup's
   are raised by the same fraction in both halves. No rate is ever lowered to fit the data.
+- When a patch's setups are compared, the rest of a view still has any other patches, and regions that
+  may be chance. A rest that expects as much as the patch, to about ten digits, isn't too small.
 - A direction is examined if a kept run has a rate for it.
 - A run with no tracks in view is rejected if at least 15 were expected. Otherwise it's compared with
   its setup's other runs, like any run.

@@ -138,14 +138,17 @@ With `--broad N`, a second search follows. The two share the false alarm rate, s
    `unconfirmed`. Every square counts as examined, even if it's empty.
 7. **Raised rates.** Over many bins, rates that are a few percent low would look like a chamber. So
    each setup's expected counts are raised by the margin or by its excess in SETUPS, whichever is
-   greater. Every chance and comparison for a square uses them, with no further margin. The tables
-   show the counts unraised.
+   greater. A square's chances and halves use them, with no further margin. The tables show the
+   counts unraised.
 8. **Patches.** A square's `p here` is the Poisson chance of at least its tracks, and its `p anywhere`
    is that times the number of squares, times 2. Of the squares whose `p here` is at most 0.02275, the
    least likely is patch 1. Those that hold any of its bins are dropped, and so on with the rest.
 
 A patch gets its verdict and its warning as a region does, except that there's no allowance for luck,
-and the setups are compared with no tolerance, which could hide all of so faint an excess.
+and the setups are compared with no tolerance, which could hide all of so faint an excess. For that
+comparison alone, each setup is raised by the margin or by its excess over the rest of its view,
+whichever is greater. The rest leaves out the patch, and regions that are `CANDIDATE` or
+`unconfirmed`. If a setup expects fewer tracks there than in the patch, it gets the margin alone.
 
 It reads a few million tracks a second and keeps none of them. It needs 16 bytes for each bin of each
 run, so 2,000 runs on 10,000 bins take 320 MB. Runs that take turns with a detector need more, and at
@@ -186,6 +189,8 @@ also be if one half is short, or has no setup that sees it. There's no warning u
 - **Trying several N and keeping the best** is a search that nothing allows for. Choose N beforehand.
 - **A chamber raises its own setup's rates,** so one that fills much of a view is weakened or missed.
   A strong region or a noisy bin raises them too.
+- **A setup that sees little but a patch** can't tell it from rates that are too low, so those can
+  back up another setup's fault.
 
 ## What's proved, and what's only tested
 
@@ -244,7 +249,7 @@ Each rule is proved for every input, and is followed by anything else in it that
   setup is contradicted. These checks use its own bins' raised counts, with no further margin, and with
   no tolerance between the setups. Raising changes no count of tracks.
   *Only tested:* that each setup's expected counts are raised by the greater of the margin and its
-  excess, in both halves, and are never lowered.
+  excess, in both halves, and are never lowered, and how they're raised for comparing the setups.
 - **The first files that overlap are picked.** Given the spans of time of a run's files, a pair is
   picked just when some two overlap, and it's the first such pair.
   *Only tested:* working out the spans, and what it means for two to overlap.

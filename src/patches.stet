@@ -2,7 +2,7 @@
 // judged as regions are, but on raised counts.
 import ./findings { Criteria, Finding, compare_halves, first_contradicted }
 import ./grid { Cell }
-import ./pool { Bin }
+import ./pool { Bin, Count }
 import ./raises { Raise }
 import ./regions { Region }
 import ./squares { Side }
@@ -37,13 +37,15 @@ pub fn ranked(
         )
   }
 
+  spec views = views_without(significant_cells(found), examined, raised_by.size)
+
   // It's a candidate just when it's significant, its halves agree, and no setup is contradicted.
   claim every patch in result {
     (patch.verdict != :insignificant) == (patch.ln_chance_anywhere <= criteria.false_alarm.ln())
       and (patch.verdict == :candidate)
         == (patch.verdict != :insignificant
           and patch.halves == :agree
-          and first_contradicted(raised(patch.region, raised_by).setups(), Criteria {
+          and first_contradicted(compared(patch.region, views, criteria.margin), Criteria {
             ..criteria,
             margin: 0.0,
             tolerance: 0.0,
@@ -54,7 +56,7 @@ pub fn ranked(
   claim every patch in result {
     patch.lone_setup
       == if patch.verdict == :unconfirmed and patch.halves == :agree {
-        first_contradicted(raised(patch.region, raised_by).setups(), Criteria {
+        first_contradicted(compared(patch.region, views, criteria.margin), Criteria {
           ..criteria,
           margin: 0.0,
           tolerance: 0.0,
@@ -65,8 +67,10 @@ pub fn ranked(
   }
 
   square_count = squares.examined_count(examined.size, widest)
-  squares.pick(examined, significant_cells(found), raised_by, widest)
-    .map(patch => judge(patch, raised_by, square_count, criteria))
+  left_out = significant_cells(found)
+  open_views = views_without(left_out, examined, raised_by.size)
+  squares.pick(examined, left_out, raised_by, widest)
+    .map(patch => judge(patch, raised_by, open_views, square_count, criteria))
 }
 
 // No bin is in two patches, or in both a patch and a region that's a candidate or unconfirmed.
@@ -99,7 +103,30 @@ fn raised(patch: Region, raised_by: [Raise]) -> Region {
   Region { bins: patch.bins.map(bin => raises.apply(raised_by, bin)) }
 }
 
-fn judge(patch: Region, raised_by: [Raise], square_count: Int, criteria: Criteria) -> Finding {
+// Each setup's count over its view, but for the bins that are left out.
+fn views_without(left_out: Set<Cell>, examined: [Bin], setup_count: Size) -> List<Count> {
+  var views = List.filled(setup_count, Count {})
+  for bin in examined {
+    if left_out.has(bin.cell) { continue }
+    for setup, count in bin.setups { views[setup] = views[setup].plus(count) }
+  }
+
+  views
+}
+
+// Each setup's count in a patch, as it's compared with the others'. `views` include the patch.
+fn compared(patch: Region, views: [Count], margin: F64) -> List<Count> {
+  own = patch.setups()
+  List.filled_by(own.size, setup => raises.by_rest_of(views[setup], own[setup], margin))
+}
+
+fn judge(
+  patch: Region,
+  raised_by: [Raise],
+  views: [Count],
+  square_count: Int,
+  criteria: Criteria,
+) -> Finding {
   counts = raised(patch, raised_by)
   ln_chance_here = squares.ln_chance_of(counts.whole())
   ln_chance_anywhere = ln_chance_here + F64(square_count).ln() + (2.0).ln()
@@ -109,7 +136,8 @@ fn judge(patch: Region, raised_by: [Raise], square_count: Int, criteria: Criteri
   // excess.
   halves = compare_halves(counts.early(), counts.late(), Criteria { ..criteria, margin: 0.0 })
   lone_setup = if is_significant and halves == :agree {
-    first_contradicted(counts.setups(), Criteria { ..criteria, margin: 0.0, tolerance: 0.0 })
+    setups = compared(patch, views, criteria.margin)
+    first_contradicted(setups, Criteria { ..criteria, margin: 0.0, tolerance: 0.0 })
   } else {
     none
   }

@@ -1,3 +1,4 @@
+import random
 import ./findings { Halves, Verdict }
 import ./pool { Count }
 
@@ -82,4 +83,69 @@ test "the setups get no tolerance, and the others back one up by clearing their 
 test "a setup is named only if it's all that keeps a patch from being a candidate" {
   expect outcome((100, 200), [100, 200], usual) == (:unconfirmed, :one_weak, none)
   expect outcome((121, 121), [50, 192], usual) == (:insignificant, :agree, none)
+}
+
+// A row of 40 bins. Each setup sees a stretch that has the first ten, and may have a faint excess
+// in those, rates that are too low, and a noisy bin.
+fn draw_row(edit rng: random.Rng) -> List<Bin> {
+  var setups = List.filled(40, List<Count>())
+  for _ in 0..3 {
+    (seen, noisy) = (5 * rng.between(2, 8), rng.below(80))
+    (faint, level) = (8 * rng.below(3), 2 * rng.below(2))
+    for column, edit counts in setups {
+      more = if column == noisy { 600 } else if column < 10 { faint } else { 0 }
+      counts.push(
+        if column < seen {
+          Count { observed: 100 + level + more, expected: 100.0 }
+        } else {
+          Count {}
+        }
+      )
+    }
+  }
+
+  bins = List.filled_by(40, column => {
+    half = Count {
+      observed: setups[column].sum(count => count.observed) / 2,
+      expected: setups[column].sum(count => count.expected) / 2.0,
+    }
+
+    Bin { cell: Cell { column, row: 0 }, early: half, late: half, setups: setups[column] }
+  })
+
+  bins.filter(bin => bin.whole().expected > 0.0)
+}
+
+fn total_of(setup: Int, bins: [Bin]) -> Count {
+  Count {
+    observed: bins.sum(bin => bin.setups[setup].observed),
+    expected: bins.sum(bin => bin.setups[setup].expected),
+  }
+}
+
+test "each setup is raised for its view outside the patch and the significant regions" (seed: u64) {
+  var rng = random.new(seed), upheld = 0, contradicted = 0
+  for _ in 0..200 {
+    (bins, margin) = (draw_row(edit rng), 0.01 * F64(rng.below(2)))
+    criteria = Criteria { ..usual, false_alarm: 0.2, margin, broad: 11 }
+    found = findings.ranked(bins, criteria)
+    taken = found
+      .filter(region => region.verdict != :insignificant)
+      .flat_map(region => region.region.bins)
+    for patch in ranked(bins, found, List.filled(3, raise_of(margin)), 11, criteria) {
+      if patch.verdict == :insignificant or patch.halves != :agree { continue }
+      outside = bins.filter(bin => not (taken.has(bin) or patch.region.bins.has(bin)))
+      counts = List.filled_by(3, setup => {
+        (own, rest) = (total_of(setup, patch.region.bins), total_of(setup, outside))
+        ratio = if rest.expected < own.expected { 1.0 } else { rest.rate().value() }
+        Count { ..own, expected: own.expected * max(1.0 + margin, ratio) }
+      })
+
+      lone = first_contradicted(counts, Criteria { ..usual, tolerance: 0.0 })
+      expect patch.lone_setup == lone
+      if lone is none { upheld += 1 } else { contradicted += 1 }
+    }
+  }
+
+  expect upheld > 0 and contradicted > 0
 }

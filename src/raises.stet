@@ -43,3 +43,21 @@ pub fn apply(raises: [Raise], bin: Bin) -> Bin {
 
   raised
 }
+
+// Sums of rates that should be equal can differ by this fraction, from the order of adding them up.
+const rounding = 1e-10
+
+// A setup's count in a patch, raised by what the rest of `view` says of its rates. The patch itself
+// has no say, or a setup that sees little else could never show it.
+pub fn by_rest_of(view: Count, patch: Count, margin: F64) -> Count {
+  claim result.observed == patch.observed
+
+  rest = Count {
+    observed: view.observed - patch.observed,
+    expected: view.expected - patch.expected,
+  }
+
+  can_tell = rest.expected > patch.expected * (1.0 - rounding)
+  fraction = if can_tell { max(margin, rest.rate().value() - 1.0) } else { margin }
+  Count { ..patch, expected: patch.expected + patch.expected * fraction }
+}

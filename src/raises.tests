@@ -67,3 +67,35 @@ test "a raised view expects no less than it did, nor than it saw" (
   if late_time == 0 { expect raised.late.expected == 0.0 }
   if view.expected > 0.0 { expect raised.whole().expected >= F64(observed) - 1e-9 }
 }
+
+// The patch has 150 tracks for 100.
+fn beside(observed: Int, expected: F64, margin: F64) -> F64 {
+  patch = Count { observed: 150, expected: 100.0 }
+  by_rest_of(patch.plus(Count { observed, expected }), patch, margin).expected
+}
+
+test "a patch is raised by the margin or by the excess of the rest, whichever is greater" {
+  expect beside(250, 200.0, 0.0) == 125.0
+  expect beside(250, 200.0, 0.5) == 150.0
+  expect beside(100, 200.0, 0.0) == 100.0
+}
+
+test "a rest that expects less than the patch has no say" {
+  expect beside(125, 100.0, 0.0) == 125.0
+  expect beside(125, 99.9, 0.0) == 100.0
+  expect beside(0, 0.0, 0.25) == 125.0
+}
+
+test "a rest that expects just as much as the patch counts, however its sum rounds" {
+  for bins in 1..=100 {
+    var patch = Count {}, view = Count {}
+    for _ in 0..bins { patch = patch.plus(Count { observed: 1, expected: 0.1 }) }
+    for _ in 0..2 * bins { view = view.plus(Count { observed: 1, expected: 0.1 }) }
+    expect by_rest_of(view, patch, 0.0).expected.is_near(F64(bins), 1e-9)
+  }
+}
+
+test "a setup that doesn't see a patch expects nothing there" {
+  expect by_rest_of(each(Count {}, Count { observed: 9, expected: 1e-100 }), Count {}, 0.5)
+    == Count {}
+}
