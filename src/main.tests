@@ -1298,3 +1298,16 @@ test "a setup backs up a patch even if it has a noisy bin, or sees only the patc
     expect run_command("{inputs} tracks --broad 5 --others 0") == printed(report)
   })
 }
+
+const hourly_report: [u8] = embed "../test/golden/hourly.txt"
+
+test "a steady run is kept if its times are cut to the hour" with scenarios {
+  with_tool(() => {
+    write_file("rates", rates_header + "a,0,1,0,1,100\n")
+    write_file("runs", runs_header + "r1,a,0,0,0\n")
+    write_working([("r1", 0, 10)])
+    hours = List.filled_by(10, hour => hour_of("r1", hour, 1, "0.5,0.5").repeat(100))
+    write_file("tracks", tracks_header + hours.join(""))
+    expect run_command("{inputs} tracks") == printed(hourly_report)
+  })
+}

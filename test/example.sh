@@ -1,5 +1,6 @@
 #!/bin/sh
-# Analyzes the made-up survey of README.md, with its chamber, without it, and with a faint one.
+# Analyzes the made-up survey of README.md, with its chamber, without it, with a faint one,
+# and with its times cut to the hour.
 set -eu
 simulate="$(dirname "$0")/../example/simulate.py"
 
@@ -23,6 +24,12 @@ expect_line split.txt '^1 candidate among 692 directions'
 expect_line split.txt '^upright +648.0 +672.0 '
 expect_line split.txt '^leaning +960.0 +1080.0 '
 
+cp -R hollow hourly
+sed 's/:..:..Z/:00:00Z/' hollow/tracks.csv > hourly/tracks.csv
+analyze hourly > hourly.txt
+expect_line hourly.txt '^1 candidate among 692 directions'
+expect_line hourly.txt '^ +1 +8 to 14 +4 to 8 +6 .* CANDIDATE$'
+
 python3 "$simulate" solid --solid
 analyze solid > solid.txt
 expect_line solid.txt '^0 candidates among 692 directions'
@@ -36,7 +43,7 @@ analyze faint --broad 11 > faint-broad.txt
 expect_line faint-broad.txt '^1 candidate among 692 directions and 3,460 squares'
 expect_line faint-broad.txt '^ +1 +0 to 18 +-8 to 10 +81 .* CANDIDATE$'
 
-for survey in hollow solid; do
+for survey in hollow hourly solid; do
   expect_line $survey.txt ' -12 to -10 +-8 to -6 +1 .* unconfirmed$'
   expect_line $survey.txt '^april .* rejected: '
   test "$(grep -c ' kept$' $survey.txt)" = 4
