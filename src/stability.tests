@@ -1,5 +1,9 @@
+import random
 import ./fixtures { add_tracks, run_lasting, survey_of }
+import ./runs { Run }
 import ./tally { Sighting }
+import ./tracks { TrackFile }
+import ./uptime { Period }
 
 fn name_of(fault: Fault?) -> Text {
   match fault else return "kept" {
@@ -157,4 +161,71 @@ test "an odd run is rejected however the good time is divided into runs" (
 
 test "runs on both sides of the median are kept if each is within the tolerance of it" {
   expect together([(0, 16, 9550), (0, 4, 10_000), (0, 16, 10_480)]) == ["kept", "kept", "kept"]
+}
+
+// A run's periods, in seconds from 1970. It has a track every six seconds of them, or three in
+// `burst`.
+data Timed { periods: List<(Int, Int)>, burst: (Int, Int) = (0, 0) }
+
+// The runs' times are cut to `step` seconds, in a zone that's `ahead` seconds ahead of UTC.
+fn read_and_judge(given: [Timed], step: Int, ahead: Int) -> List<Fault?> {
+  var listed = List<Run>(), lines: List<Text> = ["run,time,x_angle,y_angle"]
+  for place, timed in given {
+    var run = run_lasting(0, place, 0s)
+    for (from, to) in timed.periods {
+      expect run.uptime.append(Period { start: (from * 1s).micros(), end: (to * 1s).micros() })
+      for second in from..to by 6 {
+        line = "{run.name},{Moment.from_seconds(second - (second + ahead).floor_mod(step))},0.5,0.5"
+        lines.grow_by(if timed.burst.0 <= second < timed.burst.1 { 3 } else { 1 }, line)
+      }
+    }
+
+    listed.push(run)
+  }
+
+  survey = survey_of(listed)
+  var file = TrackFile.new(), tally = survey.empty_tally()
+  for line in lines { file.add_line(line, survey, edit tally) }
+  faults(survey, tally, 0.05)
+}
+
+// The first period lasts at least `least` seconds. Periods begin and end on any multiple of `unit`.
+fn draw_periods(edit rng: random.Rng, start: Int, least: Int, unit: Int) -> List<(Int, Int)> {
+  var periods = List<(Int, Int)>(), from = start + unit * rng.below(3600 / unit)
+  for at in 0..rng.between(1, 4) {
+    to = from + (if at == 0 { least } else { 0 }) + unit * rng.between(1, 10_800 / unit)
+    periods.push((from, to))
+    from = to + unit * rng.below(7200 / unit)
+  }
+
+  periods
+}
+
+fn draw_step(edit rng: random.Rng) -> Int {
+  60 * [1, 2, 3, 4, 5, 6, 10, 12, 15, 20, 30, 60, 60, 60][rng.below(14)]
+}
+
+// Each run works through some tick of its clock, or it would have no tracks.
+test "steady runs are kept, whatever their periods and the minutes that their times are cut to" (
+  seed: u64,
+) {
+  set_time_limit(120s)
+  var rng = random.new(seed)
+  (step, unit) = (draw_step(edit rng), [1, 60, 3600][rng.below(3)])
+  given = [-1, 0, 1].map(day => Timed { periods: draw_periods(edit rng, day * 86_400, step, unit) })
+  expect read_and_judge(given, step, 0).map(fault => name_of(fault)) == ["kept", "kept", "kept"]
+}
+
+test "a run is kept if it's steady and rejected for a burst, whatever its step and its zone" (
+  seed: u64,
+) {
+  set_time_limit(120s)
+  var rng = random.new(seed)
+  (step, ahead) = (draw_step(edit rng), 900 * rng.below(4))
+  periods = draw_periods(edit rng, 0, 5 * 3600, [1, 60, 3600][rng.below(3)])
+  expect read_and_judge([Timed { periods }], step, ahead) == [none]
+
+  from = periods[0].0 + rng.between(3600, 3 * 3600)
+  expect read_and_judge([Timed { periods, burst: (from, from + 3600) }], step, ahead)
+    is [some(:unsteady(_))]
 }
