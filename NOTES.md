@@ -53,6 +53,10 @@
   its setup's other runs, like any run.
 - A run's steadiness is judged on 2 to 1,024 equal slices of its working time, of an hour or more
   where it's long enough, and on their pairs, fours and so on. It's rejected whole.
+- A run's step comes from every readable track that names it, in view or not. It's the longest that
+  fits in UTC. If the run is unsteady by that, a longer one in a quarter-hour zone may still keep it.
+- With coarse times, a run's rates leave out working time whose step began while it was off, both for
+  its steadiness and beside other runs. Its hours in RUNS and its expected counts don't.
 - A setup's median run goes by working time, among the runs that are steady by themselves. In a tie
   it's the one with the lower rate. A setup's only run has nothing to be compared with.
 - Runs that differ from the others together are rejected one at a time, the furthest first. Within a

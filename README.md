@@ -92,6 +92,8 @@ All are CSV with a header, and other columns are ignored. Angles are in degrees,
   record in that bin in a working hour if the pyramid were solid, with its acceptance and efficiency
   included. List only bins that it sees. Its runs can't work at the same time. They all get the same
   rates, so if rolling the detector changes what it would record, give each roll its own setup.
+- A track's **time** may be cut to the hour, or to any number of minutes that divides it. That has
+  limits, which are under "What it can't tell".
 - A track's **angles** point back to where the muon came from: atan(x / z) and atan(y / z), where z
   is the detector's axis.
 - For its **orientation**, a detector starts with z up, x east and y north. It's rolled clockwise as
@@ -103,7 +105,8 @@ All are CSV with a header, and other columns are ignored. Angles are in degrees,
    it has a different rate from the rest, or if its rate differs from the median run of its setup.
    Rates differ if they're five standard deviations further apart than the tolerance. Since the
    median run may be short, each run that's left is also compared with the others together, allowing
-   the tolerance twice.
+   the tolerance twice. If a run's times are all whole minutes, they're taken to be cut to the longest
+   step that fits them all and divides the hour. Each then stands for the working time until the next.
 2. **Regions.** A bin is an excess if its Poisson chance is at most 0.02275, which is two standard
    deviations. Excesses that share an edge are one region.
 3. **Chance.** `p here` is the chance that solid stone gives so strong an excess in those very bins.
@@ -180,6 +183,19 @@ the report's warnings. A solid pyramid can still give a candidate in these ways:
 A real chamber can be `unconfirmed` if the setups are far apart, since they see it in different
 directions, or if the others see only a part of its region where it's faint. With `--split`, it can
 also be if one half is short, or has no setup that sees it. There's no warning unless a half is empty.
+
+Coarse times have limits:
+
+- **All of a run's times have to be cut down to one step.** A steady run can still be rejected if they're
+  rounded up or to the nearest, if the step doesn't divide the hour, or if even one has seconds or is
+  cut more finely. The hours may be those of UTC, or of a zone that's some quarter hours off.
+- **A fault that's shorter than the step** is spread over all of it, and may be missed. The hours that
+  the report gives for a fault can be off by a step.
+- **Begin each working period on a step.** Otherwise its first tracks have a time from before it, and
+  are rejected as `detector off`. The run is still kept if any step begins while it works, but that
+  working time still counts as expected, so a chamber looks fainter.
+- **A step that spans the cut between the halves** has all its tracks in the early half, and just part
+  of its time. If a half lasts only a few steps, that can make or break an "in both".
 
 `--broad` has limits of its own:
 

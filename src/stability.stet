@@ -1,9 +1,10 @@
 // Decides which runs are steady enough to pool. It looks only at a run's whole view, and never at
 // single directions, so it can't favor runs that show a chamber.
 import ./chance { Rate }
+import ./clocks { Stamps }
 import ./tally { Tally }
 import ./tracks { Survey }
-import ./uptime { hours }
+import ./uptime { Uptime, hours }
 
 // A stretch of a run's working hours, and how its rate compares with the rest of the run's.
 pub data Stretch { from_hour: F64, to_hour: F64, inside: Rate, outside: Rate }
@@ -20,10 +21,30 @@ const fault_sigmas = 5.0
 // It's about as unlikely to see no tracks when this many are expected.
 const enough_to_miss = 15.0
 
-// A run's tracks and its working time, in whole microseconds so that sums are exact.
-data Sample { run: Size, tracks: Int, worked: Int }
+// A run's tracks, its working time, and the part of that in which they came. The times are whole
+// microseconds, so that sums are exact.
+data Sample { run: Size, tracks: Int, worked: Int, covered: Int }
 
-fn Sample.rate(self) -> Rate { Rate { tracks: @tracks, exposure: hours(@worked) } }
+fn Sample.rate(self) -> Rate { Rate { tracks: @tracks, exposure: hours(@covered) } }
+
+// The tracks of each slice came in its share of the working time, out of `whole`.
+data Cover { shares: List<Int>, whole: Int }
+
+fn Cover.even(count: Size) -> Cover { Cover { shares: List.filled(count, 1), whole: count } }
+
+fn Cover.part_of(self, worked: Int) -> Int { Int(i128(worked) * @shares.sum() / @whole) }
+
+// With coarse times, one slice may hold more ticks than the next. If the times fit two clocks, the
+// run is only unsteady if it is by both.
+fn cover_of(slices: [Int], uptime: Uptime, stamps: Stamps, tolerance: F64) -> Cover {
+  if uptime.total == 0 { return Cover.even(slices.size) }
+  covers = stamps.clocks()
+    .map(clock => Cover { shares: clock.time_in_slices(uptime, slices.size), whole: uptime.total })
+
+  covers.first_where(cover => worst_stretch(slices, cover, hours(uptime.total), tolerance) is none)
+    else covers.first()
+    else Cover.even(slices.size)
+}
 
 // Returns each run's fault, or none if it's kept. `tolerance` is how much a rate may really vary,
 // as it does with the weather.
@@ -32,9 +53,12 @@ pub fn faults(survey: Survey, tally: Tally, tolerance: F64) -> List<Fault?> {
   totals_per_hour = survey.rates.setups.map(setup => setup.per_hour.sum())
   for place, run in survey.runs {
     slices = tally.runs[place].slices
-    fault = own_fault(slices, hours(run.uptime.total), totals_per_hour[run.setup], tolerance)
+    (worked, cover) =
+      (run.uptime.total, cover_of(slices, run.uptime, tally.stamps[place], tolerance))
+    fault = own_fault(slices, cover, hours(worked), totals_per_hour[run.setup], tolerance)
     if fault is none {
-      steady[run.setup].push(Sample { run: place, tracks: slices.sum(), worked: run.uptime.total })
+      covered = cover.part_of(worked)
+      steady[run.setup].push(Sample { run: place, tracks: slices.sum(), worked, covered })
     }
 
     found.push(fault)
@@ -65,13 +89,13 @@ pub fn faults(survey: Survey, tally: Tally, tolerance: F64) -> List<Fault?> {
 // any differs, and the others' rate.
 fn worst_outlier(samples: [Sample], tolerance: F64) -> (Size, Rate)? {
   tracks = samples.sum(sample => sample.tracks)
-  worked = samples.sum(sample => sample.worked)
+  covered = samples.sum(sample => sample.covered)
 
   // The run may be a tolerance to one side of the typical rate, and the others to the other.
   both_ways = (1.0 + tolerance) * (1.0 + tolerance) - 1.0
   var worst: (Size, Rate)? = none, worst_score = 0.0
   for at, sample in samples {
-    rest = Rate { tracks: tracks - sample.tracks, exposure: hours(worked - sample.worked) }
+    rest = Rate { tracks: tracks - sample.tracks, exposure: hours(covered - sample.covered) }
     sigmas = chance.sigmas_apart(sample.rate(), rest, both_ways)
     if sigmas < fault_sigmas { continue }
 
@@ -87,26 +111,35 @@ fn worst_outlier(samples: [Sample], tolerance: F64) -> (Size, Rate)? {
 }
 
 // What's wrong with a run when it's taken alone.
-fn own_fault(slices: [Int], worked_hours: F64, expected_per_hour: F64, tolerance: F64) -> Fault? {
+fn own_fault(
+  slices: [Int],
+  cover: Cover,
+  worked_hours: F64,
+  expected_per_hour: F64,
+  tolerance: F64,
+) -> Fault? {
   if worked_hours == 0.0 { return :never_on }
   if slices.sum() == 0 and worked_hours * expected_per_hour >= enough_to_miss { return :no_tracks }
-  :unsteady(try worst_stretch(slices, worked_hours, tolerance))
+  :unsteady(try worst_stretch(slices, cover, worked_hours, tolerance))
 }
 
 // Compares each slice with the rest of the run, then each pair of slices, and so on up to halves.
 // The short stretches catch bursts and outages, and the long ones catch drifts.
-fn worst_stretch(slices: [Int], worked_hours: F64, tolerance: F64) -> Stretch? {
-  total = slices.sum()
+fn worst_stretch(slices: [Int], cover: Cover, worked_hours: F64, tolerance: F64) -> Stretch? {
+  (total, shares) = (slices.sum(), cover.shares.sum())
   slice_hours = worked_hours / F64(slices.size)
   var worst: Stretch? = none, worst_sigmas = fault_sigmas, width = 1
   while width < slices.size {
     for from in 0..slices.size by width {
-      tracks = slices[from..from + width].sum()
+      (tracks, share) = (slices[from..from + width].sum(), cover.shares[from..from + width].sum())
       stretch = Stretch {
         from_hour: F64(from) * slice_hours,
         to_hour: F64(from + width) * slice_hours,
-        inside: Rate { tracks, exposure: F64(width) * slice_hours },
-        outside: Rate { tracks: total - tracks, exposure: F64(slices.size - width) * slice_hours },
+        inside: Rate { tracks, exposure: F64(share) / F64(cover.whole) * worked_hours },
+        outside: Rate {
+          tracks: total - tracks,
+          exposure: F64(shares - share) / F64(cover.whole) * worked_hours,
+        },
       }
 
       sigmas = chance.sigmas_apart(stretch.inside, stretch.outside, tolerance)

@@ -15,7 +15,9 @@ fn name_of(fault: Fault?) -> Text {
 }
 
 // Judges a run whose slices last an hour each, and should have 10 tracks.
-fn alone(slices: [Int]) -> Text { name_of(own_fault(slices, F64(slices.size), 10.0, 0.05)) }
+fn alone(slices: [Int]) -> Text {
+  name_of(own_fault(slices, Cover.even(slices.size), F64(slices.size), 10.0, 0.05))
+}
 
 test "bursts, outages and drifts are found, and noise and weather aren't" {
   expect alone([100, 120, 85, 95]) == "kept"
@@ -27,13 +29,13 @@ test "bursts, outages and drifts are found, and noise and weather aren't" {
 
 test "an empty run is only a fault if tracks were to be expected" {
   expect alone([0, 0]) == "no tracks"
-  expect own_fault([0, 0], 0.1, 10.0, 0.05) is none
-  expect own_fault([0, 0], 0.0, 10.0, 0.05) == :never_on
+  expect own_fault([0, 0], Cover.even(2), 0.1, 10.0, 0.05) is none
+  expect own_fault([0, 0], Cover.even(2), 0.0, 10.0, 0.05) == :never_on
 }
 
 test "an empty run is rejected from 15 expected tracks, by its own setup's rates" {
-  expect own_fault([0, 0], 1.0, 14.99, 0.05) is none
-  expect own_fault([0, 0], 1.0, 15.0, 0.05) == :no_tracks
+  expect own_fault([0, 0], Cover.even(2), 1.0, 14.99, 0.05) is none
+  expect own_fault([0, 0], Cover.even(2), 1.0, 15.0, 0.05) == :no_tracks
   expect together([(0, 4, 0), (1, 4, 0), (1, 5, 0)]) == ["no tracks", "kept", "no tracks"]
 }
 
@@ -41,8 +43,8 @@ test "an empty run is rejected from 15 expected tracks, by its own setup's rates
 // track makes it 5.01 to 5.02.
 test "a run is unsteady from five standard deviations beyond the tolerance" {
   (tolerance, most) = each((0.0, 1236), (0.05, 1295), (0.5, 1823))
-  expect own_fault([1000, most], 2.0, 10.0, tolerance) is none
-  expect own_fault([1000, most + 1], 2.0, 10.0, tolerance) is some(:unsteady(_))
+  expect own_fault([1000, most], Cover.even(2), 2.0, 10.0, tolerance) is none
+  expect own_fault([1000, most + 1], Cover.even(2), 2.0, 10.0, tolerance) is some(:unsteady(_))
 }
 
 test "a run is off its setup's level from five standard deviations beyond the tolerance" {

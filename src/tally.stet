@@ -1,4 +1,6 @@
 // Counts tracks as they're read, each in one bin of its run or under one rejection reason.
+import ./clocks { Stamps }
+import ./uptime { Instant }
 
 // Why a track isn't on the map. If several reasons apply, it's counted under the first.
 pub table Reason   | label: Str {
@@ -52,6 +54,7 @@ pub type Tally {
   pub readonly tracks_read: Int,
   pub readonly rejections: Rejections,
   pub readonly runs: List<RunCounts>,
+  pub readonly stamps: List<Stamps>,  // For each run.
 }
   claim @tracks_read == @rejections.total() + @runs.sum(run => run.total())
   // A run's steadiness is judged on the very tracks that are in its bins.
@@ -74,8 +77,15 @@ pub fn Tally.new(bin_count: Size, sizes: [(Size, Size)]) -> Tally {
     slices: List.filled(slice_count, 0),
   })
 
-  Tally { tracks_read: 0, rejections: Rejections.new(), runs }
+  Tally {
+    tracks_read: 0,
+    rejections: Rejections.new(),
+    runs,
+    stamps: List.filled(sizes.size, Stamps.new()),
+  }
 }
+
+pub fn Tally.add_stamp(edit self, run: Size, instant: Instant) { @stamps[run].add(instant) }
 
 pub fn Tally.add(edit self, fate: Fate) {
   claim @tracks_read == old @tracks_read + 1

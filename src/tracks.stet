@@ -50,8 +50,7 @@ pub spec fn is_in_view(counts: Tally, solid: Rates, listed: [Run]) -> Bool {
 
 const max_slices = 1024
 
-// Halves a run's working time once, and then for as long as the slices last at least an hour, so
-// that coarse timestamps don't look like an unsteady rate.
+// Halves a run's working time once, and then for as long as the slices last at least an hour.
 fn slice_count(worked: Int) -> Size {
   var count: Size = 2
   while count < max_slices and worked / (2 * count) >= (1h).micros() { count *= 2 }
@@ -80,9 +79,9 @@ fn Survey.fate_of(self, track: Track) -> Fate {
   worked = run.uptime.worked_by(track.instant) else return :rejected(:detector_off)
   direction = run.orientation.direction_of(lean) else return :rejected(:below_horizon)
   bin = @rates.bin_in_view(run.setup, direction) else return :rejected(:no_rate)
-  slice = i128(worked) * slice_count(run.uptime.total) / run.uptime.total
+  slice = run.uptime.slice_at(worked, slice_count(run.uptime.total))
   part = parts.holding(@parts[place], track.instant)
-  :binned(Sighting { run: place, bin, part, slice: Size(slice) })
+  :binned(Sighting { run: place, bin, part, slice })
 }
 
 // Where each column is in a row.
@@ -171,7 +170,10 @@ pub fn TrackFile.add_line(edit self, line: [u8], survey: Survey, edit counts: Ta
     fate = survey.fate_of(track)
     counts.add(fate)
     if fate is :binned(sighting) {
+      counts.add_stamp(sighting.run, track.instant)
       @batches.get_or_insert(sighting.run, Batch.starting_at(track.instant)).add(track)
+    } else if survey.places.get(track.run) is some(place) {
+      counts.add_stamp(place, track.instant)  // A rejected track shows its run's clock too.
     }
   } else {
     counts.add(:rejected(:unreadable))

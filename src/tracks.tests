@@ -80,3 +80,17 @@ test "slices last at least an hour, unless the run is short" {
   expect [0s, 239m, 4h, 24h, 9000h].map(worked => slice_count(worked.micros()))
     == [2, 2, 4, 16, 1024]
 }
+
+test "a run's clock goes by all of its readable tracks, and by no other run's" {
+  (line, is_coarse) = each(
+    ("up,2026-03-01T06:00:00Z,0.5,0.5", true),
+    ("up,2026-03-01T06:00:01Z,0.5,0.5", false),
+    ("up,2026-03-01T06:00:01Z,40,0.5", false),
+    ("up,2026-03-01T03:00:00.000001Z,0.5,0.5", false),
+    ("up,2026-03-01T06:00:01Z,half,0.5", true),
+    ("side,2026-03-02T06:00:01Z,0.5,0.5", true),
+    ("down,2026-03-01T06:00:01Z,0.5,0.5", true),
+  )
+  (counts, _) = read_lines([header, "up,2026-03-01T00:00:00Z,0.5,0.5", line])
+  expect counts.stamps[0].clocks().is_empty() != is_coarse
+}

@@ -53,6 +53,8 @@ pub fn Uptime.append(edit self, period: Period) -> Bool {
   true
 }
 
+pub fn Uptime.periods(self) -> List<Period> { @entries.map(entry => entry.period) }
+
 // When the detector first came on, if it ever did.
 pub fn Uptime.start(self) -> Instant? {
   claim if result is some(first) { @is_on(first) }
@@ -73,6 +75,11 @@ pub fn Uptime.worked_by(self, instant: Instant) -> Int? {
   entry = @entries[begun - 1]
   if instant >= entry.period.end { return none }
   entry.worked_before + (instant - entry.period.start)
+}
+
+// Which of `count` equal slices of the working time holds a reading of that clock.
+pub fn Uptime.slice_at(self, worked: Int, count: Size) -> Size {
+  Size(i128(worked) * count / @total)
 }
 
 // How much of the periods lies before an instant.
