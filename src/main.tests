@@ -78,6 +78,28 @@ test "the command line is checked" with scenarios {
   })
 }
 
+test "an option that's given twice is refused, by name" with scenarios {
+  with_tool(() => {
+    write_file("east", rates_header + "a,20,30,0,10,1\n")
+    (option, first, second) = each(
+      ("--rates", "", "--rates east"),
+      ("--runs", "", "--runs runs"),
+      ("--working", "", "--working=working"),
+      ("--false-alarm", "--false-alarm 0.1", "--false-alarm 0.01"),
+      ("--margin", "--margin=0", "--margin 0"),
+      ("--tolerance", "--tolerance 5", "--tolerance 6"),
+      ("--broad", "--broad 3", "--broad 5"),
+      ("--split", "--split 2026-03-01T00:00:00Z", "--split 2026-03-01T01:00:00Z"),
+      ("--others", "--others 1", "--others 2"),
+      ("--bins", "--bins", "--bins"),
+    )
+    expect run_command("{inputs} {first} tracks").exit_code == 0
+    result = run_command("{inputs} {first} tracks {second}")
+    expect result.exit_code == 2 and result.stdout == ""
+    expect result.stderr.contains("{option} was given twice")
+  })
+}
+
 test "a reader that goes away ends the tool with 141" with scenarios {
   with_tool(() => {
     process = start_command("{inputs} tracks")
