@@ -70,8 +70,8 @@ report gives it as you typed it, and warns if it leaves a half empty.
 | `--bins` | | Print every bin as CSV for plotting, in place of the report. Warnings go to standard error. With `--broad`, a last column has the rank of the bin's patch |
 
 It exits with 0 whether or not there's a candidate, with 1 if no direction could be examined, with 2
-if an input or an option can't be used, and with 3 if output was lost. It only reads the files that
-you name, and writes none.
+if an input or an option can't be used or an option is given twice, and with 3 if output was lost. It
+only reads the files that you name, and writes none.
 
 ## Inputs
 

@@ -46,6 +46,20 @@ Options is cli.Cli {
   split as "--split TIME"
 }
 
+// An option that's given twice is refused, or else its first value would be silently dropped.
+fn read_options() -> Options {
+  options = cli.read<Options>("muon-survey", reject_repeats: true)
+
+  // That lets a flag through.
+  args = Env.args()
+  before_operands = args[..args.find_where(arg => arg == "--") else args.size]
+  if before_operands.count(arg => arg == "--bins") > 1 {
+    fail cli.invalid("muon-survey", "--bins was given twice")
+  }
+
+  options
+}
+
 fn Options.criteria(self) -> Criteria {
   Criteria {
     false_alarm: @false_alarm,
@@ -158,7 +172,7 @@ fn analyze(options: Options) -> Analysis {
 fn message_line(message: Str) -> LogLine { "muon-survey: {system.unquoted_line(message)}" }
 
 fn main() -> u8 {
-  options = cli.read<Options>("muon-survey") catch e { return cli.report(e) }
+  options = read_options() catch e { return cli.report(e) }
   outcome = analyze(options) catch refusal { return io.report(2, message_line(refusal.message)) }
 
   // The report has a section for these, and CSV has no place for them.

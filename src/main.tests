@@ -100,6 +100,13 @@ test "an option that's given twice is refused, by name" with scenarios {
   })
 }
 
+test "a file of tracks may be named like an option, after --" with scenarios {
+  with_tool(() => {
+    write_file("--bins", tracks_table)
+    expect run_command("{inputs} --bins -- --bins") == run_command("{inputs} --bins tracks")
+  })
+}
+
 test "a reader that goes away ends the tool with 141" with scenarios {
   with_tool(() => {
     process = start_command("{inputs} tracks")
