@@ -1340,3 +1340,15 @@ test "a steady run is kept if its times are cut to the hour" with scenarios {
     expect run_command("{inputs} tracks") == printed(hourly_report)
   })
 }
+
+const better_run_report: [u8] = embed "../test/golden/better_run.txt"
+
+test "a rejected run that fits the rates is named after the warning about them" with scenarios {
+  with_tool(() => {
+    write_maps([
+      Mapped { run: "r1", hours: (0, 51), rows: [[17, 17], [17, 17]] },
+      Mapped { run: "r2", hours: (51, 100), rows: [[49, 49], [49, 49]] },
+    ])
+    expect run_command("{inputs} tracks") == printed(better_run_report)
+  })
+}
