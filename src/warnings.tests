@@ -1,8 +1,9 @@
 import random
-import ./fixtures { run_of }
+import ./fixtures { add_tracks, run_of, survey_of }
 import ./findings { Criteria }
 import ./rates
 import ./sky { Orientation }
+import ./tally { Sighting }
 import ./tracks { Survey }
 
 fn level(observed: Int, expected: F64, margin: F64) -> Text {
@@ -114,4 +115,73 @@ test "a roll of exactly a bin gets no warning, whichever way its sines round" {
         == [rolled(0, 1)]
     }
   }
+}
+
+// Setup `a` expects 10 tracks an hour, and `b` 3. A burst triples a run's second half.
+data Leveled { setup: Size, hours: Int, per_hour: Int, has_burst: Bool }
+
+fn analysis_of(given: [Leveled]) -> Analysis {
+  survey =
+    survey_of(List.filled_by(given.size, at => run_of(given[at].setup, 100 * at, given[at].hours)))
+  var tally = survey.empty_tally()
+  for run, leveled in given {
+    count = tally.runs[run].slices.size
+    for slice in 0..count {
+      tracks = leveled.per_hour * leveled.hours / count
+      burst = if leveled.has_burst and 2 * slice >= count { 3 } else { 1 }
+      add_tracks(edit tally, Sighting { run, bin: 0, part: 0, slice }, burst * tracks)
+    }
+  }
+
+  analysis.of(survey, tally, [], Criteria { false_alarm: 0.001, margin: 0.0, tolerance: 0.05 })
+}
+
+// The factor by which some runs are off their rates, as a fraction of whole numbers.
+fn factor_off(runs: [Leveled]) -> (Int, Int) {
+  observed = runs.sum(run => run.hours * run.per_hour * if run.has_burst { 2 } else { 1 })
+  expected = runs.sum(run => run.hours * [10, 3][run.setup])
+  (max(observed, expected), min(observed, expected))
+}
+
+test "the rates are never blamed alone if a run that differs from the kept ones fits them better" (
+  seed: u64,
+) {
+  set_time_limit(120s)
+  var rng = random.new(seed), named = 0, unnamed = 0
+  for _ in 0..60 {
+    given = List.filled_by(rng.between(2, 6), _ => Leveled {
+      setup: Size(rng.below(2)),
+      hours: 16 << rng.below(3),
+      per_hour: [0, 1, 3, 4, 5, 9, 10, 20, 25][rng.below(9)],
+      has_burst: rng.chance(0.15),
+    })
+
+    judged = analysis_of(given)
+    warnings = about(judged)
+    var expected = List<Text>()
+    for setup, name in ["a", "b"] {
+      blame = warnings.first_where(warning => warning.starts_with("setup {name} is")) else continue
+      expected.push(blame)
+
+      own = List.filled_by(given.size, at => at).filter(at => given[at].setup == setup)
+      kept = own.filter(at => judged.faults[at] is none)
+      (more, less) = factor_off(kept.map(at => given[at]))
+      better = own.first_where(at => {
+        off = factor_off([given[at]])
+        judged.faults[at] is some(:off_level(_, _)) and off.0 * less < more * off.1
+      })
+
+      if better is some(at) {
+        run = "a rejected run, from {100 * at}"
+        expected.push("setup {name} has {run}, that fits its rates better than the kept ones.")
+        named += 1
+      } else {
+        unnamed += 1
+      }
+    }
+
+    expect warnings.filter(warning => warning.starts_with("setup")) == expected
+  }
+
+  expect named > 0 and unnamed > 0
 }
