@@ -164,6 +164,9 @@ The checks aren't a second experiment. Set `--margin` to the real uncertainty of
 the report's warnings. A solid pyramid can still give a candidate in these ways:
 
 - **The rates are too low** in some directions. There's a warning only if a setup's whole view is off.
+- **A faulty run is longer than the good ones,** so it's kept and they're rejected. If its setup is
+  then warned of as above or below its rates, a second warning names the first run that was rejected
+  for differing from the others, and that's off its expected count by a smaller factor than the kept ones.
 - **A fault spans the middle of a setup's time,** or with `--split` its last early run and first late
   one, even briefly, and so is in both halves. Only the other setups can catch that. They don't if
   there are none, if they see too little of the region, or if they're an excess there too, by a fault

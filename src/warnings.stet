@@ -5,6 +5,7 @@ import ./chance
 import ./pool { Count }
 import ./runs { Run }
 import ./sky { to_degrees }
+import ./uptime { hours }
 
 pub fn about(analysis: Analysis) -> List<Text> {
   grid = analysis.survey.rates.grid
@@ -17,6 +18,9 @@ pub fn about(analysis: Analysis) -> List<Text> {
   for place, setup in analysis.survey.rates.setups {
     if level_warning(analysis.whole_view(place), analysis.criteria.margin) is some(warning) {
       warnings.push("setup {setup.name} {warning}")
+      if better_run_warning(analysis, place) is some(doubt) {
+        warnings.push("setup {setup.name} {doubt}")
+      }
     }
 
     kept = analysis.kept_runs(place)
@@ -72,6 +76,29 @@ fn level_warning(view: Count, margin: F64) -> Text? {
   }
 
   none
+}
+
+// Factors that are equal can differ by this fraction in floats, as when one is up and one is down.
+const rounding = 1e-12
+
+// The runs that are kept are those with the most working time, so they may be the ones at fault.
+fn better_run_warning(analysis: Analysis, setup: Size) -> Text? {
+  to_beat = off_by_factor(analysis.whole_view(setup)) * (1.0 - rounding)
+  per_hour = analysis.survey.rates.setups[setup].per_hour.sum()
+  for place, run in analysis.survey.runs {
+    if run.setup != setup or analysis.faults[place] is not some(:off_level(_, _)) { continue }
+    observed = analysis.tally.runs[place].slices.sum()
+    if off_by_factor(Count { observed, expected: per_hour * hours(run.uptime.total) }) < to_beat {
+      return "has a rejected run, {run.name}, that fits its rates better than the kept ones."
+    }
+  }
+
+  none
+}
+
+// It's infinite if there are no tracks.
+fn off_by_factor(count: Count) -> F64 {
+  max(F64(count.observed) / count.expected, count.expected / F64(count.observed))
 }
 
 fn pointing_warning(runs: [Run], bin_degrees: F64) -> Text? {

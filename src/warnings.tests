@@ -185,3 +185,22 @@ test "the rates are never blamed alone if a run that differs from the kept ones 
 
   expect named > 0 and unnamed > 0
 }
+
+test "a run that's off by just the same factor the other way isn't named" {
+  for tenths in 1..=200 {
+    solid =
+      rates.parse("setup,east_from,east_to,north_from,north_to,per_hour\na,0,1,0,1,{tenths}e-1")
+    survey = Survey.new(solid, [run_of(0, 0, 90), run_of(0, 100, 30)])
+    var tally = survey.empty_tally()
+    for (run, tracks) in [(Size(0), 3 * tenths), (Size(1), 9 * tenths)] {
+      count = tally.runs[run].slices.size
+      for at in 0..tracks {
+        add_tracks(edit tally, Sighting { run, bin: 0, part: 0, slice: Size(at % count) }, 1)
+      }
+    }
+
+    judged =
+      analysis.of(survey, tally, [], Criteria { false_alarm: 0.001, margin: 0.0, tolerance: 0.05 })
+    expect better_run_warning(judged, 0) is none
+  }
+}
