@@ -103,6 +103,18 @@ test "a setup is warned of rolls just when a kept run's x axis is over a bin off
   }
 }
 
+test "a tilt of exactly a bin gets no warning, whichever way its sines round" {
+  azimuth = each(0, 40)
+  for width in 1..=10 {
+    for tilt in 0..170 by 13 {
+      first = Turned { azimuth, tilt, roll: 0 }
+      expect warnings_for([first, Turned { ..first, tilt: tilt + width }], width) == []
+      expect warnings_for([first, Turned { ..first, tilt: tilt + width + 1 }], width)
+        == ["setup a has one set of rates, but its runs r0 and r1 point over a bin apart."]
+    }
+  }
+}
+
 test "a roll of exactly a bin gets no warning, whichever way its sines round" {
   for width in 1..=10 {
     for roll in -170..170 by 17 {
