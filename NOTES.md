@@ -86,8 +86,8 @@
 - `--others` applies to the regions and to the patches separately. If no patch is listed, the report
   has neither of their tables.
 - The report warns if a setup's whole view is five standard deviations further from its rates than
-  the margin plus 1%, or if a kept run's axis is more than a bin from that of its setup's first. At
-  exactly a bin, rounding decides.
+  the margin plus 1%, or if a kept run's axis is more than a bin from that of its setup's first. That
+  angle is rounded to a millionth of a degree.
 - The warning that a rejected run fits the rates better comes straight after the one about the whole
   view, and names the first in the order of RUNS. Its factors ignore the margin, and a tie isn't better.
 - It warns of rolls if a kept run's x axis is more than a bin from that of its setup's first kept run,

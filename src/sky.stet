@@ -63,15 +63,18 @@ fn angle_from_vertical(sideways: F64, up: F64) -> Angle {
   angle_of(sideways.atan2(up).to_degrees()) else panic("a rising line leans by at most 90 degrees")
 }
 
-// The angle between two detectors' axes, in degrees.
+// The angle between two detectors' axes, in degrees. It's rounded as directions are, so that noise
+// can't take it past the width of a bin.
 pub fn Orientation.degrees_from(self, other: Orientation) -> F64 {
   cos_between_azimuths = @azimuth.cos * other.azimuth.cos + @azimuth.sin * other.azimuth.sin
   cos_between = @tilt.cos * other.tilt.cos + @tilt.sin * other.tilt.sin * cos_between_azimuths
-  cos_between.clamp(-1.0, 1.0).acos().to_degrees()  // Rounding can take the cosine just past 1.
+
+  // Rounding can take the cosine just past 1.
+  cos_between.clamp(-1.0, 1.0).acos().to_degrees().round_to(6)
 }
 
 // The angle between two detectors' x axes, from 0 to 90 degrees since they're taken as lines. It's
-// rounded as directions are, so that noise can't take it past the width of a bin.
+// rounded in the same way.
 pub fn Orientation.x_degrees_from(self, other: Orientation) -> F64 {
   (a, b) = (@x_axis(), other.x_axis())
   cos_between = (a[0] * b[0] + a[1] * b[1] + a[2] * b[2]).abs()
