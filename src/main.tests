@@ -1352,3 +1352,19 @@ test "a rejected run that fits the rates is named after the warning about them" 
     expect run_command("{inputs} tracks") == printed(better_run_report)
   })
 }
+
+const just_below_report: [u8] = embed "../test/golden/just_below.txt"
+
+// Run r2 is also tilted by exactly a bin.
+test "a count that's just below its rates has an excess of +0.0%" with scenarios {
+  with_tool(() => {
+    write_file("rates", rates_header + "a,0,3,0,3,1.0001\n")
+    write_file("runs", runs_header + "r1,a,0,0,0\nr2,a,0,3,0\n")
+    write_working([("r1", 0, 5), ("r2", 5, 10)])
+    write_file(
+      "tracks",
+      tracks_header + spread("r1", 0, 5, 5, "1.5,1.5") + spread("r2", 5, 10, 5, "1.5,-1.5"),
+    )
+    expect run_command("{inputs} tracks") == printed(just_below_report)
+  })
+}
