@@ -12,6 +12,16 @@ test "counts are written with their excess, if anything was expected" {
   expect count_cells(Count {}) == ["0", "0.0", "-"]
 }
 
+test "an excess is right to a tenth of a percent, and has a minus just if it's then below 0" (
+  shortfall: i16,
+) {
+  observed = 1_000_000 - Int(shortfall)
+  printed = excess(Count { observed, expected: 1e6 })
+  value = printed.trim_suffix("%").to_float() else panic("an excess is a number")
+  expect value.is_near(-F64(shortfall) / 1e4, 0.050001)
+  expect printed.starts_with(if value < 0.0 { "-" } else { "+" })
+}
+
 test "each fault of a run is explained" {
   (fast, slow) = (Rate { tracks: 50, exposure: 2.0 }, Rate { tracks: 60, exposure: 6.0 })
   expect explain(:no_tracks) == "no tracks in view"
