@@ -101,4 +101,5 @@
 - The warning of an empty half comes first. Then come each setup's, the runs' in the order of RUNS, the
   regions' by rank, and the patches' by rank. A setup's last is that `--split` has left a run in both
   halves, and names the first such run in the order of RUNS.
+- An excess that rounds to nothing is `+0.0%`.
 - `--bins` prints 0 and never -0. It has the `patch` column just with `--broad`, even if it's empty.

@@ -182,7 +182,8 @@ fn count_cells(count: Count) -> List<Text> {
 fn excess(count: Count) -> Text {
   if count.expected == 0.0 { return "-" }
   change = 100.0 * (count.rate().value() - 1.0)
-  "{if change < 0.0 { "-" } else { "+" }}{change.abs().to_fixed(1)}%"
+  digits = change.abs().to_fixed(1)
+  "{if change < 0.0 and digits != "0.0" { "-" } else { "+" }}{digits}%"
 }
 
 fn amount(value: F64) -> Text {
