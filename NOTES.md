@@ -1,12 +1,14 @@
 # Notes
 
 ## Open questions about the spec
-- **What should `--split` do when a setup's runs take turns across TIME?** Say that a kept run began
-  before TIME, and works again after a kept run of the same setup has begun at TIME or later. The
-  ticket asks for halves of whole runs, but then some of the early half would come after some of the
-  late, against rule 5, and one passing fault could be "in both". The ticket doesn't name that rule, so
-  it's kept: what the earlier run did after the later one began is late, and the report warns of it.
-  Whole runs there would mean giving up rule 5's order with `--split`.
+- **Should the check between setups allow for luck, as the halves do?** It doesn't, so a clean setup
+  can look like an excess in the bins picked for another's fault, and fail to contradict it. Say that two
+  setups each expect 600 tracks in each of 20 by 20 bins, and one gets 16% too many in 8 by 8. Of 1,000
+  such surveys, 561 give a candidate, and with the allowance 82 would. But it would also dispute some
+  regions that the other setups do show, as when each sees its own part of one, against rule 7.
+- **With coarse times, should a step that's only partly worked be left out of the expected counts?** If
+  a period begins between steps, its first tracks are `detector off`, and its time still counts. That
+  can't make an excess, but can hide one. Likewise, the halves can be cut in the middle of a step.
 
 ## Rules that must always hold
 1. Every track is counted once, in one direction bin or under one rejection reason.
@@ -65,8 +67,9 @@
 - A setup's halves are cut at one instant. Without `--split`, that's where one of its runs began or was
   half done: the one that divides the kept time most evenly, and the earlier in a tie.
 - With `--split`, it's the start of the setup's first kept run that began at TIME or after, and a setup
-  with none is all early. A run begins with its earliest working period. So, but for the question above,
-  a run that began before TIME is all early, even if it was under way then, and any other is all late.
+  with none is all early. A run begins with its earliest working period. A run that began at TIME or after
+  is all late. Any other is all early, even if it was under way then, unless it works again after the cut.
+  That work is late, with a warning, as rule 5 requires.
 - `--split` never changes which runs are kept, a bin's total of tracks, or the counts in TRACKS.
 - TIME may have an offset or a fraction, as a working period's may, and counts to the microsecond. The
   report gives it as it was typed, unless no direction was examined.

@@ -155,7 +155,7 @@ whichever is greater. The rest leaves out the patch, and regions that are `CANDI
 
 It reads a few million tracks a second and keeps none of them. It needs 16 bytes for each bin of each
 run, so 2,000 runs on 10,000 bins take 320 MB. Runs that take turns with a detector need more, and at
-most 16 bytes a bin for each turn. Each setup needs up to about 80 bytes a bin. On 10,000 bins with
+most 16 bytes a bin for each turn. Each setup needs up to about 160 bytes a bin. On 10,000 bins with
 5 million tracks, `--broad 21` adds about half a second, and `--broad 51` up to about two.
 
 ## What it can't tell
@@ -166,11 +166,12 @@ the report's warnings. A solid pyramid can still give a candidate in these ways:
 - **The rates are too low** in some directions. There's a warning only if a setup's whole view is off.
 - **A faulty run is longer than the good ones,** so it's kept and they're rejected. If its setup is
   then warned of as above or below its rates, a second warning names the first run that was rejected
-  for differing from the others, and that's off its expected count by a smaller factor than the kept ones.
+  for differing from the others, and is off its expected count by a smaller factor than the kept ones.
 - **A fault spans the middle of a setup's time,** or with `--split` its last early run and first late
   one, even briefly, and so is in both halves. Only the other setups can catch that. They don't if
   there are none, if they see too little of the region, or if they're an excess there too, by a fault
-  of their own or by chance. There's no warning then.
+  of their own or by chance. Chance often does that for a broad, faint fault, since the setups get no
+  allowance for luck. There's no warning then.
 - **A broad, faint fault of one half** has luck in the other. The last section says how often. It's
   likelier if the other half's whole view is a little high, as the weather can make it.
 - **An oblong detector is rolled** between the runs of one setup. There's a warning if a kept run's x
@@ -276,9 +277,9 @@ Each rule is proved for every input, and is followed by anything else in it that
   *Only tested:* a row's edges, region and patch.
 
 The rotations are tested against the reverse calculation, the Poisson chances against exact sums, and
-the periods, regions, patches, disputes between setups, rolls, overlaps and printed accounts against
-plain models. The allowance is tested against a count of all shapes of up to 10 bins, and against a
-published bound for larger ones.
+the periods, coarse times, regions, patches, disputes between setups, rolls, overlaps, better-fitting
+runs and printed accounts against plain models. The allowance for shapes is tested against a count of
+all shapes of up to 10 bins, and against a published bound for larger ones.
 
 The false alarm rate isn't proved. It's measured by simulating the pooled counts of solid pyramids,
 and counting `unconfirmed` regions as alarms too:
