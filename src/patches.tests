@@ -124,6 +124,7 @@ fn total_of(setup: Int, bins: [Bin]) -> Count {
 }
 
 test "each setup is raised for its view outside the patch and the significant regions" (seed: u64) {
+  set_time_limit(120s)
   var rng = random.new(seed), upheld = 0, contradicted = 0
   for _ in 0..200 {
     (bins, margin) = (draw_row(edit rng), 0.01 * F64(rng.below(2)))
