@@ -1,7 +1,6 @@
 import random
-import ./fixtures { add_tracks, run_of }
+import ./fixtures { add_tracks, run_of, survey_of, usual }
 import ./chance
-import ./rates
 import ./tally { Sighting }
 import ./warnings
 
@@ -43,15 +42,15 @@ fn draw(edit rng: random.Rng) -> Drawn {
 }
 
 fn Drawn.analyze(self, criteria: Criteria) -> Analysis {
-  var solid = "setup,east_from,east_to,north_from,north_to,per_hour\n"
+  var solid = ""
   for setup, per_hour in @per_hour {
     for bin, east in columns {
       solid.add("s{setup},{east},{east + 1},0,1,{per_hour[bin]}\n")
     }
   }
 
-  listed = List.filled_by(@runs.size, place => run_of(@runs[place].setup, 2 * place, 2))
-  survey = Survey.new(rates.parse(solid), listed)
+  listed = List.filled_by(@runs.size, place => run_of(@runs[place].setup, 2 * place, 2h))
+  survey = survey_of(listed, solid)
   var tally = survey.empty_tally()
   for run, drawn in @runs {
     for bin, (first, second) in drawn.tracks {
@@ -105,7 +104,7 @@ test "a candidate is lost, with a warning, just when the other setups contradict
   for _ in 0..200 {
     drawn = draw(edit rng)
     (margin, tolerance) = (pick(edit rng, [0.0, 0.2]), pick(edit rng, [0.0, 0.05, 0.5]))
-    analysis = drawn.analyze(Criteria { false_alarm: 0.001, margin, tolerance })
+    analysis = drawn.analyze(Criteria { ..usual, margin, tolerance })
 
     var warned = List<Text>()
     for place, finding in analysis.findings {
@@ -157,7 +156,7 @@ test "a patch is judged with each setup raised for its own kept runs" (seed: u64
   for _ in 0..200 {  // About one survey in nine has a patch.
     drawn = draw(edit rng)
     margin = pick(edit rng, [0.0, 0.2])
-    analysis = drawn.analyze(Criteria { false_alarm: 1e-30, margin, tolerance: 0.05, broad: 3 })
+    analysis = drawn.analyze(Criteria { ..usual, false_alarm: 1e-30, margin, broad: 3 })
     for patch in analysis.patches {
       var expected = 0.0
       for bin, column in columns {

@@ -1,4 +1,4 @@
-import ./uptime { Period }
+import ./fixtures { uptime_when }
 
 // The steps of the clocks, in minutes, for times that are given in seconds.
 fn steps(seconds: [Int]) -> List<Int> {
@@ -29,16 +29,8 @@ test "each working instant is in the slice of its tick, if the run was on then" 
   step: Step,
   count: Slices,
 ) {
-  var uptime = Uptime.new(), lengths = List.filled(count, 0)
-  var start = 0
-  for stretch in was_on.chunks_by(is_on => is_on) {
-    if stretch[0] {
-      expect uptime.append(Period { start, end: start + stretch.size })
-    }
-
-    start += stretch.size
-  }
-
+  uptime = uptime_when(was_on)
+  var lengths = List.filled(count, 0)
   for instant, is_on in was_on {
     tick = instant - (instant - Int(origin)).floor_mod(step)
     if is_on and was_on.get(tick) == true {

@@ -1,20 +1,6 @@
 import random
+import ./fixtures { row_of, usual }
 import ./grid { Cell }
-
-const usual = Criteria { false_alarm: 0.001, margin: 0.0, tolerance: 0.05 }
-
-// A row of bins that expect 100 tracks in each half. Those after the given ones have just that.
-fn row_of(size: Size, counts: [(Int, Int)]) -> List<Bin> {
-  List.filled_by(size, column => {
-    (early, late) = counts.get(column) else (100, 100)
-    Bin {
-      cell: Cell { column, row: 0 },
-      early: Count { observed: early, expected: 100.0 },
-      late: Count { observed: late, expected: 100.0 },
-      setups: [],
-    }
-  })
-}
 
 fn outcomes(
   size: Size,

@@ -1,35 +1,17 @@
 import random
 import ./findings { Halves, Verdict }
-import ./pool { Count }
+import ./fixtures { bin_with, row_of, usual }
 
-const usual = Criteria { false_alarm: 0.001, margin: 0.0, tolerance: 0.05, broad: 3 }
+const broad = Criteria { ..usual, broad: 3 }
 
 fn raise_of(fraction: F64) -> Raise {
   Raise { whole: fraction, early: fraction / 2.0, late: fraction / 2.0 }
 }
 
-// The setups share the expected tracks equally, and so do the halves.
-fn bin_with(column: Int, halves: (Int, Int), setups: [Int], expected: F64) -> Bin {
-  Bin {
-    cell: Cell { column, row: 0 },
-    early: Count { observed: halves.0, expected: expected / 2.0 },
-    late: Count { observed: halves.1, expected: expected / 2.0 },
-    setups: setups.map(observed => Count { observed, expected: expected / F64(setups.size) }),
-  }
-}
-
-// A row of ten bins that expect 100 tracks in each half. Those after the given ones have just that.
-fn row_of(counts: [(Int, Int)]) -> List<Bin> {
-  List.filled_by(10, column => {
-    halves = counts.get(column) else (100, 100)
-    bin_with(column, halves, [halves.0 + halves.1], 200.0)
-  })
-}
-
 // The right answer was summed term by term, in 80-digit arithmetic: 900 tracks for 750.
 test "a patch's chance is from its raised count, and allows for the squares and the two searches" {
-  bins = row_of([(150, 150), (150, 150), (150, 150)])
-  found = ranked(bins, [], [raise_of(0.25)], 5, Criteria { ..usual, margin: each(0.0, 0.25) })
+  bins = row_of(10, [(150, 150), (150, 150), (150, 150)])
+  found = ranked(bins, [], [raise_of(0.25)], 5, Criteria { ..broad, margin: each(0.0, 0.25) })
   expect found.size == 1
   expect found[0].ln_chance_here.is_near(-16.648626928829668, 1e-9)
   expect (found[0].ln_chance_anywhere - found[0].ln_chance_here).exp().is_near(40.0, 1e-9)
@@ -43,23 +25,24 @@ test "a patch leaves out a region that's a candidate or unconfirmed, and no othe
     ((100, 200), Verdict.unconfirmed, [0, 2][..]),
     ((120, 120), Verdict.insignificant, [0, 1, 2][..]),
   )
-  bins = row_of([(113, 113), middle, (113, 113)]).filter(bin => bin.cell.column < 3)
-  found = findings.ranked(bins, usual)
+  bins = row_of(3, [(113, 113), middle, (113, 113)])
+  found = findings.ranked(bins, broad)
   expect found.map(finding => finding.verdict) == [verdict]
-  patches = ranked(bins, found, [raise_of(0.0)], 3, usual)
+  patches = ranked(bins, found, [raise_of(0.0)], 3, broad)
   expect patches.map(patch => patch.region.bins.map(bin => bin.cell.column).sorted()) == [columns]
 }
 
-// One bin expects 160 tracks, which are raised to 200.
+// One bin expects 160 tracks, which are raised to 200. The setups share them equally.
 fn outcome(halves: (Int, Int), setups: [Int], criteria: Criteria) -> (Verdict, Halves, Size?) {
-  bins = [bin_with(0, halves, setups, 160.0)]
+  counts = setups.map(observed => Count { observed, expected: 160.0 / F64(setups.size) })
+  bins = [Bin { ..bin_with(0, 0, halves, 160.0), setups: counts }]
   patch = ranked(bins, [], setups.map(_ => raise_of(0.25)), 3, criteria)[0]
   (patch.verdict, patch.halves, patch.lone_setup)
 }
 
 // For 100 tracks, 121 are an excess and 120 aren't.
 test "each half has to clear its raised count, with no further margin" {
-  criteria = Criteria { ..usual, margin: 0.25 }
+  criteria = Criteria { ..broad, margin: 0.25 }
   expect outcome(each((160, 120), (120, 160)), [280], criteria) == (:unconfirmed, :one_weak, none)
   expect outcome(each((160, 121), (121, 160)), [281], criteria) == (:candidate, :agree, none)
 }
@@ -67,22 +50,22 @@ test "each half has to clear its raised count, with no further margin" {
 // These are the limits at which a region's halves differ.
 test "the halves get the tolerance" {
   (tolerance, most) = each((0.0, 264), (0.05, 276), (0.5, 388))
-  criteria = Criteria { ..usual, tolerance }
+  criteria = Criteria { ..broad, tolerance }
   expect outcome((200, most), [200 + most], criteria) == (:candidate, :agree, none)
   expect outcome((200, most + 1), [201 + most], criteria) == (:unconfirmed, :differ, none)
 }
 
 // Beside 120 tracks, 171 are 2.997 standard deviations away, and 172 are 3.05.
 test "the setups get no tolerance, and the others back one up by clearing their raised count" {
-  criteria = Criteria { ..usual, margin: 0.25, tolerance: each(0.0, 1.0) }
+  criteria = Criteria { ..broad, margin: 0.25, tolerance: each(0.0, 1.0) }
   expect outcome((145, 146), [120, 171], criteria) == (:candidate, :agree, none)
   expect outcome((146, 146), [120, 172], criteria) == (:unconfirmed, :agree, 1)
   expect outcome((210, 211), [121, 300], criteria) == (:candidate, :agree, none)
 }
 
 test "a setup is named only if it's all that keeps a patch from being a candidate" {
-  expect outcome((100, 200), [100, 200], usual) == (:unconfirmed, :one_weak, none)
-  expect outcome((121, 121), [50, 192], usual) == (:insignificant, :agree, none)
+  expect outcome((100, 200), [100, 200], broad) == (:unconfirmed, :one_weak, none)
+  expect outcome((121, 121), [50, 192], broad) == (:insignificant, :agree, none)
 }
 
 // A row of 40 bins. Each setup sees a stretch that has the first ten, and may have a faint excess
@@ -128,7 +111,7 @@ test "each setup is raised for its view outside the patch and the significant re
   var rng = random.new(seed), upheld = 0, contradicted = 0
   for _ in 0..200 {
     (bins, margin) = (draw_row(edit rng), 0.01 * F64(rng.below(2)))
-    criteria = Criteria { ..usual, false_alarm: 0.2, margin, broad: 11 }
+    criteria = Criteria { ..broad, false_alarm: 0.2, margin, broad: 11 }
     found = findings.ranked(bins, criteria)
     taken = found
       .filter(region => region.verdict != :insignificant)
@@ -142,7 +125,7 @@ test "each setup is raised for its view outside the patch and the significant re
         Count { ..own, expected: own.expected * max(1.0 + margin, ratio) }
       })
 
-      lone = first_contradicted(counts, Criteria { ..usual, tolerance: 0.0 })
+      lone = first_contradicted(counts, Criteria { ..broad, tolerance: 0.0 })
       expect patch.lone_setup == lone
       if lone is none { upheld += 1 } else { contradicted += 1 }
     }

@@ -1,8 +1,6 @@
 import random
-import ./fixtures { add_tracks, run_of, survey_of }
+import ./fixtures { add_tracks, read_tracks, run_of, survey_of, upright_run }
 import ./tally { Sighting }
-import ./tracks { Survey, TrackFile }
-import ./uptime { Period }
 
 // Run number n has 10^n tracks in its first half and twice that in its second, all in the first
 // bin.
@@ -22,7 +20,7 @@ fn pooled(listed: [Run], faults: [Fault?]) -> (Pool, List<Bin>) {
 fn count(observed: Int, expected: Int) -> Count { Count { observed, expected: F64(expected) } }
 
 test "a single run is cut in its middle, and a bin that it can't see isn't examined" {
-  (_, bins) = pooled([run_of(0, 0, 2)], [none])
+  (_, bins) = pooled([run_of(0, 0, 2h)], [none])
   expect bins == [
     Bin {
       cell: Cell { column: 0, row: 0 },
@@ -34,19 +32,19 @@ test "a single run is cut in its middle, and a bin that it can't see isn't exami
 }
 
 test "runs are taken in order of time, and cut near the middle of their working time" {
-  (_, bins) = pooled([run_of(0, 900, 2), run_of(0, 0, 4), run_of(0, 10, 8)], [none, none, none])
+  (_, bins) = pooled([run_of(0, 900, 2h), run_of(0, 0, 4h), run_of(0, 10, 8h)], [none, none, none])
   expect (bins[0].early, bins[0].late) == (count(130, 80), count(203, 60))
 }
 
 test "each setup is cut by itself, and has its own rates" {
-  (_, bins) = pooled([run_of(0, 0, 2), run_of(1, 100, 6)], [none, none])
+  (_, bins) = pooled([run_of(0, 0, 2h), run_of(1, 100, 6h)], [none, none])
   expect bins.map(bin => (bin.early, bin.late))
     == [(count(11, 13), count(22, 13)), (count(0, 6), count(0, 6))]
   expect bins.map(bin => bin.setups) == [[count(3, 20), count(30, 6)], [count(0, 0), count(0, 12)]]
 }
 
 test "a rejected run adds neither tracks nor time" {
-  (pool, bins) = pooled([run_of(0, 0, 2), run_of(each(0, 1), 2, 50)], [none, :no_tracks])
+  (pool, bins) = pooled([run_of(0, 0, 2h), run_of(each(0, 1), 2, 50h)], [none, :no_tracks])
   expect bins.map(bin => bin.whole()) == [count(3, 20)]
   expect pool.rejections.count(:unstable_run) == 30
 }
@@ -65,11 +63,35 @@ test "a bin is examined even if it was watched in only one half" {
 }
 
 test "a piece with as much working time before it as after it is late" {
-  (pool, _) = pooled(each([run_of(0, 0, 2), run_of(0, 9, 4)], [run_of(0, 0, 4), run_of(0, 9, 2)]), [
-    none,
-    none,
-  ])
+  (pool, _) = pooled(
+    each([run_of(0, 0, 2h), run_of(0, 9, 4h)], [run_of(0, 0, 4h), run_of(0, 9, 2h)]),
+    [none, none],
+  )
   expect (hours(pool.early.worked[0]), hours(pool.late.worked[0])) == (2.0, 4.0)
+}
+
+// A run of setup 0 or 1 that works for some ticks, which are microseconds from 0 to 39. It has a
+// track in each of those, and in each of `off_ticks`.
+data TickRun { setup: Size = 0, ticks: List<Int> = [], off_ticks: List<Int> = [], is_steady: Bool }
+
+fn TickRun.is_kept(self) -> Bool { @is_steady and not @ticks.is_empty() }
+
+// Each tick of each setup has a bin of its own.
+fn TickRun.bin(self, tick: Int) -> Int { 40 * @setup + tick }
+
+fn pool_ticks(given: [TickRun], split_at: Split? = none) -> Pool {
+  var listed = List<Run>(), faults = List<Fault?>(), rows = ""
+  for place, run in given {
+    listed.push(upright_run("r{place}", run.setup, run.ticks.map(tick => (tick, tick + 1))))
+    faults.push(if run.is_kept() { none } else { :no_tracks })
+    for tick in run.ticks + run.off_ticks {
+      rows += "r{place},1970-01-01T00:00:00.{tick.zero_pad(6)}Z,{run.bin(tick)}.5,0.5\n"
+    }
+  }
+
+  solid = List.filled_by(80, east => "s{east / 40},{east},{east + 1},0,1,1\n")
+  survey = survey_of(listed, solid.join(""))
+  of(survey.rates, survey.runs, survey.parts, read_tracks(survey, rows).0, faults, split_at)
 }
 
 type Ticks = List<Bool> where it.size <= 9
@@ -78,31 +100,20 @@ type ModelRuns = List<ModelRun> where it.size <= 4
 
 // There's one track in every microsecond, so a half should have as many tracks as microseconds.
 test "a track is in the same half as the microsecond that it came in" (given: ModelRuns) {
-  var listed = List<Run>()
-  var faults = List<Fault?>()
-  var lines: List<Text> = ["run,time,x_angle,y_angle"]
+  var listed = given.map(model => TickRun { is_steady: not model.is_rejected })
   for place, model in given {
-    var run = run_of(0, place, 0)
     for tick, is_on in model.was_on {
-      start = 10 * place + tick
-      if is_on { expect run.uptime.append(Period { start, end: start + 1 }) }
-      lines.push("{run.name},1970-01-01T00:00:00.{start.zero_pad(6)}Z,0.5,0.5")
+      edit ticks = if is_on { listed[place].ticks } else { listed[place].off_ticks }
+      ticks.push(10 * place + tick)
     }
-
-    faults.push(if model.is_rejected or run.uptime.total == 0 { :no_tracks } else { none })
-    listed.push(run)
   }
 
-  survey = survey_of(listed)
-  var file = TrackFile.new(), tally = survey.empty_tally()
-  for line in lines { file.add_line(line, survey, edit tally) }
-
-  pool = of(survey.rates, survey.runs, survey.parts, tally, faults)
+  pool = pool_ticks(listed)
   kept =
     given.filter(model => not model.is_rejected).sum(model => model.was_on.count(is_on => is_on))
-  expect pool.early.tracks[0] == pool.early.worked[0]
-  expect pool.late.tracks[0] == pool.late.worked[0]
-  expect pool.early.tracks[0] + pool.late.tracks[0] == kept
+  expect pool.early.tracks.sum() == pool.early.worked[0]
+  expect pool.late.tracks.sum() == pool.late.worked[0]
+  expect pool.early.tracks.sum() + pool.late.tracks.sum() == kept
 }
 
 type Owner = Int where 0 <= it <= 2
@@ -113,25 +124,12 @@ test "all of the early half comes before the late half, however the runs take tu
   schedule: Schedule,
   is_rejected: [Bool; 3],
 ) {
-  var listed = List.filled_by(3, place => run_of(0, place, 0))
-  var solid = "setup,east_from,east_to,north_from,north_to,per_hour\n"
-  for east in 0..24 { solid.add("a,{east},{east + 1},0,1,1\n") }
-
-  var lines: List<Text> = ["run,time,x_angle,y_angle"]
+  var listed = is_rejected.map(is_out => TickRun { is_steady: not is_out })
   for tick, owner in schedule {
-    place = owner else continue
-    expect listed[place].uptime.append(Period { start: tick, end: tick + 1 })
-    lines.push("{listed[place].name},1970-01-01T00:00:00.{tick.zero_pad(6)}Z,{tick}.5,0.5")
+    if owner is some(place) { listed[place].ticks.push(tick) }
   }
 
-  survey = Survey.new(rates.parse(solid), listed)
-  var file = TrackFile.new(), tally = survey.empty_tally(), faults = List<Fault?>()
-  for line in lines { file.add_line(line, survey, edit tally) }
-  for place, run in survey.runs {
-    faults.push(if is_rejected[place] or run.uptime.total == 0 { :no_tracks } else { none })
-  }
-
-  pool = of(survey.rates, survey.runs, survey.parts, tally, faults)
+  pool = pool_ticks(listed)
   if pool.early.tracks.find_last_where(tracks => tracks > 0) is some(last_early) {
     expect pool.late.tracks[..last_early].sum() == 0
   }
@@ -146,13 +144,9 @@ test "all of the early half comes before the late half, however the runs take tu
 
 fn split_after(since: Duration) -> Split { Split { typed: "", instant: since.micros() } }
 
-// The runs are of setup 0 or 1, and each works for some of twelve microseconds.
-data TickRun { setup: Size, ticks: List<Int>, is_kept: Bool }
-
 // A detector tends to stay with a run, so that some runs take turns and others don't.
 fn draw_tick_runs(edit rng: random.Rng) -> List<TickRun> {
-  var drawn =
-    List.filled_by(6, place => TickRun { setup: place / 3, ticks: [], is_kept: rng.chance(0.8) })
+  var drawn = List.filled_by(6, place => TickRun { setup: place / 3, is_steady: rng.chance(0.8) })
   for setup in 0..2 {
     var owner = rng.below(3)
     for tick in 0..12 {
@@ -161,37 +155,8 @@ fn draw_tick_runs(edit rng: random.Rng) -> List<TickRun> {
     }
   }
 
-  for edit run in drawn { run.is_kept = run.is_kept and not run.ticks.is_empty() }
   rng.shuffle(edit drawn)
   drawn
-}
-
-// Each microsecond of each setup has one track, in a bin of its own.
-fn TickRun.bin(self, tick: Int) -> Int { 12 * @setup + tick }
-
-fn pool_ticks(given: [TickRun], split_at: Split?) -> Pool {
-  var solid = "setup,east_from,east_to,north_from,north_to,per_hour\n"
-  for east in 0..24 { solid.add("s{east / 12},{east},{east + 1},0,1,1\n") }
-
-  var listed = List<Run>(), lines: List<Text> = ["run,time,x_angle,y_angle"]
-  for place, model in given {
-    var run = run_of(model.setup, place, 0)
-    for tick in model.ticks {
-      expect run.uptime.append(Period { start: tick, end: tick + 1 })
-      lines.push("{run.name},1970-01-01T00:00:00.{tick.zero_pad(6)}Z,{model.bin(tick)}.5,0.5")
-    }
-
-    listed.push(run)
-  }
-
-  survey = Survey.new(rates.parse(solid), listed)
-  var file = TrackFile.new(), tally = survey.empty_tally(), faults = List<Fault?>()
-  for line in lines { file.add_line(line, survey, edit tally) }
-  for model in given {
-    faults.push(if model.is_kept { none } else { :no_tracks })
-  }
-
-  of(survey.rates, survey.runs, survey.parts, tally, faults, split_at)
 }
 
 test "a split puts a run where it began, but for what follows a late run's start" (seed: u64) {
@@ -201,9 +166,9 @@ test "a split puts a run where it began, but for what follows a late run's start
     (given, time) = (draw_tick_runs(edit rng), rng.between(-1, 13))
     pool = pool_ticks(given, split_after(time * 1us))
 
-    empty = Half { tracks: List.filled(24, 0), worked: [0, 0] }
+    empty = Half { tracks: List.filled(80, 0), worked: [0, 0] }
     var early = copy empty, late = copy empty
-    kept = given.filter(run => run.is_kept)
+    kept = given.filter(run => run.is_kept())
     for run in kept {
       for tick in run.ticks {
         is_resumed = kept.any(other => other.setup == run.setup and time <= other.ticks[0] < tick)
@@ -224,10 +189,10 @@ test "nothing in a setup's late half comes before the split or its early half" (
   for _ in 0..20 {
     time = rng.between(-1, 13)
     pool = pool_ticks(draw_tick_runs(edit rng), split_after(time * 1us))
-    for from in [0, 12] {
-      first_late = pool.late.tracks[from..from + 12].find(1) else continue
+    for from in [0, 40] {
+      first_late = pool.late.tracks[from..from + 40].find(1) else continue
       expect first_late >= time
-      expect pool.early.tracks[from + first_late..from + 12].sum() == 0
+      expect pool.early.tracks[from + first_late..from + 40].sum() == 0
     }
   }
 }

@@ -1,12 +1,12 @@
-const header = "setup,east_from,east_to,north_from,north_to,per_hour\n"
+import ./fixtures { rates_header }
 
 fn refusal(rows: Str) -> Text {
-  _ = parse(header + rows) catch e { return e.message }
+  _ = parse(rates_header + rows) catch e { return e.message }
   "accepted"
 }
 
 test "setups share bins, and each sees only those that it has a rate for" {
-  rates = parse(header + "a,0,0.1,0,2,5\nb, 0.2, 0.3, -2, 0, 1.5e-2\nb,0,0.1,0,2,0\n")
+  rates = parse(rates_header + "a,0,0.1,0,2,5\nb, 0.2, 0.3, -2, 0, 1.5e-2\nb,0,0.1,0,2,0\n")
   expect rates.cells == [Cell { column: 0, row: 0 }, Cell { column: 2, row: -1 }]
   expect rates.setups.map(setup => setup.per_hour) == [[5.0, 0.0], [0.0, 0.015]]
 

@@ -1,11 +1,4 @@
-fn bin_with(column: Int, row: Int, observed: Int) -> Bin {
-  Bin {
-    cell: Cell { column, row },
-    early: Count { observed: observed / 2, expected: 50.0 },
-    late: Count { observed: observed - observed / 2, expected: 50.0 },
-    setups: [],
-  }
-}
+import ./fixtures { bin_with }
 
 // Each # is an excess, each dot is an ordinary bin, and a space wasn't examined.
 fn region_sizes(picture: [Str]) -> List<Int> {
@@ -13,7 +6,7 @@ fn region_sizes(picture: [Str]) -> List<Int> {
   for row, line in picture {
     for column, mark in line.bytes {
       if mark != ' ' {
-        bins.push(bin_with(column, row, if mark == '#' { 150 } else { 100 }))
+        bins.push(bin_with(column, row, if mark == '#' { (75, 75) } else { (50, 50) }, 100.0))
       }
     }
   }
@@ -36,7 +29,7 @@ test "an excess starts at two standard deviations above the margin" {
 }
 
 test "the chance of one bin is its own, and that of two has a closed form" {
-  (a, b) = (bin_with(0, 0, 130), bin_with(1, 0, 140))
+  (a, b) = (bin_with(0, 0, (65, 65), 100.0), bin_with(1, 0, (70, 70), 100.0))
   (ln_a, ln_b) = (chance.ln_at_least(130, 100.0), chance.ln_at_least(140, 100.0))
   expect Region { bins: [a] }.ln_chance_here(0.0).is_near(ln_a, 1e-9)
 
@@ -61,7 +54,10 @@ test "regions match a plain model on any 8 by 4 picture" (marks: u32) {
   var groups = Map<Int, List<Int>>()
   for i, at in marked { groups.get_or_insert(labels[i], []).push(at) }
 
-  bins = List.filled_by(32, at => bin_with(at % 8, at / 8, if marked.has(at) { 150 } else { 100 }))
+  bins = List.filled_by(
+    32,
+    at => bin_with(at % 8, at / 8, if marked.has(at) { (75, 75) } else { (50, 50) }, 100.0),
+  )
   found = join(bins, 0.0)
     .map(region => region.bins.map(bin => bin.cell.row * 8 + bin.cell.column).sorted())
   expect found == groups.values()
@@ -78,7 +74,7 @@ test "the least excess is one, and a track fewer isn't" (hundredths: u32, percen
 // With the margin, each half may expect 100 tracks, and the bin needs 230. By an exact sum, a count
 // that's at least 105 is 11.23 above 100 on average.
 test "a part's luck comes from what it needed, and is none if the rest was enough" {
-  bins = [bin_with(0, 0, 250), bin_with(1, 0, 460)]
+  bins = [bin_with(0, 0, (125, 125), 100.0), bin_with(1, 0, (230, 230), 100.0)]
   expect luck_in(bins[..1], bin => bin.early, 1.0).is_near(11.23181035080391, 1e-9)
   expect luck_in(bins[1..], bin => bin.early, 1.0) == 0.0
   expect luck_in(bins, _ => Count {}, 1.0) == 0.0

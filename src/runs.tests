@@ -1,9 +1,7 @@
-const rates_table = "setup,east_from,east_to,north_from,north_to,per_hour\na,0,1,0,1,5\nb,0,1,0,1,5"
+import ./fixtures { rates_from, runs_from }
 
 fn load(run_rows: Str, working_rows: Str) -> List<Run> {
-  var runs = parse("run,setup,azimuth,tilt,roll\n{run_rows}", rates.parse(rates_table))
-  add_working_time(edit runs, "run,start,end\n{working_rows}")
-  runs
+  runs_from(run_rows, working_rows, rates_from("a,0,1,0,1,5\nb,0,1,0,1,5"))
 }
 
 fn refusal(run_rows: Str, working_rows: Str = "") -> Text {

@@ -1,12 +1,8 @@
 import random
 import ./chance
+import ./fixtures { bin_with }
 
 const unraised = [Raise { whole: 0.0, early: 0.0, late: 0.0 }]
-
-fn bin_with(column: Int, row: Int, observed: Int, expected: F64) -> Bin {
-  count = Count { observed, expected }
-  Bin { cell: Cell { column, row }, early: count, late: Count {}, setups: [count] }
-}
 
 // Each bin expects 10 tracks. A dot has 10, a # has 30, an x has 30 but is left out, and a space
 // wasn't examined. The first line is the southmost. In the answer, a patch's bins have its rank.
@@ -15,7 +11,7 @@ fn picked(picture: [Str], widest: Side) -> List<Text> {
   for row, line in picture {
     for column, mark in line.bytes {
       if mark != ' ' {
-        bins.push(bin_with(column, row, if mark == '.' { 10 } else { 30 }, 10.0))
+        bins.push(bin_with(column, row, if mark == '.' { (5, 5) } else { (15, 15) }, 10.0))
       }
 
       if mark == 'x' { left_out.add(Cell { column, row }) }
@@ -58,27 +54,32 @@ test "in a tie, the smaller side goes first, and then the south, and then the we
 // Added up from the center, one of these rows expects 0.6 tracks and the other 0.6000000000000001.
 test "the order of adding up doesn't decide a tie" {
   (south, north) = each(([0.1, 0.2, 0.3], [0.3, 0.2, 0.1]), ([0.3, 0.2, 0.1], [0.1, 0.2, 0.3]))
-  bins = List.filled_by(3, at => bin_with(at, 0, 2, south[at]))
-    + List.filled_by(3, at => bin_with(at, 9, 2, north[at]))
+  bins = List.filled_by(3, at => bin_with(at, 0, (2, 0), south[at]))
+    + List.filled_by(3, at => bin_with(at, 9, (2, 0), north[at]))
   expect pick(bins, Set(), unraised, 3).map(patch => patch.bins[0].cell.row) == [0, 9]
 }
 
 test "a faint bin isn't lost beside a bright one" {
-  bins = [bin_with(0, 0, 0, 1e100), bin_with(2, 0, 0, 1e-100), bin_with(3, 0, 1, 1e-100)]
+  bins = [
+    bin_with(0, 0, (0, 0), 1e100),
+    bin_with(2, 0, (0, 0), 1e-100),
+    bin_with(3, 0, (1, 0), 1e-100),
+  ]
   expect pick(bins, Set(), unraised, 3).map(patch => patch.whole())
     == [Count { observed: 1, expected: 2e-100 }]
 }
 
 // Chance gives 120 tracks for 100 with probability 0.0282, and 121 with 0.0227.
 test "a patch starts at two standard deviations above its raised count" {
-  quarter = [Raise { whole: 0.25, early: 0.25, late: 0.0 }]
-  expect pick([bin_with(0, 0, 120, 80.0)], Set(), quarter, 3).is_empty()
-  expect pick([bin_with(0, 0, 121, 80.0)], Set(), quarter, 3).size == 1
+  quarter = [Raise { whole: 0.25, early: 0.125, late: 0.125 }]
+  expect pick([bin_with(0, 0, (60, 60), 80.0)], Set(), quarter, 3).is_empty()
+  expect pick([bin_with(0, 0, (60, 61), 80.0)], Set(), quarter, 3).size == 1
 }
 
 data ModelSquare { cells: List<(Int, Int)>, ln_chance: F64 }
 
-// The ticket's words. Every bin expects a whole number of tenths, so that sums and ties are exact.
+// Lists every square that's an excess, and keeps taking the least likely and dropping those that
+// share a bin with it. Every bin expects a whole number of tenths, so that sums and ties are exact.
 fn model(bins: [Bin], left_out: Set<Cell>, widest: Int) -> List<List<(Int, Int)>> {
   var left = List<ModelSquare>()
   for side in 3..=widest by 2 {
@@ -89,8 +90,8 @@ fn model(bins: [Bin], left_out: Set<Cell>, widest: Int) -> List<List<(Int, Int)>
           and not left_out.has(bin.cell)
       })
 
-      tenths = held.sum(bin => (10.0 * bin.early.expected).round())
-      ln_chance = chance.ln_at_least(held.sum(bin => bin.early.observed), tenths / 10.0)
+      tenths = held.sum(bin => (10.0 * bin.setups[0].expected).round())
+      ln_chance = chance.ln_at_least(held.sum(bin => bin.setups[0].observed), tenths / 10.0)
       if ln_chance.exp() <= 0.02275 { left.push(ModelSquare { cells: cells_of(held), ln_chance }) }
     }
   }
@@ -121,8 +122,8 @@ test "patches match a plain model, on grids with gaps and in any order" (seed: u
   (columns, rows) = (rng.between(1, 12), rng.between(1, 12))
   for at in 0..columns * rows {
     if rng.chance(gaps) { continue }
-    observed = if rng.chance(bright) { 3 } else { 0 }
-    bin = bin_with(at % columns - 5, at / columns - 5, observed, F64(rng.between(1, 3)) / 10.0)
+    halves = if rng.chance(bright) { (1, 2) } else { (0, 0) }
+    bin = bin_with(at % columns - 5, at / columns - 5, halves, F64(rng.between(1, 3)) / 10.0)
     if rng.chance(0.1) { left_out.add(bin.cell) }
     bins.push(bin)
   }

@@ -1,9 +1,6 @@
 import random
-import ./fixtures { add_tracks, run_lasting, survey_of }
+import ./fixtures { add_evenly, read_tracks, run_of, survey_of, upright_run }
 import ./runs { Run }
-import ./tally { Sighting }
-import ./tracks { TrackFile }
-import ./uptime { Period }
 
 fn name_of(fault: Fault?) -> Text {
   match fault else return "kept" {
@@ -63,16 +60,9 @@ test "a burst is found at each width and place" {
 data Even { setup: Size = 0, minutes: Int, tracks: Int }
 
 fn judged(given: [Even]) -> List<Fault?> {
-  survey = survey_of(given.map(even => run_lasting(even.setup, 0, even.minutes * 1m)))
+  survey = survey_of(given.map(even => run_of(even.setup, 0, even.minutes * 1m)))
   var tally = survey.empty_tally()
-  for run, even in given {
-    count = tally.runs[run].slices.size
-    for slice in 0..count {
-      share = even.tracks * (slice + 1) / count - even.tracks * slice / count
-      add_tracks(edit tally, Sighting { run, bin: 0, part: 0, slice }, share)
-    }
-  }
-
+  for run, even in given { add_evenly(edit tally, run, even.tracks) }
   faults(survey, tally, 0.05)
 }
 
@@ -171,24 +161,20 @@ data Timed { periods: List<(Int, Int)>, burst: (Int, Int) = (0, 0) }
 
 // The runs' times are cut to `step` seconds, in a zone that's `ahead` seconds ahead of UTC.
 fn read_and_judge(given: [Timed], step: Int, ahead: Int) -> List<Fault?> {
-  var listed = List<Run>(), lines: List<Text> = ["run,time,x_angle,y_angle"]
+  var listed = List<Run>(), rows = ""
   for place, timed in given {
-    var run = run_lasting(0, place, 0s)
+    periods = timed.periods.map(((from, to)) => ((from * 1s).micros(), (to * 1s).micros()))
+    listed.push(upright_run("r{place}", 0, periods))
     for (from, to) in timed.periods {
-      expect run.uptime.append(Period { start: (from * 1s).micros(), end: (to * 1s).micros() })
       for second in from..to by 6 {
-        line = "{run.name},{Moment.from_seconds(second - (second + ahead).floor_mod(step))},0.5,0.5"
-        lines.grow_by(if timed.burst.0 <= second < timed.burst.1 { 3 } else { 1 }, line)
+        row = "r{place},{Moment.from_seconds(second - (second + ahead).floor_mod(step))},0.5,0.5\n"
+        rows += row.repeat(if timed.burst.0 <= second < timed.burst.1 { 3 } else { 1 })
       }
     }
-
-    listed.push(run)
   }
 
   survey = survey_of(listed)
-  var file = TrackFile.new(), tally = survey.empty_tally()
-  for line in lines { file.add_line(line, survey, edit tally) }
-  faults(survey, tally, 0.05)
+  faults(survey, read_tracks(survey, rows).0, 0.05)
 }
 
 // The first period lasts at least `least` seconds. Periods begin and end on any multiple of `unit`.

@@ -1,11 +1,4 @@
-fn uptime_of(periods: [(Instant, Instant)]) -> Uptime {
-  var uptime = Uptime.new()
-  for (start, end) in periods {
-    if not uptime.append(Period { start, end }) { panic("the periods are in order") }
-  }
-
-  uptime
-}
+import ./fixtures { uptime_of, uptime_when }
 
 test "a gap between periods isn't working time" {
   uptime = uptime_of([(10, 20), (50, 55)])
@@ -30,15 +23,7 @@ test "a detector with no periods was never on" {
 }
 
 test "the working clock agrees with counting each instant" (was_on: List<Bool>) {
-  var uptime = Uptime.new(), start = 0
-  for stretch in was_on.chunks_by(is_on => is_on) {
-    if stretch[0] {
-      expect uptime.append(Period { start, end: start + stretch.size })
-    }
-
-    start += stretch.size
-  }
-
+  uptime = uptime_when(was_on)
   var worked = 0
   for instant, is_on in was_on {
     expect uptime.worked_by(instant) == if is_on { some(worked) } else { none }

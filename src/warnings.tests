@@ -1,10 +1,7 @@
 import random
-import ./fixtures { add_tracks, run_of, survey_of }
-import ./findings { Criteria }
-import ./rates
+import ./fixtures { add_evenly, add_tracks, run_of, survey_of, usual }
 import ./sky { Orientation }
 import ./tally { Sighting }
-import ./tracks { Survey }
 
 fn level(observed: Int, expected: F64, margin: F64) -> Text {
   warning = level_warning(Count { observed, expected }, margin) else return "fits"
@@ -27,7 +24,10 @@ test "a view is off from five standard deviations beyond 1%" {
 }
 
 test "runs that share rates should point the same way" {
-  listed = [run_of(0, 0, 2), Run { ..run_of(0, 5, 2), orientation: Orientation.new(0.0, 3.0, 0.0) }]
+  listed = [
+    run_of(0, 0, 2h),
+    Run { ..run_of(0, 5, 2h), orientation: Orientation.new(0.0, 3.0, 0.0) },
+  ]
   expect pointing_warning([], 2.0) is none
   expect pointing_warning(listed, 4.0) is none
   expect pointing_warning(listed, 2.0)
@@ -39,19 +39,17 @@ data Turned { azimuth: Int, tilt: Int, roll: Int, is_kept: Bool = true }
 
 // The runs are of one setup, whose bins are `width` degrees by 10.
 fn warnings_for(turned: [Turned], width: Int) -> List<Text> {
-  solid = rates.parse("setup,east_from,east_to,north_from,north_to,per_hour\na,0,{width},0,10,0.01")
   listed = List.filled_by(turned.size, place => {
     given = turned[place]
     Run {
-      ..run_of(0, place, if given.is_kept { 1 } else { 0 }),
+      ..run_of(0, place, if given.is_kept { 1h } else { 0s }),
       name: "r{place}",
       orientation: Orientation.new(F64(given.azimuth), F64(given.tilt), F64(given.roll)),
     }
   })
 
-  survey = Survey.new(solid, listed)
-  criteria = Criteria { false_alarm: 0.001, margin: 0.0, tolerance: 0.05 }
-  about(analysis.of(survey, survey.empty_tally(), [], criteria))
+  survey = survey_of(listed, "a,0,{width},0,10,0.01")
+  about(analysis.of(survey, survey.empty_tally(), [], usual))
 }
 
 fn rolled(first: Int, other: Int) -> Text {
@@ -133,8 +131,9 @@ test "a roll of exactly a bin gets no warning, whichever way its sines round" {
 data Leveled { setup: Size, hours: Int, per_hour: Int, has_burst: Bool }
 
 fn analysis_of(given: [Leveled]) -> Analysis {
-  survey =
-    survey_of(List.filled_by(given.size, at => run_of(given[at].setup, 100 * at, given[at].hours)))
+  survey = survey_of(
+    List.filled_by(given.size, at => run_of(given[at].setup, 100 * at, given[at].hours * 1h))
+  )
   var tally = survey.empty_tally()
   for run, leveled in given {
     count = tally.runs[run].slices.size
@@ -145,7 +144,7 @@ fn analysis_of(given: [Leveled]) -> Analysis {
     }
   }
 
-  analysis.of(survey, tally, [], Criteria { false_alarm: 0.001, margin: 0.0, tolerance: 0.05 })
+  analysis.of(survey, tally, [], usual)
 }
 
 // The factor by which some runs are off their rates, as a fraction of whole numbers.
@@ -200,19 +199,10 @@ test "the rates are never blamed alone if a run that differs from the kept ones 
 
 test "a run that's off by just the same factor the other way isn't named" {
   for tenths in 1..=200 {
-    solid =
-      rates.parse("setup,east_from,east_to,north_from,north_to,per_hour\na,0,1,0,1,{tenths}e-1")
-    survey = Survey.new(solid, [run_of(0, 0, 90), run_of(0, 100, 30)])
+    survey = survey_of([run_of(0, 0, 90h), run_of(0, 100, 30h)], "a,0,1,0,1,{tenths}e-1")
     var tally = survey.empty_tally()
-    for (run, tracks) in [(Size(0), 3 * tenths), (Size(1), 9 * tenths)] {
-      count = tally.runs[run].slices.size
-      for at in 0..tracks {
-        add_tracks(edit tally, Sighting { run, bin: 0, part: 0, slice: Size(at % count) }, 1)
-      }
-    }
-
-    judged =
-      analysis.of(survey, tally, [], Criteria { false_alarm: 0.001, margin: 0.0, tolerance: 0.05 })
-    expect better_run_warning(judged, 0) is none
+    add_evenly(edit tally, 0, 3 * tenths)
+    add_evenly(edit tally, 1, 9 * tenths)
+    expect better_run_warning(analysis.of(survey, tally, [], usual), 0) is none
   }
 }
