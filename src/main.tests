@@ -1,18 +1,14 @@
 // These tests run the real main on a simulated machine.
 import time
 import server/scenarios { CommandResult, run_command, start_command, write_file }
+import ./fixtures { rates_header, runs_header, tracks_header, working_header }
 
-const rates_table = """
-  setup,east_from,east_to,north_from,north_to,per_hour
-  a,0,10,0,10,1
-  a,10,20,0,10,1
-  """
+// The survey that each test starts with. Run `up` works for two hours, and its two bins each expect
+// a track an hour. Its last track comes after it has stopped.
+const usual_rates = "a,0,10,0,10,1\na,10,20,0,10,1\n"
+const usual_run = "up,a,0,0,0\n"
 
-const runs_table = "run,setup,azimuth,tilt,roll\nup,a,0,0,0\n"
-const working_table = "run,start,end\nup,2026-03-01T00:00:00Z,2026-03-01T02:00:00Z\n"
-
-const tracks_table = """
-  run,time,x_angle,y_angle
+const usual_tracks = """
   up,2026-03-01T00:10:00Z,5,5
   up,2026-03-01T01:10:00Z,15,5
   up,2026-03-01T02:10:00Z,5,5
@@ -21,14 +17,29 @@ const tracks_table = """
 const inputs = "--rates rates --runs runs --working working"
 
 fn with_tool(scene: fn()) {
-  files = [
-    ("rates", rates_table),
-    ("runs", runs_table),
-    ("working", working_table),
-    ("tracks", tracks_table),
-  ]
-  scenarios.run(main, autostart: false, files: files.map(x => (x.0, x.1.bytes)), scene)
+  scenarios.run(main, autostart: false, () => {
+    write_rates(usual_rates)
+    write_runs(usual_run)
+    write_working([("up", 0, 2)])
+    write_tracks(usual_tracks)
+    scene()
+  })
 }
+
+fn write_rates(rows: Str) { write_file("rates", rates_header + rows) }
+
+fn write_runs(rows: Str) { write_file("runs", runs_header + rows) }
+
+// Each period is a run's name and two times, in hours from the start of March.
+fn write_working(periods: [(Str, Int, Int)], more_rows: Str = "") {
+  rows = periods.map(((run, from, to)) => "{run},{in_march(from * 1h)},{in_march(to * 1h)}\n")
+  write_file("working", working_header + rows.join("") + more_rows)
+}
+
+// The start and the end of a period that's too short to halve.
+const one_microsecond = "2026-03-01T00:00:00Z,2026-03-01T00:00:00.000001Z"
+
+fn write_tracks(rows: Str, file: Str = "tracks") { write_file(file, tracks_header + rows) }
 
 fn refused(message: Str) -> CommandResult {
   CommandResult { exit_code: 2, stderr: "muon-survey: {message}\n" }
@@ -65,7 +76,7 @@ test "an input that can't be used is named, and there's no report" with scenario
       == refused("./tracks: this file was already given, as tracks")
     expect run_command("{inputs} runs")
       == refused("runs: the header needs one column named time, on line 1")
-    write_file("runs", runs_table + "side,b,0,90,0")
+    write_runs(usual_run + "side,b,0,90,0")
     expect run_command("{inputs} tracks") == refused("runs: setup b has no rates, on line 3")
   })
 }
@@ -102,7 +113,7 @@ test "an option that's given twice is refused, by name" with scenarios {
 
 test "a file of tracks may be named like an option, after --" with scenarios {
   with_tool(() => {
-    write_file("--bins", tracks_table)
+    write_tracks(usual_tracks, "--bins")
     expect run_command("{inputs} --bins -- --bins") == run_command("{inputs} --bins tracks")
   })
 }
@@ -130,22 +141,10 @@ fn hour_of(run: Str, hour: Int, count: Int, angles: Str) -> Text {
 // Both bins expect 20 tracks an hour, and the eastern one has 50. Run `up` pauses for eight hours,
 // run `turned` faces south, run `noisy` has a burst, and run `idle` never started.
 fn write_chamber_survey() {
-  write_file(
-    "rates",
-    "setup,east_from,east_to,north_from,north_to,per_hour\na,0,10,0,10,20\na,10,20,0,10,20",
-  )
-  write_file("runs", runs_table + "turned,a,180,0,0\nnoisy,a,0,0,0\nidle,a,0,0,0\n")
-  write_file(
-    "working",
-    """
-      run,start,end
-      up,2026-03-01T00:00:00Z,2026-03-01T01:00:00Z
-      up,2026-03-01T09:00:00Z,2026-03-01T10:00:00Z
-      turned,2026-03-01T12:00:00Z,2026-03-01T14:00:00Z
-      noisy,2026-03-01T15:00:00Z,2026-03-01T17:00:00Z
-      """,
-  )
-  var rows = "run,time,x_angle,y_angle\n"
+  write_rates("a,0,10,0,10,20\na,10,20,0,10,20")
+  write_runs(usual_run + "turned,a,180,0,0\nnoisy,a,0,0,0\nidle,a,0,0,0\n")
+  write_working([("up", 0, 1), ("up", 9, 10), ("turned", 12, 14), ("noisy", 15, 17)])
+  var rows = ""
   for hour in [0, 9] {
     rows += hour_of("up", hour, 20, "5,5") + hour_of("up", hour, 50, "15,5")
   }
@@ -156,15 +155,13 @@ fn write_chamber_survey() {
 
   rows += hour_of("up", 4, 7, "5,5") + hour_of("turned", 12, 3, "5,5")
   rows += hour_of("noisy", 15, 70, "5,5") + hour_of("noisy", 16, 200, "5,5")
-  write_file("tracks", rows)
+  write_tracks(rows)
 }
-
-const chamber_report: [u8] = embed "../test/golden/chamber.txt"
 
 test "the whole report on a survey with a chamber" with scenarios {
   with_tool(() => {
     write_chamber_survey()
-    expect run_command("{inputs} tracks").stdout.bytes == chamber_report
+    expect run_command("{inputs} tracks").stdout == golden("chamber")
   })
 }
 
@@ -191,27 +188,18 @@ test "the bins come with a warning that the rates don't fit" with scenarios {
 // bins, and setup `a` sees a weaker one. Both see the bin from 10 to 20 east. Setup `c` never
 // worked.
 fn write_mixed_survey() {
-  write_file(
-    "rates",
-    """
-      setup,east_from,east_to,north_from,north_to,per_hour
-      a,10,20,0,5,20
-      a,0,10,0,5,20
-      b,30,40,5,10,30
-      b,30,40,0,5,30
-      b,10,20,0,5,10
-      c,-10,0,0,5,10
-      c,0,10,0,5,10
-      """,
-  )
-  write_file("runs", runs_table + "leaning,b,90,30,0\nrolled,b,90,30,90\nidle,c,0,0,0\n")
-  write_file(
-    "working",
-    working_table
-      + "leaning,2026-03-01T00:00:00Z,2026-03-01T02:00:00Z\n"
-      + "rolled,2026-03-01T05:00:00Z,2026-03-01T09:00:00Z\n",
-  )
-  var rows = "run,time,x_angle,y_angle\n"
+  write_rates("""
+    a,10,20,0,5,20
+    a,0,10,0,5,20
+    b,30,40,5,10,30
+    b,30,40,0,5,30
+    b,10,20,0,5,10
+    c,-10,0,0,5,10
+    c,0,10,0,5,10
+    """)
+  write_runs(usual_run + "leaning,b,90,30,0\nrolled,b,90,30,90\nidle,c,0,0,0\n")
+  write_working([("up", 0, 2), ("leaning", 0, 2), ("rolled", 5, 9)])
+  var rows = ""
   for hour in 0..2 {
     rows += hour_of("up", hour, 50, "5,2") + hour_of("up", hour, 20, "15,2")
     rows += hour_of("leaning", hour, 60, "-2,5") + hour_of("leaning", hour, 55, "-6,5")
@@ -224,15 +212,13 @@ fn write_mixed_survey() {
   }
 
   // Each of these is in a bin that only other setups see.
-  write_file("tracks", rows + hour_of("up", 0, 1, "35,2") + hour_of("up", 0, 1, "-5,2"))
+  write_tracks(rows + hour_of("up", 0, 1, "35,2") + hour_of("up", 0, 1, "-5,2"))
 }
-
-const mixed_report: [u8] = embed "../test/golden/mixed.txt"
 
 test "the whole report and the bins of setups that point different ways" with scenarios {
   with_tool(() => {
     write_mixed_survey()
-    expect run_command("{inputs} tracks").stdout == mixed_report.utf8_lossy()
+    expect run_command("{inputs} tracks").stdout == golden("mixed")
     expect run_command("{inputs} tracks --bins").stdout.lines()[1..] == [
       "0,10,0,5,50,20,50,20,-14.919,2",
       "10,20,0,5,40,40,60,60,-0.29,",
@@ -254,7 +240,7 @@ test "warnings allow for the margin, and compare the kept runs of each setup" wi
 
       """)
 
-    write_file("runs", runs_table + "leaning,b,90,27,0\nrolled,b,90,34,90\nidle,a,0,45,0\n")
+    write_runs(usual_run + "leaning,b,90,27,0\nrolled,b,90,34,90\nidle,a,0,45,0\n")
     expect run_command("{inputs} tracks --margin 80").stdout.contains("""
       WARNINGS
       setup b has one set of rates, but its runs leaning and rolled point over a bin apart.
@@ -267,10 +253,7 @@ test "warnings allow for the margin, and compare the kept runs of each setup" wi
 test "every warning of the report also comes with the bins" with scenarios {
   with_tool(() => {
     write_mixed_survey()
-    write_file(
-      "runs",
-      runs_table + "leaning,b,90,27,0\nrolled,b,90,{each(27, 34)},90\nidle,a,0,0,0",
-    )
+    write_runs(usual_run + "leaning,b,90,27,0\nrolled,b,90,{each(27, 34)},90\nidle,a,0,0,0")
     command = "{inputs} tracks --margin {each(0, 40, 80)}"
     report = run_command(command)
     warned = report.stdout.cut_text("WARNINGS\n").1?.cut_text("\n\n").0 else ""
@@ -282,15 +265,15 @@ test "every warning of the report also comes with the bins" with scenarios {
 
 test "five regions that may be chance are listed by default" with scenarios {
   with_tool(() => {
-    var solid = "setup,east_from,east_to,north_from,north_to,per_hour\n"
-    var rows = "run,time,x_angle,y_angle\n"
+    var solid = ""
+    var rows = ""
     for east in 0..14 by 2 {
       solid.add("a,{east},{east + 1},0,1,1\n")
       for hour in 0..2 { rows += hour_of("up", hour, 3, "{east},0") }
     }
 
-    write_file("rates", solid)
-    write_file("tracks", rows)
+    write_rates(solid)
+    write_tracks(rows)
     expect run_command("{inputs} tracks").stdout.contains("REGIONS, 5 of 7\n")
   })
 }
@@ -326,14 +309,11 @@ test "the margin is in every chance that's printed, and in no expected count" wi
 // The run is steady, with 500 tracks in each hour, but the eastern bin goes from 100 to 160.
 test "the tolerance decides whether unequal halves confirm a region" with scenarios {
   with_tool(() => {
-    write_file(
-      "rates",
-      "setup,east_from,east_to,north_from,north_to,per_hour\na,0,10,0,10,400\na,10,20,0,10,50",
-    )
-    var rows = "run,time,x_angle,y_angle\n"
+    write_rates("a,0,10,0,10,400\na,10,20,0,10,50")
+    var rows = ""
     rows += hour_of("up", 0, 400, "5,5") + hour_of("up", 0, 100, "15,5")
     rows += hour_of("up", 1, 340, "5,5") + hour_of("up", 1, 160, "15,5")
-    write_file("tracks", rows)
+    write_tracks(rows)
 
     strict = run_command("{inputs} tracks --others 0").stdout
     expect strict.starts_with("0 candidates") and strict.contains("  unconfirmed\n")
@@ -345,21 +325,18 @@ test "the tolerance decides whether unequal halves confirm a region" with scenar
 // The runs alternate for eight hours, and the eastern bin is noisy in the first two.
 test "a passing fault isn't confirmed by runs that take turns" with scenarios {
   with_tool(() => {
-    write_file(
-      "rates",
-      "setup,east_from,east_to,north_from,north_to,per_hour\na,0,10,0,10,400\na,10,20,0,10,50",
-    )
-    write_file("runs", "run,setup,azimuth,tilt,roll\neven,a,0,0,0\nodd,a,0,0,0\n")
-    var working = "run,start,end\n", rows = "run,time,x_angle,y_angle\n"
+    write_rates("a,0,10,0,10,400\na,10,20,0,10,50")
+    write_runs("even,a,0,0,0\nodd,a,0,0,0\n")
+    var periods = List<(Str, Int, Int)>(), rows = ""
     for hour in 0..8 {
       run = if hour % 2 == 0 { "even" } else { "odd" }
-      working.add("{run},2026-03-01T0{hour}:00:00Z,2026-03-01T0{hour + 1}:00:00Z\n")
+      periods.push((run, hour, hour + 1))
       rows += hour_of(run, hour, 400 + hour, "5,5")
       rows += hour_of(run, hour, if hour < 2 { 110 } else { 50 }, "15,5")
     }
 
-    write_file("working", working)
-    write_file("tracks", rows)
+    write_working(periods)
+    write_tracks(rows)
     report = run_command("{inputs} tracks").stdout
     expect report.starts_with("0 candidates")
     expect report.contains("320     200.0  +60.0%   200     200.0   +0.0%  not in both\n")
@@ -368,7 +345,7 @@ test "a passing fault isn't confirmed by runs that take turns" with scenarios {
 
 test "a survey with no usable run says so, and exits with 1" with scenarios {
   with_tool(() => {
-    write_file("working", "run,start,end\n")
+    write_working([])
     result = run_command("{inputs} tracks")
     expect result.exit_code == 1
     expect result.stdout.starts_with("No direction could be examined")
@@ -398,24 +375,16 @@ fn ModelTrack.fate(self) -> Text {
 
 test "the tracks and bins match a plain model" (given: ModelTracks) with scenarios {
   with_tool(() => {
-    write_file("runs", runs_table + "turned,a,180,0,0\n")
-    write_file(
-      "working",
-      """
-        run,start,end
-        turned,2026-03-01T03:00:00Z,2026-03-01T05:00:00Z
-        up,2026-03-01T02:00:00Z,2026-03-01T03:00:00Z
-        up,2026-03-01T00:00:00Z,2026-03-01T01:00:00Z
-        """,
-    )
-    var rows = "run,time,x_angle,y_angle\n"
+    write_runs(usual_run + "turned,a,180,0,0\n")
+    write_working([("turned", 3, 5), ("up", 2, 3), ("up", 0, 1)])
+    var rows = ""
     for track in given {
       if track.is_damaged { rows.add("\"") }
       sign = track.source.sign
       rows += hour_of(track.source.run, track.hour, 1, "{sign * 10 * track.east_tens},{sign * 5}")
     }
 
-    write_file("tracks", rows)
+    write_tracks(rows)
 
     (_, some(accounts)) = run_command("{inputs} tracks").stdout.cut_text("TRACKS\n")
       else panic("a report accounts for its tracks")
@@ -437,18 +406,14 @@ test "the tracks and bins match a plain model" (given: ModelTracks) with scenari
 
 // Run `twin` has a setup of its own, with the rates and the working time of run `up`.
 fn write_twins() {
-  write_file("rates", rates_table + "\nb,0,10,0,10,1\nb,10,20,0,10,1\n")
-  write_file("runs", runs_table + "twin,b,0,0,0\n")
-  write_file("working", working_table + "twin,2026-03-01T00:00:00Z,2026-03-01T02:00:00Z\n")
+  write_rates(usual_rates + "b,0,10,0,10,1\nb,10,20,0,10,1\n")
+  write_runs(usual_run + "twin,b,0,0,0\n")
+  write_working([("up", 0, 2), ("twin", 0, 2)])
 }
-
-const tracks_header = "run,time,x_angle,y_angle\n"
 
 test "a copy of a file of tracks is refused" with scenarios {
   with_tool(() => {
-    for name in ["tracks", "backup"] {
-      write_file(name, tracks_header + hour_of("up", 0, 10, "5,5"))
-    }
+    for name in ["tracks", "backup"] { write_tracks(hour_of("up", 0, 10, "5,5"), name) }
 
     expect run_command("{inputs} tracks backup")
       == refused("backup: run up has the same tracks as run up in tracks")
@@ -458,10 +423,7 @@ test "a copy of a file of tracks is refused" with scenarios {
 test "a run that's copied under another setup is refused" with scenarios {
   with_tool(() => {
     write_twins()
-    write_file(
-      "tracks",
-      tracks_header + hour_of("up", 0, 10, "5,5") + hour_of("twin", 0, 10, "5,5"),
-    )
+    write_tracks(hour_of("up", 0, 10, "5,5") + hour_of("twin", 0, 10, "5,5"))
     expect run_command("{inputs} tracks")
       == refused("tracks: run twin has the same tracks as run up in tracks")
   })
@@ -482,7 +444,7 @@ test "ten or more tracks are refused just when they repeat, however they're writ
   with_tool(() => {
     write_twins()
     rows = hits.map(hit => "up,2026-03-01T00:{hit.minute.zero_pad(2)}:00Z,{hit.x},{hit.y}\n")
-    write_file("tracks", tracks_header + rows.join(""))
+    write_tracks(rows.join(""))
 
     var again = hits.reversed()
     match change {
@@ -523,41 +485,31 @@ fn in_march(since: Duration) -> Moment {
   (time.parse("2026-03-01T00:00:00Z") else panic("that's a time")) + since
 }
 
-// Each period is a run's name and two times, in hours from the start of March.
-fn write_working(periods: [(Str, Int, Int)]) {
-  rows = periods.map(((run, from, to)) => "{run},{in_march(from * 1h)},{in_march(to * 1h)}\n")
-  write_file("working", "run,start,end\n" + rows.join(""))
-}
-
-const rates_header = "setup,east_from,east_to,north_from,north_to,per_hour\n"
-const runs_header = "run,setup,azimuth,tilt,roll\n"
-
 // In the western bin, setup `long` expects 12 tracks and setup `brief` expects 2.
 fn report_on_long_and_brief(long_tracks: Int, brief_tracks: Int) -> CommandResult {
-  write_file(
-    "rates",
-    rates_header
-      + "long,0,10,0,10,0.2\nlong,10,20,0,10,1.5\nbrief,0,10,0,10,0.2\nbrief,10,20,0,10,1.5\n",
+  write_rates(
+    "long,0,10,0,10,0.2\nlong,10,20,0,10,1.5\nbrief,0,10,0,10,0.2\nbrief,10,20,0,10,1.5\n"
   )
-  write_file("runs", runs_header + "r1,long,0,0,0\nr2,brief,0,0,0\n")
+  write_runs("r1,long,0,0,0\nr2,brief,0,0,0\n")
   write_working([("r1", 0, 60), ("r2", 60, 70)])
   var rows = spread("r1", 0, 60, long_tracks, "5,5") + spread("r1", 0, 60, 90, "15,5")
   rows += spread("r2", 60, 70, brief_tracks, "5,5") + spread("r2", 60, 70, 14, "15,5")
-  write_file("tracks", tracks_header + rows)
+  write_tracks(rows)
   run_command("{inputs} tracks")
 }
 
-fn printed(report: [u8]) -> CommandResult {
-  CommandResult { exit_code: 0, stdout: report.utf8_lossy() }
-}
+fn printed(output: Str) -> CommandResult { CommandResult { exit_code: 0, stdout: output } }
 
-const lone_setup_report: [u8] = embed "../test/golden/lone_setup.txt"
-const both_setups_report: [u8] = embed "../test/golden/both_setups.txt"
-const too_brief_report: [u8] = embed "../test/golden/too_brief.txt"
+const golden_files = embed "../test/golden/"
+
+fn golden(name: Str) -> Text {
+  file = golden_files.first_where(file => file.0 == "{name}.txt") else panic("no such golden file")
+  file.1.utf8_lossy()
+}
 
 test "an excess in one setup is unconfirmed if the others disagree" with scenarios {
   with_tool(() => {
-    expect report_on_long_and_brief(12, 20) == printed(lone_setup_report)
+    expect report_on_long_and_brief(12, 20) == printed(golden("lone_setup"))
     expect run_command("{inputs} tracks --bins").stderr
       == "muon-survey: region 1 is an excess only with setup brief, and the other setups disagree.\n"
   })
@@ -565,8 +517,8 @@ test "an excess in one setup is unconfirmed if the others disagree" with scenari
 
 test "a candidate stands if the others show it too, or have too little data" with scenarios {
   with_tool(() => {
-    expect report_on_long_and_brief(24, 20) == printed(both_setups_report)
-    expect report_on_long_and_brief(40, 2) == printed(too_brief_report)
+    expect report_on_long_and_brief(24, 20) == printed(golden("both_setups"))
+    expect report_on_long_and_brief(40, 2) == printed(golden("too_brief"))
   })
 }
 
@@ -574,8 +526,8 @@ test "a candidate stands if the others show it too, or have too little data" wit
 // of twenty, and has a track in each. One that's given no angles works for all twenty, and has no
 // tracks.
 fn report_on_turned(setups: [Str], listed: [(Str, Str, Str, Str?)]) -> CommandResult {
-  write_file("rates", rates_header + setups.map(setup => "{setup},-5,5,-5,5,1\n").join(""))
-  var table_of_runs: Text = runs_header, rows: Text = tracks_header
+  write_rates(setups.map(setup => "{setup},-5,5,-5,5,1\n").join(""))
+  var table_of_runs = "", rows = ""
   var periods = List<(Str, Int, Int)>()
   for place, (run, setup, orientation, angles) in listed {
     table_of_runs += "{run},{setup},{orientation}\n"
@@ -584,14 +536,11 @@ fn report_on_turned(setups: [Str], listed: [(Str, Str, Str, Str?)]) -> CommandRe
     if angles is some(seen) { rows += spread(run, start, start + 4, 4, seen) }
   }
 
-  write_file("runs", table_of_runs)
+  write_runs(table_of_runs)
   write_working(periods)
-  write_file("tracks", rows)
+  write_tracks(rows)
   run_command("{inputs} tracks")
 }
-
-const rolled_report: [u8] = embed "../test/golden/rolled.txt"
-const hardly_rolled_report: [u8] = embed "../test/golden/hardly_rolled.txt"
 
 test "runs that are rolled differently get a warning, unless they also point apart" with scenarios {
   with_tool(() => {
@@ -606,7 +555,7 @@ test "runs that are rolled differently get a warning, unless they also point apa
         ("c1", "c", "0,0,0", "1.0,2.0"),
         ("c2", "c", "0,20,90", "18.0,1.051"),
       ],
-    ) == printed(rolled_report)
+    ) == printed(golden("rolled"))
   })
 }
 
@@ -620,29 +569,23 @@ test "a near half turn, a roll that's swung back and a rejected run get no warni
         ("a3", "a", "90,0,-90", "1.0,2.0"),
         ("a4", "a", "0,0,90", none),
       ],
-    ) == printed(hardly_rolled_report)
+    ) == printed(golden("hardly_rolled"))
   })
 }
 
 // Runs r1 and r2 work for twelve hours each, and their one bin expects a track an hour.
 fn write_two_runs() {
-  write_file("rates", rates_header + "a,0,10,0,10,1\n")
-  write_file("runs", runs_header + "r1,a,0,0,0\nr2,a,0,0,0\n")
+  write_rates("a,0,10,0,10,1\n")
+  write_runs("r1,a,0,0,0\nr2,a,0,0,0\n")
   write_working([("r1", 0, 12), ("r2", 12, 24)])
 }
-
-const two_exports_report: [u8] = embed "../test/golden/two_exports.txt"
-const files_that_touch_report: [u8] = embed "../test/golden/files_that_touch.txt"
 
 test "an older export beside a newer one is counted, with a warning" with scenarios {
   with_tool(() => {
     write_two_runs()
-    write_file("old.csv", tracks_header + spread("r1", 0, 11, 11, "5,5"))
-    write_file(
-      "new.csv",
-      tracks_header + spread("r1", 0, 12, 12, "5,5") + spread("r2", 12, 24, 12, "4,6"),
-    )
-    expect run_command("{inputs} old.csv new.csv") == printed(two_exports_report)
+    write_tracks(spread("r1", 0, 11, 11, "5,5"), "old.csv")
+    write_tracks(spread("r1", 0, 12, 12, "5,5") + spread("r2", 12, 24, 12, "4,6"), "new.csv")
+    expect run_command("{inputs} old.csv new.csv") == printed(golden("two_exports"))
   })
 }
 
@@ -652,9 +595,9 @@ test "files that only touch, or overlap only out of view, get no warning" with s
     first = [1, 2, 4, 5, 6].map(hour => hour_of("r1", hour, 1, "5,5")).join("")
     second = [6, 7, 9, 10, 11].map(hour => hour_of("r1", hour, 1, "3,7")).join("")
     out_of_view = hour_of("r1", 10, 1, "45,5")
-    write_file("a.csv", tracks_header + first + out_of_view + spread("r2", 18, 24, 6, "4,6"))
-    write_file("b.csv", tracks_header + second + spread("r2", 12, 18, 6, "4,6"))
-    expect run_command("{inputs} a.csv b.csv") == printed(files_that_touch_report)
+    write_tracks(first + out_of_view + spread("r2", 18, 24, 6, "4,6"), "a.csv")
+    write_tracks(second + spread("r2", 12, 18, 6, "4,6"), "b.csv")
+    expect run_command("{inputs} a.csv b.csv") == printed(golden("files_that_touch"))
   })
 }
 
@@ -674,7 +617,7 @@ fn export_text(export: [Exported]) -> Text {
     hour_of(track.run(), track.hour, 1, "{x},{y}")
   })
 
-  tracks_header + rows.join("")
+  rows.join("")
 }
 
 fn hours_in_view(export: [Exported], run: Str) -> List<Hour> {
@@ -695,7 +638,7 @@ test "each run is warned of its first files that overlap, and all rows count" (e
     write_twins()
     write_working([("twin", 0, 5), ("up", 0, 5)])
     names = List.filled_by(exports.size, at => "./export-{9 - at}")
-    for at, export in exports { write_file("export-{9 - at}", export_text(export)) }
+    for at, export in exports { write_tracks(export_text(export), "export-{9 - at}") }
 
     var expected = List<Text>()
     for run in ["up", "twin"] {
@@ -717,7 +660,7 @@ test "each run is warned of its first files that overlap, and all rows count" (e
     expect report.lines().filter(line => line.contains("repeats")).join("\n") == expected.join("\n")
 
     // But for those warnings, it's the report on one file that has all of the rows.
-    write_file("tracks", export_text(exports.flat_map(export => export)))
+    write_tracks(export_text(exports.flat_map(export => export)))
     expect without_overlaps(report) == without_overlaps(run_command("{inputs} tracks").stdout)
   })
 }
@@ -729,20 +672,14 @@ fn without_overlaps(report: Str) -> List<Str> {
 // Runs r2 and r3 are in both files, and r3 is rejected for a burst.
 test "warnings come by setup, then by run, kept or not, and then by region" with scenarios {
   with_tool(() => {
-    write_file(
-      "rates",
-      rates_header + "a,0,10,0,10,10\na,20,30,0,10,10\nb,0,10,0,10,1\nb,20,30,0,10,1\n",
-    )
-    write_file("runs", runs_header + "r3,a,0,0,0\nr1,a,0,0,0\nr2,b,0,0,0\nr4,b,0,0,90\n")
+    write_rates("a,0,10,0,10,10\na,20,30,0,10,10\nb,0,10,0,10,1\nb,20,30,0,10,1\n")
+    write_runs("r3,a,0,0,0\nr1,a,0,0,0\nr2,b,0,0,0\nr4,b,0,0,90\n")
     write_working([("r1", 0, 2), ("r2", 0, 2), ("r3", 2, 4), ("r4", 2, 4)])
     var rows = spread("r1", 0, 2, 20, "5,5") + spread("r1", 0, 2, 20, "25,5")
     rows += spread("r2", 0, 2, 40, "5,5") + spread("r3", 2, 3, 60, "5,5")
     rows += spread("r4", 2, 4, 40, "-5,5") + spread("r4", 2, 4, 30, "-5,25")
-    write_file("tracks", tracks_header + rows)
-    write_file(
-      "more",
-      tracks_header + spread("r2", 0, 2, 30, "25,5") + spread("r3", 2, 3, 5, "5,5"),
-    )
+    write_tracks(rows)
+    write_tracks(spread("r2", 0, 2, 30, "25,5") + spread("r3", 2, 3, 5, "5,5"), "more")
 
     expected = [
       "setup b is above its rates as a whole. If they're too low, candidates may be false.",
@@ -763,11 +700,11 @@ test "warnings come by setup, then by run, kept or not, and then by region" with
 // The western bin has so few tracks that its chance rounds to 1.
 test "the bins have 0 and not -0, and their warnings go to standard error" with scenarios {
   with_tool(() => {
-    write_file("runs", runs_header + "r1,a,0,0,0\nr2,a,0,0,90\n")
+    write_runs("r1,a,0,0,0\nr2,a,0,0,90\n")
     write_working([("r1", 0, 6), ("r2", 6, 12)])
     rows =
       spread("r1", 0, 6, 1, "5,5") + spread("r1", 0, 6, 8, "15,5") + spread("r2", 6, 12, 8, "-5,15")
-    write_file("tracks", tracks_header + rows)
+    write_tracks(rows)
     expect run_command("{inputs} tracks --bins") == CommandResult {
       exit_code: 0,
       stdout: """
@@ -789,22 +726,10 @@ type PerHour = Int where 1 <= it <= 500
 test "no cell of the bins is -0, whatever the counts" (per_hour: PerHour, count: FewTracks)
     with scenarios {
   with_tool(() => {
-    write_file(
-      "rates",
-      rates_header
-        + "a,-0,10,-10,-0,{per_hour}\na,-10,-0,-0,10,1\nb,-0,10,-10,-0,-0\nc,10,20,-0,10,1\n",
-    )
-    write_file("runs", runs_table + "blind,b,-0,-0,-0\nblink,c,0,0,0\n")
-    write_file(
-      "working",
-      working_table
-        + "blind,2026-03-01T00:00:00Z,2026-03-01T02:00:00Z\n"
-        + "blink,2026-03-01T00:00:00Z,2026-03-01T00:00:00.000001Z\n",
-    )
-    write_file(
-      "tracks",
-      tracks_header + spread("up", 0, 2, count, "5,-5") + spread("up", 0, 2, 2, "-5,5"),
-    )
+    write_rates("a,-0,10,-10,-0,{per_hour}\na,-10,-0,-0,10,1\nb,-0,10,-10,-0,-0\nc,10,20,-0,10,1\n")
+    write_runs(usual_run + "blind,b,-0,-0,-0\nblink,c,0,0,0\n")
+    write_working([("up", 0, 2), ("blind", 0, 2)], "blink,{one_microsecond}")
+    write_tracks(spread("up", 0, 2, count, "5,-5") + spread("up", 0, 2, 2, "-5,5"))
     rows = run_command("{inputs} tracks --bins --margin=-0").stdout.lines()
     expect rows.size == 4
     expect rows.filter(row => row.split(',').has("-0")) == []
@@ -827,7 +752,7 @@ fn write_blocks(per_hour: Int, blocks: [Block]) {
     }
   }
 
-  var solid: Text = rates_header, rows: Text = tracks_header
+  var solid = "", rows = ""
   for (setup, east, north), tracks in bins {
     (early, late) = tracks else continue
     start = 2 * (setups.find(setup) else panic("each block's setup is listed"))
@@ -836,18 +761,12 @@ fn write_blocks(per_hour: Int, blocks: [Block]) {
     rows += hour_of("{setup}1", start + 1, late, "{east + 1},{north + 1}")
   }
 
-  write_file("rates", solid)
-  write_file("tracks", rows)
-  write_file("runs", runs_header + setups.map(setup => "{setup}1,{setup},0,0,0\n").join(""))
+  write_rates(solid)
+  write_tracks(rows)
+  write_runs(setups.map(setup => "{setup}1,{setup},0,0,0\n").join(""))
   names = setups.map(setup => "{setup}1")
   write_working(List.filled_by(names.size, at => (names[at][..], 2 * at, 2 * at + 2)))
 }
-
-const broad_chamber_report: [u8] = embed "../test/golden/broad_chamber.txt"
-const two_raises_report: [u8] = embed "../test/golden/two_raises.txt"
-const region_and_patch_report: [u8] = embed "../test/golden/region_and_patch.txt"
-const doubled_region_report: [u8] = embed "../test/golden/doubled_region.txt"
-const passing_patch_report: [u8] = embed "../test/golden/passing_patch.txt"
 
 test "a chamber with no bin that's an excess is found just with --broad" with scenarios {
   with_tool(() => {
@@ -855,7 +774,7 @@ test "a chamber with no bin that's an excess is found just with --broad" with sc
       Block { east: (-10, 10), north: (-10, 10), tracks: (2, 2) },
       Block { east: (-6, 4), north: (-4, 6), tracks: (4, 4) },
     ])
-    expect run_command("{inputs} tracks --broad 7") == printed(broad_chamber_report)
+    expect run_command("{inputs} tracks --broad 7") == printed(golden("broad_chamber"))
     expect run_command("{inputs} tracks").stdout
       .starts_with("0 candidates among 100 directions examined.")
   })
@@ -869,7 +788,7 @@ test "a setup whose whole view is high gives no patch, and doesn't hide another'
       Block { setup: "b", east: (18, 24), north: (0, 6), tracks: (8, 9) },
     ])
     expect run_command("{inputs} tracks --broad 3 --false-alarm 0.01 --margin 4")
-      == printed(two_raises_report)
+      == printed(golden("two_raises"))
   })
 }
 
@@ -881,7 +800,7 @@ test "a patch goes around an unconfirmed region and a bin that wasn't examined" 
       Block { east: (2, 4), north: (2, 4), tracks: (6, 34) },
       Block { east: (4, 6), north: (0, 2), tracks: none },
     ])
-    expect run_command("{inputs} tracks --broad 5") == printed(region_and_patch_report)
+    expect run_command("{inputs} tracks --broad 5") == printed(golden("region_and_patch"))
   })
 }
 
@@ -894,7 +813,7 @@ test "a region that fails once its chance is doubled may be in a patch" with sce
       Block { east: (4, 6), north: (2, 4), tracks: (7, 7) },
     ])
     command = "{inputs} tracks --false-alarm 0.0003"
-    expect run_command("{command} --broad 3") == printed(doubled_region_report)
+    expect run_command("{command} --broad 3") == printed(golden("doubled_region"))
     expect run_command(command).stdout.starts_with("1 candidate")
     expect not run_command("{command} --broad 3 --others 0").stdout.contains("PATCH")
   })
@@ -907,7 +826,7 @@ test "a patch that's in one half is unconfirmed, and is listed with no others" w
       Block { east: (0, 6), north: (2, 8), tracks: (4, 12) },
       Block { east: (14, 20), north: (0, 6), tracks: (7, 7) },
     ])
-    expect run_command("{inputs} tracks --broad 3 --others 0") == printed(passing_patch_report)
+    expect run_command("{inputs} tracks --broad 3 --others 0") == printed(golden("passing_patch"))
     expect run_command("{inputs} tracks --broad 3 --others 1").stdout.contains("PATCHES, 2 of 2\n")
   })
 }
@@ -915,14 +834,14 @@ test "a patch that's in one half is unconfirmed, and is listed with no others" w
 // The halves have 5 hours and 3. With the margin, the western bin expects 100 tracks and 60.
 test "halves of unequal length are each raised for their own time" with scenarios {
   with_tool(() => {
-    write_file("rates", rates_header + "a,0,10,0,10,10\na,50,60,0,10,100\n")
-    write_file("runs", runs_header + "r1,a,0,0,0\nr2,a,0,0,0\n")
+    write_rates("a,0,10,0,10,10\na,50,60,0,10,100\n")
+    write_runs("r1,a,0,0,0\nr2,a,0,0,0\n")
     write_working([("r1", 0, 2), ("r2", 2, 8)])
     (early, late, halves) =
       each((121, 77, "in both"), (120, 77, "not in both"), (121, 76, "not in both"))
     var rows = spread("r1", 0, 2, 200, "55,5") + spread("r2", 2, 8, 600, "55,5")
     rows += spread("r1", 0, 2, 48, "5,5") + spread("r2", 2, 5, early - 48, "5,5")
-    write_file("tracks", tracks_header + rows + spread("r2", 5, 8, late, "5,5"))
+    write_tracks(rows + spread("r2", 5, 8, late, "5,5"))
     report = run_command("{inputs} tracks --broad 3 --margin 100").stdout
     expect report.cut_text("PATCH HALVES\n").1?.cut_text("\n\n").0.ends_with("%  {halves}") == true
   })
@@ -942,7 +861,7 @@ test "--broad is odd and from 3 to 51" with scenarios {
 
 test "--broad changes nothing in the report if no direction was examined" with scenarios {
   with_tool(() => {
-    write_file("working", "run,start,end\n")
+    write_working([])
     expect run_command("{inputs} tracks --broad 3") == run_command("{inputs} tracks")
   })
 }
@@ -955,13 +874,11 @@ const lone_patch = [
   Block { setup: "b", east: (0, 6), north: (0, 6), tracks: (3, 4) },
 ]
 
-const lone_patch_report: [u8] = embed "../test/golden/lone_patch.txt"
-
 test "a patch in one setup is unconfirmed, whatever the tolerance" with scenarios {
   with_tool(() => {
     write_blocks(5, lone_patch)
     expect run_command("{inputs} tracks --broad 3 --false-alarm 0.01 --tolerance 100")
-      == printed(lone_patch_report)
+      == printed(golden("lone_patch"))
   })
 }
 
@@ -983,8 +900,6 @@ test "the patches' warnings come after the regions', in the report and with the 
   })
 }
 
-const patch_bins: [u8] = embed "../test/golden/patch_bins.txt"
-
 test "the bins have their patch's rank, listed or not" with scenarios {
   with_tool(() => {
     write_blocks(5, [
@@ -993,10 +908,10 @@ test "the bins have their patch's rank, listed or not" with scenarios {
       Block { east: (2, 4), north: (2, 4), tracks: (20, 20) },
       Block { east: (12, 14), north: (0, 2), tracks: (9, 9) },
     ])
-    expect run_command("{inputs} tracks --broad 3 --bins") == printed(patch_bins)
+    expect run_command("{inputs} tracks --broad 3 --bins") == printed(golden("patch_bins"))
     unlisted = "{inputs} tracks --broad 3 --false-alarm 1e-6 --others 0"
     expect not run_command(unlisted).stdout.contains("PATCH")
-    expect run_command("{unlisted} --bins") == printed(patch_bins)
+    expect run_command("{unlisted} --bins") == printed(golden("patch_bins"))
   })
 }
 
@@ -1015,7 +930,7 @@ data Stint { run: Str, setup: Str = "a", hours: (Int, Int), inside: Int, outside
 // Every setup expects 2 tracks an hour in each bin, and the bins are 2 degrees by 2. The chamber is
 // a square of `side` bins, from the second column and the second row.
 fn write_stints(columns: Int, rows: Int, stints: [Stint], side: Int = 1) {
-  var solid = List<Text>(), listed = List<Text>(), seen: Text = tracks_header
+  var solid = List<Text>(), listed = List<Text>(), seen = ""
   for stint in stints {
     _ = listed.push_unique("{stint.run},{stint.setup},0,0,0\n")
     var angles = List<Text>()
@@ -1034,20 +949,15 @@ fn write_stints(columns: Int, rows: Int, stints: [Stint], side: Int = 1) {
     }
   }
 
-  write_file("rates", rates_header + solid.join(""))
-  write_file("runs", runs_header + listed.join(""))
+  write_rates(solid.join(""))
+  write_runs(listed.join(""))
   write_working(stints.map(stint => (stint.run, stint.hours.0, stint.hours.1)))
-  write_file("tracks", seen)
+  write_tracks(seen)
 }
 
 fn run_split(hour: Int, more: Str = "") -> CommandResult {
   run_command("{inputs} tracks --split 2026-03-01T{hour.zero_pad(2)}:00:00Z {more}")
 }
-
-const split_fault_report: [u8] = embed "../test/golden/split_fault.txt"
-const split_under_way_report: [u8] = embed "../test/golden/split_under_way.txt"
-const split_setups_report: [u8] = embed "../test/golden/split_setups.txt"
-const split_patch_report: [u8] = embed "../test/golden/split_patch.txt"
 
 test "a fault of the first campaign passes for a chamber only without --split" with scenarios {
   with_tool(() => {
@@ -1056,7 +966,7 @@ test "a fault of the first campaign passes for a chamber only without --split" w
       Stint { run: "r2", hours: (2, 6), inside: 12 },
       Stint { run: "r3", hours: (6, 8), inside: 2 },
     ])
-    expect run_split(6) == printed(split_fault_report)
+    expect run_split(6) == printed(golden("split_fault"))
     expect run_command("{inputs} tracks").stdout.starts_with("1 candidate")
   })
 }
@@ -1068,7 +978,7 @@ test "a run that's under way at the split is all early" with scenarios {
       Stint { run: "r2", hours: (3, 7), inside: 8 },
       Stint { run: "r3", hours: (8, 10), inside: 8 },
     ])
-    expect run_split(4) == printed(split_under_way_report)
+    expect run_split(4) == printed(golden("split_under_way"))
   })
 }
 
@@ -1080,7 +990,7 @@ test "a setup may be wholly in one half" with scenarios {
       Stint { run: "b1", setup: "b", hours: (3, 6), inside: 8 },
       Stint { run: "c1", setup: "c", hours: (5, 7), inside: 8 },
     ])
-    expect run_split(4) == printed(split_setups_report)
+    expect run_split(4) == printed(golden("split_setups"))
   })
 }
 
@@ -1110,18 +1020,18 @@ test "a patch's halves follow the split" with scenarios {
       Stint { run: "r3", hours: (4, 5), inside: 3, outside: 1 },
     ]
     write_stints(9, 7, stints, side: 5)
-    expect run_split(4, "--broad 5 --others 0") == printed(split_patch_report)
+    expect run_split(4, "--broad 5 --others 0") == printed(golden("split_patch"))
   })
 }
 
 test "--split refuses the times that the working periods do" with scenarios {
   with_tool(() => {
     for bad in ["April", "2026-03-01", "2026-03-01T00:00:00", "2026-02-30T00:00:00Z", "0", ""] {
-      write_file("working", working_table)
+      write_working([("up", 0, 2)])
       result = run_command("{inputs} tracks --split={bad}")
       expect result.exit_code == 2 and result.stdout == "" and result.stderr.contains("--split")
 
-      write_file("working", "run,start,end\nup,{bad},2026-03-09T00:00:00Z\n")
+      write_working([], "up,{bad},2026-03-09T00:00:00Z\n")
       expect run_command("{inputs} tracks").exit_code == 2
     }
   })
@@ -1147,16 +1057,13 @@ test "the split is printed as it was typed, and counts to the microsecond" with 
   })
 }
 
-const no_late_half_report: [u8] = embed "../test/golden/no_late_half.txt"
-const no_early_half_report: [u8] = embed "../test/golden/no_early_half.txt"
-
 test "a late half with only a rejected run is empty, and the bins say so too" with scenarios {
   with_tool(() => {
     write_stints(3, 2, [
       Stint { run: "r1", hours: (0, 4), inside: 10 },
       Stint { run: "r2", hours: (5, 8), inside: 0, outside: 0 },
     ])
-    expect run_split(5) == printed(no_late_half_report)
+    expect run_split(5) == printed(golden("no_late_half"))
 
     bins = run_split(5, "--bins")
     expect bins.exit_code == 0
@@ -1167,7 +1074,7 @@ test "a late half with only a rejected run is empty, and the bins say so too" wi
 test "the warning of an empty half comes first" with scenarios {
   with_tool(() => {
     write_stints(2, 2, [Stint { run: "r1", hours: (24, 28), inside: 14, outside: 3 }])
-    expect run_split(0) == printed(no_early_half_report)
+    expect run_split(0) == printed(golden("no_early_half"))
   })
 }
 
@@ -1191,18 +1098,18 @@ test "a mistyped year gets a warning, and no region or patch is a candidate" wit
 
 test "no half is warned of if no direction was examined" with scenarios {
   with_tool(() => {
-    write_file("rates", rates_header + "a,0,10,0,10,0\n")
+    write_rates("a,0,10,0,10,0\n")
     all_early = run_command("{inputs} tracks").stdout.replace("1.0         1.0", "2.0         0.0")
     expect run_split(1) == CommandResult { exit_code: 1, stdout: all_early }
 
-    write_file("working", "run,start,end\n")
+    write_working([])
     expect run_split(1) == run_command("{inputs} tracks")
   })
 }
 
 test "without --split, a run too short to halve gets no warning" with scenarios {
   with_tool(() => {
-    write_file("working", "run,start,end\nup,2026-03-01T00:00:00Z,2026-03-01T00:00:00.000001Z\n")
+    write_working([], "up,{one_microsecond}")
     result = run_command("{inputs} tracks")
     expect result.exit_code == 0 and not result.stdout.contains("WARNINGS")
   })
@@ -1252,7 +1159,7 @@ data Mapped { run: Str, setup: Str = "a", hours: (Int, Int), rows: List<List<Int
 
 // A setup expects a track an hour in each bin where its runs have any, and sees no other.
 fn write_maps(maps: [Mapped]) {
-  var solid = Set<Text>(), seen: Text = tracks_header
+  var solid = Set<Text>(), seen = ""
   for map in maps {
     for north, row in map.rows {
       for east, count in row {
@@ -1270,13 +1177,11 @@ fn write_maps(maps: [Mapped]) {
     }
   }
 
-  write_file("rates", rates_header + solid.keys().join(""))
-  write_file("runs", runs_header + maps.map(map => "{map.run},{map.setup},0,0,0\n").join(""))
+  write_rates(solid.keys().join(""))
+  write_runs(maps.map(map => "{map.run},{map.setup},0,0,0\n").join(""))
   write_working(maps.map(map => (map.run, map.hours.0, map.hours.1)))
-  write_file("tracks", seen)
+  write_tracks(seen)
 }
-
-const one_campaign_report: [u8] = embed "../test/golden/one_campaign.txt"
 
 // Run r1 has a fault in 4 by 4 bins. There r2 has just the 160 tracks that it expects, and the
 // region is the bins where it happens to be high.
@@ -1298,9 +1203,9 @@ test "a fault of one campaign isn't confirmed by the other's luck" with scenario
         ],
       },
     ])
-    expect run_split(10) == printed(one_campaign_report)
+    expect run_split(10) == printed(golden("one_campaign"))
     expect run_command("{inputs} tracks").stdout
-      == one_campaign_report.utf8_lossy().replace(", split at 2026-03-01T10:00:00Z", "")
+      == golden("one_campaign").replace(", split at 2026-03-01T10:00:00Z", "")
   })
 }
 
@@ -1311,15 +1216,12 @@ fn with_chamber(columns: Size, rows: Size, inside: Int, outside: Int) -> List<Li
   }))
 }
 
-const noisy_backer_report: [u8] = embed "../test/golden/noisy_backer.txt"
-const follow_up_report: [u8] = embed "../test/golden/follow_up.txt"
-
 test "a setup backs up a patch even if it has a noisy bin, or sees only the patch" with scenarios {
   with_tool(() => {
     var noisy = with_chamber(16, 12, 6, 4)
     noisy[0][15] = 400
     (rows, report) =
-      each((noisy, noisy_backer_report), (with_chamber(6, 6, 6, 0), follow_up_report))
+      each((noisy, golden("noisy_backer")), (with_chamber(6, 6, 6, 0), golden("follow_up")))
     write_maps([
       Mapped { run: "a1", hours: (0, 10), rows: with_chamber(16, 12, 16, 10) },
       Mapped { run: "b1", setup: "b", hours: (0, 4), rows },
@@ -1328,20 +1230,16 @@ test "a setup backs up a patch even if it has a noisy bin, or sees only the patc
   })
 }
 
-const hourly_report: [u8] = embed "../test/golden/hourly.txt"
-
 test "a steady run is kept if its times are cut to the hour" with scenarios {
   with_tool(() => {
-    write_file("rates", rates_header + "a,0,1,0,1,100\n")
-    write_file("runs", runs_header + "r1,a,0,0,0\n")
+    write_rates("a,0,1,0,1,100\n")
+    write_runs("r1,a,0,0,0\n")
     write_working([("r1", 0, 10)])
     hours = List.filled_by(10, hour => hour_of("r1", hour, 1, "0.5,0.5").repeat(100))
-    write_file("tracks", tracks_header + hours.join(""))
-    expect run_command("{inputs} tracks") == printed(hourly_report)
+    write_tracks(hours.join(""))
+    expect run_command("{inputs} tracks") == printed(golden("hourly"))
   })
 }
-
-const better_run_report: [u8] = embed "../test/golden/better_run.txt"
 
 test "a rejected run that fits the rates is named after the warning about them" with scenarios {
   with_tool(() => {
@@ -1349,22 +1247,17 @@ test "a rejected run that fits the rates is named after the warning about them" 
       Mapped { run: "r1", hours: (0, 51), rows: [[17, 17], [17, 17]] },
       Mapped { run: "r2", hours: (51, 100), rows: [[49, 49], [49, 49]] },
     ])
-    expect run_command("{inputs} tracks") == printed(better_run_report)
+    expect run_command("{inputs} tracks") == printed(golden("better_run"))
   })
 }
-
-const just_below_report: [u8] = embed "../test/golden/just_below.txt"
 
 // Run r2 is also tilted by exactly a bin.
 test "a count that's just below its rates has an excess of +0.0%" with scenarios {
   with_tool(() => {
-    write_file("rates", rates_header + "a,0,3,0,3,1.0001\n")
-    write_file("runs", runs_header + "r1,a,0,0,0\nr2,a,0,3,0\n")
+    write_rates("a,0,3,0,3,1.0001\n")
+    write_runs("r1,a,0,0,0\nr2,a,0,3,0\n")
     write_working([("r1", 0, 5), ("r2", 5, 10)])
-    write_file(
-      "tracks",
-      tracks_header + spread("r1", 0, 5, 5, "1.5,1.5") + spread("r2", 5, 10, 5, "1.5,-1.5"),
-    )
-    expect run_command("{inputs} tracks") == printed(just_below_report)
+    write_tracks(spread("r1", 0, 5, 5, "1.5,1.5") + spread("r2", 5, 10, 5, "1.5,-1.5"))
+    expect run_command("{inputs} tracks") == printed(golden("just_below"))
   })
 }
