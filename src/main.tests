@@ -736,57 +736,112 @@ test "no cell of the bins is -0, whatever the counts" (per_hour: PerHour, count:
   })
 }
 
-// A setup's tracks in a rectangle of bins, in each of its two hours. The edges are in degrees, and
-// the bins are 2 by 2. Where blocks overlap, the later one counts.
-data Block { setup: Str = "a", east: (Int, Int), north: (Int, Int), tracks: (Int, Int)? }
+// A rectangle of bins, in columns and rows from its southwest corner. `per_hour` has the tracks
+// that each bin gets in an hour, during each equal part of a stint. If it's empty, the bins aren't
+// seen.
+data Block { corner: (Int, Int) = (0, 0), size: (Int, Int), per_hour: List<F64> }
 
-// Each setup has one run, and they work one after another. A block with no count has no rates.
-fn write_blocks(per_hour: Int, blocks: [Block]) {
-  var setups = List<Text>(), bins = Map<(Text, Int, Int), (Int, Int)?>()
-  for block in blocks {
-    _ = setups.push_unique(block.setup)
-    for north in block.north.0..block.north.1 by 2 {
-      for east in block.east.0..block.east.1 by 2 {
-        bins[(copy block.setup, east, north)] = block.tracks
+fn flat(size: (Int, Int), per_hour: F64 = 2.0) -> List<Block> {
+  [Block { size, per_hour: [per_hour] }]
+}
+
+// A view of `size` bins, with a square chamber from the second column and the second row. The
+// numbers are a bin's tracks in an hour.
+fn chamber(size: (Int, Int), inside: F64, outside: F64 = 2.0, side: Int = 1) -> List<Block> {
+  [
+    Block { size, per_hour: [outside] },
+    Block { corner: (1, 1), size: (side, side), per_hour: [inside] },
+  ]
+}
+
+// A working period of an upright run, in hours from the start of March. Where its blocks overlap,
+// the later one counts.
+data Stint { run: Text, setup: Text = "a", hours: (Int, Int), blocks: List<Block> }
+
+// The tracks an hour of each bin that's seen, by its column and row.
+fn Stint.bins(self) -> Map<(Int, Int), List<F64>> {
+  var bins = Map<(Int, Int), List<F64>>()
+  for block in @blocks {
+    for row in block.corner.1..block.corner.1 + block.size.1 {
+      for column in block.corner.0..block.corner.0 + block.size.0 {
+        bins[(column, row)] = block.per_hour
       }
     }
   }
 
-  var solid = "", rows = ""
-  for (setup, east, north), tracks in bins {
-    (early, late) = tracks else continue
-    start = 2 * (setups.find(setup) else panic("each block's setup is listed"))
-    solid += "{setup},{east},{east + 2},{north},{north + 2},{per_hour}\n"
-    rows += hour_of("{setup}1", start, early, "{east + 1},{north + 1}")
-    rows += hour_of("{setup}1", start + 1, late, "{east + 1},{north + 1}")
+  bins.retain((_, per_hour) => not per_hour.is_empty())
+  bins
+}
+
+// When a bin's tracks come. They're evenly spaced in each part, and late by `lag` of a space.
+fn Stint.times(self, per_hour: [F64], lag: F64) -> List<Moment> {
+  part_hours = F64(@hours.1 - @hours.0) / F64(per_hour.size)
+  var times = List<Moment>()
+  for part, rate in per_hour {
+    for at in 0..nearest(rate * part_hours) {
+      hour = F64(@hours.0) + F64(part) * part_hours + (F64(at) + lag) / rate
+      times.push(in_march(nearest(hour * 3.6e9) * 1us))
+    }
   }
 
-  write_rates(solid)
-  write_tracks(rows)
-  write_runs(setups.map(setup => "{setup}1,{setup},0,0,0\n").join(""))
-  names = setups.map(setup => "{setup}1")
-  write_working(List.filled_by(names.size, at => (names[at][..], 2 * at, 2 * at + 2)))
+  times
+}
+
+fn nearest(value: F64) -> Int { value.round().to_int() else panic("the survey is small") }
+
+// Writes all four files. Bins are `degrees` wide, and a setup expects `rate` tracks an hour in each
+// that it sees.
+fn write_survey(stints: [Stint], rate: Int = 2, degrees: Int = 2) {
+  var solid = Set<Text>(), listed = Set<Text>(), seen = ""
+  for stint in stints {
+    listed.add("{stint.run},{stint.setup},0,0,0\n")
+    bins = stint.bins().entry_list()
+    for place, bin in bins {
+      (east, north) = (degrees * bin.key.0, degrees * bin.key.1)
+      solid.add("{stint.setup},{east},{east + degrees},{north},{north + degrees},{rate}\n")
+      center = "{F64(2 * east + degrees) / 2.0},{F64(2 * north + degrees) / 2.0}"
+
+      // Each bin has its own lag, so that the bins' tracks don't come in bunches.
+      for moment in stint.times(bin.value, F64(place) / F64(bins.size)) {
+        seen += "{stint.run},{moment},{center}\n"
+      }
+    }
+  }
+
+  write_rates(solid.keys().join(""))
+  write_runs(listed.keys().join(""))
+  write_working(stints.map(stint => (stint.run[..], stint.hours.0, stint.hours.1)))
+  write_tracks(seen)
 }
 
 test "a chamber with no bin that's an excess is found just with --broad" with scenarios {
   with_tool(() => {
-    write_blocks(2, [
-      Block { east: (-10, 10), north: (-10, 10), tracks: (2, 2) },
-      Block { east: (-6, 4), north: (-4, 6), tracks: (4, 4) },
-    ])
+    blocks = [
+      Block { corner: (-5, -5), size: (10, 10), per_hour: [2.0] },
+      Block { corner: (-3, -2), size: (5, 5), per_hour: [4.0] },
+    ]
+    write_survey([Stint { run: "a1", hours: (0, 2), blocks }])
     expect run_command("{inputs} tracks --broad 7") == printed(golden("broad_chamber"))
     expect run_command("{inputs} tracks").stdout
       .starts_with("0 candidates among 100 directions examined.")
   })
 }
 
+fn two_setups(seen_by_a: [Block], seen_by_b: [Block]) -> List<Stint> {
+  [
+    Stint { run: "a1", hours: (0, 2), blocks: seen_by_a },
+    Stint { run: "b1", setup: "b", hours: (2, 4), blocks: seen_by_b },
+  ]
+}
+
 test "a setup whose whole view is high gives no patch, and doesn't hide another's" with scenarios {
   with_tool(() => {
-    write_blocks(5, [
-      Block { east: (0, 10), north: (0, 6), tracks: (8, 8) },
-      Block { setup: "b", east: (10, 18), north: (0, 6), tracks: (4, 4) },
-      Block { setup: "b", east: (18, 24), north: (0, 6), tracks: (8, 9) },
-    ])
+    seen_by_a = [Block { size: (5, 3), per_hour: [8.0] }]
+    seen_by_b = [
+      Block { corner: (5, 0), size: (4, 3), per_hour: [4.0] },
+      Block { corner: (9, 0), size: (3, 3), per_hour: [8.0, 9.0] },
+    ]
+    write_survey(two_setups(seen_by_a, seen_by_b), rate: 5)
     expect run_command("{inputs} tracks --broad 3 --false-alarm 0.01 --margin 4")
       == printed(golden("two_raises"))
   })
@@ -794,24 +849,26 @@ test "a setup whose whole view is high gives no patch, and doesn't hide another'
 
 test "a patch goes around an unconfirmed region and a bin that wasn't examined" with scenarios {
   with_tool(() => {
-    write_blocks(5, [
-      Block { east: (0, 18), north: (0, 14), tracks: (5, 4) },
-      Block { east: (0, 8), north: (0, 6), tracks: (8, 8) },
-      Block { east: (2, 4), north: (2, 4), tracks: (6, 34) },
-      Block { east: (4, 6), north: (0, 2), tracks: none },
-    ])
+    blocks = [
+      Block { size: (9, 7), per_hour: [5.0, 4.0] },
+      Block { size: (4, 3), per_hour: [8.0] },
+      Block { corner: (1, 1), size: (1, 1), per_hour: [6.0, 34.0] },
+      Block { corner: (2, 0), size: (1, 1), per_hour: [] },
+    ]
+    write_survey([Stint { run: "a1", hours: (0, 2), blocks }], rate: 5)
     expect run_command("{inputs} tracks --broad 5") == printed(golden("region_and_patch"))
   })
 }
 
 test "a region that fails once its chance is doubled may be in a patch" with scenarios {
   with_tool(() => {
-    write_blocks(5, [
-      Block { east: (0, 8), north: (0, 8), tracks: (5, 4) },
-      Block { east: (0, 2), north: (0, 2), tracks: (7, 6) },
-      Block { east: (2, 4), north: (2, 4), tracks: (13, 14) },
-      Block { east: (4, 6), north: (2, 4), tracks: (7, 7) },
-    ])
+    blocks = [
+      Block { size: (4, 4), per_hour: [5.0, 4.0] },
+      Block { size: (1, 1), per_hour: [7.0, 6.0] },
+      Block { corner: (1, 1), size: (1, 1), per_hour: [13.0, 14.0] },
+      Block { corner: (2, 1), size: (1, 1), per_hour: [7.0] },
+    ]
+    write_survey([Stint { run: "a1", hours: (0, 2), blocks }], rate: 5)
     command = "{inputs} tracks --false-alarm 0.0003"
     expect run_command("{command} --broad 3") == printed(golden("doubled_region"))
     expect run_command(command).stdout.starts_with("1 candidate")
@@ -821,11 +878,12 @@ test "a region that fails once its chance is doubled may be in a patch" with sce
 
 test "a patch that's in one half is unconfirmed, and is listed with no others" with scenarios {
   with_tool(() => {
-    write_blocks(5, [
-      Block { east: (0, 20), north: (0, 10), tracks: (4, 4) },
-      Block { east: (0, 6), north: (2, 8), tracks: (4, 12) },
-      Block { east: (14, 20), north: (0, 6), tracks: (7, 7) },
-    ])
+    blocks = [
+      Block { size: (10, 5), per_hour: [4.0] },
+      Block { corner: (0, 1), size: (3, 3), per_hour: [4.0, 12.0] },
+      Block { corner: (7, 0), size: (3, 3), per_hour: [7.0] },
+    ]
+    write_survey([Stint { run: "a1", hours: (0, 2), blocks }], rate: 5)
     expect run_command("{inputs} tracks --broad 3 --others 0") == printed(golden("passing_patch"))
     expect run_command("{inputs} tracks --broad 3 --others 1").stdout.contains("PATCHES, 2 of 2\n")
   })
@@ -867,16 +925,17 @@ test "--broad changes nothing in the report if no direction was examined" with s
 }
 
 // Only setup `a` has an excess in the southwest.
-const lone_patch = [
-  Block { east: (0, 16), north: (0, 8), tracks: (4, 4) },
-  Block { east: (0, 6), north: (0, 6), tracks: (11, 11) },
-  Block { setup: "b", east: (0, 16), north: (0, 8), tracks: (5, 5) },
-  Block { setup: "b", east: (0, 6), north: (0, 6), tracks: (3, 4) },
-]
+fn lone_patch(more_of_b: [Block]) -> List<Stint> {
+  two_setups(
+    [Block { size: (8, 4), per_hour: [4.0] }, Block { size: (3, 3), per_hour: [11.0] }],
+    [Block { size: (8, 4), per_hour: [5.0] }, Block { size: (3, 3), per_hour: [3.0, 4.0] }]
+      + more_of_b,
+  )
+}
 
 test "a patch in one setup is unconfirmed, whatever the tolerance" with scenarios {
   with_tool(() => {
-    write_blocks(5, lone_patch)
+    write_survey(lone_patch([]), rate: 5)
     expect run_command("{inputs} tracks --broad 3 --false-alarm 0.01 --tolerance 100")
       == printed(golden("lone_patch"))
   })
@@ -885,10 +944,7 @@ test "a patch in one setup is unconfirmed, whatever the tolerance" with scenario
 test "the patches' warnings come after the regions', in the report and with the bins"
     with scenarios {
   with_tool(() => {
-    write_blocks(
-      5,
-      lone_patch + [Block { setup: "b", east: (14, 16), north: (6, 8), tracks: (30, 30) }],
-    )
+    write_survey(lone_patch([Block { corner: (7, 3), size: (1, 1), per_hour: [30.0] }]), rate: 5)
     expected = [
       "region 1 is an excess only with setup b, and the other setups disagree.",
       "patch 1 is an excess only with setup a, and the other setups disagree.",
@@ -902,12 +958,13 @@ test "the patches' warnings come after the regions', in the report and with the 
 
 test "the bins have their patch's rank, listed or not" with scenarios {
   with_tool(() => {
-    write_blocks(5, [
-      Block { east: (0, 14), north: (0, 6), tracks: (3, 4) },
-      Block { east: (0, 6), north: (0, 6), tracks: (8, 8) },
-      Block { east: (2, 4), north: (2, 4), tracks: (20, 20) },
-      Block { east: (12, 14), north: (0, 2), tracks: (9, 9) },
-    ])
+    blocks = [
+      Block { size: (7, 3), per_hour: [3.0, 4.0] },
+      Block { size: (3, 3), per_hour: [8.0] },
+      Block { corner: (1, 1), size: (1, 1), per_hour: [20.0] },
+      Block { corner: (6, 0), size: (1, 1), per_hour: [9.0] },
+    ]
+    write_survey([Stint { run: "a1", hours: (0, 2), blocks }], rate: 5)
     expect run_command("{inputs} tracks --broad 3 --bins") == printed(golden("patch_bins"))
     unlisted = "{inputs} tracks --broad 3 --false-alarm 1e-6 --others 0"
     expect not run_command(unlisted).stdout.contains("PATCH")
@@ -923,48 +980,16 @@ test "the bins have a column for patches even if there are none" with scenarios 
   })
 }
 
-// A working period, in hours from the start of March. In each hour, it has `inside` tracks in every
-// bin of the chamber, and `outside` in every other.
-data Stint { run: Str, setup: Str = "a", hours: (Int, Int), inside: Int, outside: Int = 2 }
-
-// Every setup expects 2 tracks an hour in each bin, and the bins are 2 degrees by 2. The chamber is
-// a square of `side` bins, from the second column and the second row.
-fn write_stints(columns: Int, rows: Int, stints: [Stint], side: Int = 1) {
-  var solid = List<Text>(), listed = List<Text>(), seen = ""
-  for stint in stints {
-    _ = listed.push_unique("{stint.run},{stint.setup},0,0,0\n")
-    var angles = List<Text>()
-    for bin in 0..columns * rows {
-      (east, north) = (2 * (bin % columns), 2 * (bin / columns))
-      _ = solid.push_unique("{stint.setup},{east},{east + 2},{north},{north + 2},2\n")
-      is_inside = 0 < east <= 2 * side and 0 < north <= 2 * side
-      count = if is_inside { stint.inside } else { stint.outside }
-      angles.grow_by(Size(count), "{east + 1},{north + 1}")
-    }
-
-    for hour in stint.hours.0..stint.hours.1 {
-      for at, pair in angles {
-        seen += "{stint.run},{in_march(hour * 1h + at * 1h / angles.size)},{pair}\n"
-      }
-    }
-  }
-
-  write_rates(solid.join(""))
-  write_runs(listed.join(""))
-  write_working(stints.map(stint => (stint.run, stint.hours.0, stint.hours.1)))
-  write_tracks(seen)
-}
-
 fn run_split(hour: Int, more: Str = "") -> CommandResult {
   run_command("{inputs} tracks --split 2026-03-01T{hour.zero_pad(2)}:00:00Z {more}")
 }
 
 test "a fault of the first campaign passes for a chamber only without --split" with scenarios {
   with_tool(() => {
-    write_stints(3, 3, [
-      Stint { run: "r1", hours: (0, 2), inside: 2 },
-      Stint { run: "r2", hours: (2, 6), inside: 12 },
-      Stint { run: "r3", hours: (6, 8), inside: 2 },
+    write_survey([
+      Stint { run: "r1", hours: (0, 2), blocks: flat((3, 3)) },
+      Stint { run: "r2", hours: (2, 6), blocks: chamber((3, 3), 12.0) },
+      Stint { run: "r3", hours: (6, 8), blocks: flat((3, 3)) },
     ])
     expect run_split(6) == printed(golden("split_fault"))
     expect run_command("{inputs} tracks").stdout.starts_with("1 candidate")
@@ -973,10 +998,10 @@ test "a fault of the first campaign passes for a chamber only without --split" w
 
 test "a run that's under way at the split is all early" with scenarios {
   with_tool(() => {
-    write_stints(3, 2, [
-      Stint { run: "r1", hours: (0, 2), inside: 8 },
-      Stint { run: "r2", hours: (3, 7), inside: 8 },
-      Stint { run: "r3", hours: (8, 10), inside: 8 },
+    write_survey([
+      Stint { run: "r1", hours: (0, 2), blocks: chamber((3, 2), 8.0) },
+      Stint { run: "r2", hours: (3, 7), blocks: chamber((3, 2), 8.0) },
+      Stint { run: "r3", hours: (8, 10), blocks: chamber((3, 2), 8.0) },
     ])
     expect run_split(4) == printed(golden("split_under_way"))
   })
@@ -984,11 +1009,11 @@ test "a run that's under way at the split is all early" with scenarios {
 
 test "a setup may be wholly in one half" with scenarios {
   with_tool(() => {
-    write_stints(2, 2, [
-      Stint { run: "a1", hours: (0, 2), inside: 8 },
-      Stint { run: "a2", hours: (4, 7), inside: 8 },
-      Stint { run: "b1", setup: "b", hours: (3, 6), inside: 8 },
-      Stint { run: "c1", setup: "c", hours: (5, 7), inside: 8 },
+    write_survey([
+      Stint { run: "a1", hours: (0, 2), blocks: chamber((2, 2), 8.0) },
+      Stint { run: "a2", hours: (4, 7), blocks: chamber((2, 2), 8.0) },
+      Stint { run: "b1", setup: "b", hours: (3, 6), blocks: chamber((2, 2), 8.0) },
+      Stint { run: "c1", setup: "c", hours: (5, 7), blocks: chamber((2, 2), 8.0) },
     ])
     expect run_split(4) == printed(golden("split_setups"))
   })
@@ -996,10 +1021,10 @@ test "a setup may be wholly in one half" with scenarios {
 
 test "the bins follow the split, and a run begins with its earliest period" with scenarios {
   with_tool(() => {
-    write_stints(2, 2, [
-      Stint { run: "r2", hours: (9, 11), inside: 6 },
-      Stint { run: "r1", hours: (5, 8), inside: 5 },
-      Stint { run: "r1", hours: (0, 2), inside: 5 },
+    write_survey([
+      Stint { run: "r2", hours: (9, 11), blocks: chamber((2, 2), 6.0) },
+      Stint { run: "r1", hours: (5, 8), blocks: chamber((2, 2), 5.0) },
+      Stint { run: "r1", hours: (0, 2), blocks: chamber((2, 2), 5.0) },
     ])
     expect run_split(3, "--bins") == printed("""
       east_from,east_to,north_from,north_to,early_observed,early_expected,late_observed,late_expected,log10_p,region
@@ -1014,12 +1039,12 @@ test "the bins follow the split, and a run begins with its earliest period" with
 
 test "a patch's halves follow the split" with scenarios {
   with_tool(() => {
-    stints = [
-      Stint { run: "r1", hours: (0, 2), inside: 3, outside: 1 },
-      Stint { run: "r2", hours: (2, 4), inside: 3, outside: 1 },
-      Stint { run: "r3", hours: (4, 5), inside: 3, outside: 1 },
-    ]
-    write_stints(9, 7, stints, side: 5)
+    blocks = chamber((9, 7), 3.0, outside: 1.0, side: 5)
+    write_survey([
+      Stint { run: "r1", hours: (0, 2), blocks },
+      Stint { run: "r2", hours: (2, 4), blocks },
+      Stint { run: "r3", hours: (4, 5), blocks },
+    ])
     expect run_split(4, "--broad 5 --others 0") == printed(golden("split_patch"))
   })
 }
@@ -1039,10 +1064,10 @@ test "--split refuses the times that the working periods do" with scenarios {
 
 test "the split is printed as it was typed, and counts to the microsecond" with scenarios {
   with_tool(() => {
-    write_stints(1, 1, [
-      Stint { run: "r1", hours: (0, 1), inside: 2 },
-      Stint { run: "r2", hours: (1, 3), inside: 2 },
-      Stint { run: "r3", hours: (3, 7), inside: 2 },
+    write_survey([
+      Stint { run: "r1", hours: (0, 1), blocks: flat((1, 1)) },
+      Stint { run: "r2", hours: (1, 3), blocks: flat((1, 1)) },
+      Stint { run: "r3", hours: (3, 7), blocks: flat((1, 1)) },
     ])
     for (typed, hours) in [
       ("2026-03-01T03:00:00+02:00", "1.0         6.0"),
@@ -1059,9 +1084,9 @@ test "the split is printed as it was typed, and counts to the microsecond" with 
 
 test "a late half with only a rejected run is empty, and the bins say so too" with scenarios {
   with_tool(() => {
-    write_stints(3, 2, [
-      Stint { run: "r1", hours: (0, 4), inside: 10 },
-      Stint { run: "r2", hours: (5, 8), inside: 0, outside: 0 },
+    write_survey([
+      Stint { run: "r1", hours: (0, 4), blocks: chamber((3, 2), 10.0) },
+      Stint { run: "r2", hours: (5, 8), blocks: flat((3, 2), 0.0) },
     ])
     expect run_split(5) == printed(golden("no_late_half"))
 
@@ -1073,7 +1098,9 @@ test "a late half with only a rejected run is empty, and the bins say so too" wi
 
 test "the warning of an empty half comes first" with scenarios {
   with_tool(() => {
-    write_stints(2, 2, [Stint { run: "r1", hours: (24, 28), inside: 14, outside: 3 }])
+    write_survey([
+      Stint { run: "r1", hours: (24, 28), blocks: chamber((2, 2), 14.0, outside: 3.0) },
+    ])
     expect run_split(0) == printed(golden("no_early_half"))
   })
 }
@@ -1081,12 +1108,8 @@ test "the warning of an empty half comes first" with scenarios {
 test "a mistyped year gets a warning, and no region or patch is a candidate" with scenarios {
   with_tool(() => {
     (year, half) = each(("0000", "early"), ("2025", "early"), ("2027", "late"), ("9999", "late"))
-    write_stints(
-      9,
-      7,
-      [Stint { run: "r1", hours: (0, 4), inside: each(3, 9), outside: 1 }],
-      side: 5,
-    )
+    blocks = chamber((9, 7), each(3.0, 9.0), outside: 1.0, side: 5)
+    write_survey([Stint { run: "r1", hours: (0, 4), blocks }])
     command = "{inputs} tracks --broad 5"
     expect run_command(command).stdout.starts_with("1 candidate")
 
@@ -1118,11 +1141,11 @@ test "without --split, a run too short to halve gets no warning" with scenarios 
 // The fault lasts from hour 2 to hour 6. As whole runs, each half would have two hours of it.
 test "a passing fault isn't confirmed by runs that take turns across the split" with scenarios {
   with_tool(() => {
-    write_stints(5, 5, [
-      Stint { run: "r1", hours: (0, 2), inside: 2 },
-      Stint { run: "r2", hours: (2, 4), inside: 10 },
-      Stint { run: "r1", hours: (4, 6), inside: 10 },
-      Stint { run: "r2", hours: (6, 8), inside: 2 },
+    write_survey([
+      Stint { run: "r1", hours: (0, 2), blocks: flat((5, 5)) },
+      Stint { run: "r2", hours: (2, 4), blocks: chamber((5, 5), 10.0) },
+      Stint { run: "r1", hours: (4, 6), blocks: chamber((5, 5), 10.0) },
+      Stint { run: "r2", hours: (6, 8), blocks: flat((5, 5)) },
     ])
     report = run_split(each(1, 2)).stdout
     expect report.starts_with("0 candidates")
@@ -1139,94 +1162,54 @@ test "a passing fault isn't confirmed by runs that take turns across the split" 
 test "a run stays whole around one that's early, rejected or of another setup" with scenarios {
   with_tool(() => {
     (between, hours) = each(
-      (Stint { run: "r2", hours: (2, 4), inside: 2 }, "6.0         1.0"),
-      (Stint { run: "r2", hours: (3, 4), inside: 0, outside: 0 }, "4.0         1.0"),
-      (Stint { run: "r2", setup: "b", hours: (3, 4), inside: 2 }, "4.0         1.0"),
+      (Stint { run: "r2", hours: (2, 4), blocks: flat((3, 3)) }, "6.0         1.0"),
+      (Stint { run: "r2", hours: (3, 4), blocks: flat((3, 3), 0.0) }, "4.0         1.0"),
+      (Stint { run: "r2", setup: "b", hours: (3, 4), blocks: flat((3, 3)) }, "4.0         1.0"),
     )
-    write_stints(3, 3, [
-      Stint { run: "r1", hours: (0, 2), inside: 2 },
+    write_survey([
+      Stint { run: "r1", hours: (0, 2), blocks: flat((3, 3)) },
       between,
-      Stint { run: "r1", hours: (4, 6), inside: 2 },
-      Stint { run: "r3", hours: (6, 7), inside: 2 },
+      Stint { run: "r1", hours: (4, 6), blocks: flat((3, 3)) },
+      Stint { run: "r3", hours: (6, 7), blocks: flat((3, 3)) },
     ])
     report = run_split(3).stdout
     expect report.contains("\na              {hours}  ") and not report.contains("WARNINGS")
   })
 }
 
-// A run's tracks in bins of 1 degree, by rows from the south. They're spread evenly over its hours.
-data Mapped { run: Str, setup: Str = "a", hours: (Int, Int), rows: List<List<Int>> }
-
-// A setup expects a track an hour in each bin where its runs have any, and sees no other.
-fn write_maps(maps: [Mapped]) {
-  var solid = Set<Text>(), seen = ""
-  for map in maps {
-    for north, row in map.rows {
-      for east, count in row {
-        if count > 0 {
-          solid.add("{map.setup},{east},{east + 1},{north},{north + 1},1\n")
-        }
-
-        // Each bin has its own lag, so that the bins' tracks don't come in bunches.
-        (bins, lag) = (map.rows.size * row.size, north * row.size + east)
-        for at in 0..count {
-          since = (map.hours.1 - map.hours.0) * (at * bins + lag) * 1h / (count * bins)
-          seen += "{map.run},{in_march(map.hours.0 * 1h + since)},{east}.5,{north}.5\n"
-        }
-      }
-    }
-  }
-
-  write_rates(solid.keys().join(""))
-  write_runs(maps.map(map => "{map.run},{map.setup},0,0,0\n").join(""))
-  write_working(maps.map(map => (map.run, map.hours.0, map.hours.1)))
-  write_tracks(seen)
-}
-
 // Run r1 has a fault in 4 by 4 bins. There r2 has just the 160 tracks that it expects, and the
 // region is the bins where it happens to be high.
 test "a fault of one campaign isn't confirmed by the other's luck" with scenarios {
   with_tool(() => {
-    (faulty, plain) = (List.filled(4, 18) + List.filled(4, 10), List.filled(8, 10))
-    write_maps([
-      Mapped { run: "r1", hours: (0, 10), rows: List.filled(4, faulty) + List.filled(2, plain) },
-      Mapped {
-        run: "r2",
-        hours: (10, 20),
-        rows: [
-          [13, 13, 13, 13, 10, 10, 10, 10],
-          [13, 7, 13, 7, 10, 10, 10, 10],
-          [13, 7, 13, 7, 10, 10, 10, 10],
-          [7, 7, 7, 7, 10, 10, 10, 10],
-          plain,
-          plain,
-        ],
-      },
-    ])
+    faulty = flat((8, 6), 1.0) + flat((4, 4), 1.8)
+    high = [
+      Block { size: (4, 1), per_hour: [1.3] },
+      Block { size: (1, 3), per_hour: [1.3] },
+      Block { corner: (2, 0), size: (1, 3), per_hour: [1.3] },
+    ]
+    stints = [
+      Stint { run: "r1", hours: (0, 10), blocks: faulty },
+      Stint { run: "r2", hours: (10, 20), blocks: flat((8, 6), 1.0) + flat((4, 4), 0.7) + high },
+    ]
+    write_survey(stints, rate: 1, degrees: 1)
     expect run_split(10) == printed(golden("one_campaign"))
     expect run_command("{inputs} tracks").stdout
       == golden("one_campaign").replace(", split at 2026-03-01T10:00:00Z", "")
   })
 }
 
-// A map with `inside` tracks in 5 by 5 bins, from the second column and the second row.
-fn with_chamber(columns: Size, rows: Size, inside: Int, outside: Int) -> List<List<Int>> {
-  List.filled_by(rows, north => List.filled_by(columns, east => {
-    if 1 <= east <= 5 and 1 <= north <= 5 { inside } else { outside }
-  }))
-}
-
 test "a setup backs up a patch even if it has a noisy bin, or sees only the patch" with scenarios {
   with_tool(() => {
-    var noisy = with_chamber(16, 12, 6, 4)
-    noisy[0][15] = 400
-    (rows, report) =
-      each((noisy, golden("noisy_backer")), (with_chamber(6, 6, 6, 0), golden("follow_up")))
-    write_maps([
-      Mapped { run: "a1", hours: (0, 10), rows: with_chamber(16, 12, 16, 10) },
-      Mapped { run: "b1", setup: "b", hours: (0, 4), rows },
-    ])
-    expect run_command("{inputs} tracks --broad 5 --others 0") == printed(report)
+    patch = Block { corner: (1, 1), size: (5, 5), per_hour: [1.5] }
+    noisy = Block { corner: (15, 0), size: (1, 1), per_hour: [100.0] }
+    (rest, report) =
+      each((flat((16, 12), 1.0) + [noisy], "noisy_backer"), (List<Block>(), "follow_up"))
+    stints = [
+      Stint { run: "a1", hours: (0, 10), blocks: chamber((16, 12), 1.6, outside: 1.0, side: 5) },
+      Stint { run: "b1", setup: "b", hours: (0, 4), blocks: rest + [patch] },
+    ]
+    write_survey(stints, rate: 1, degrees: 1)
+    expect run_command("{inputs} tracks --broad 5 --others 0") == printed(golden(report))
   })
 }
 
@@ -1243,10 +1226,11 @@ test "a steady run is kept if its times are cut to the hour" with scenarios {
 
 test "a rejected run that fits the rates is named after the warning about them" with scenarios {
   with_tool(() => {
-    write_maps([
-      Mapped { run: "r1", hours: (0, 51), rows: [[17, 17], [17, 17]] },
-      Mapped { run: "r2", hours: (51, 100), rows: [[49, 49], [49, 49]] },
-    ])
+    stints = [
+      Stint { run: "r1", hours: (0, 51), blocks: flat((2, 2), 1.0 / 3.0) },
+      Stint { run: "r2", hours: (51, 100), blocks: flat((2, 2), 1.0) },
+    ]
+    write_survey(stints, rate: 1, degrees: 1)
     expect run_command("{inputs} tracks") == printed(golden("better_run"))
   })
 }
