@@ -79,3 +79,9 @@ test "a part's luck comes from what it needed, and is none if the rest was enoug
   expect luck_in(bins[1..], bin => bin.early, 1.0) == 0.0
   expect luck_in(bins, _ => Count {}, 1.0) == 0.0
 }
+
+// With the margin, the count may expect 80 tracks, and 100 with its luck.
+test "luck adds just its own tracks to what's expected, whatever the margin" {
+  expect not is_excess_beyond(20.0, Count { observed: 120, expected: 40.0 }, 1.0)
+  expect is_excess_beyond(20.0, Count { observed: 121, expected: 40.0 }, 1.0)
+}

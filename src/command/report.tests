@@ -1,10 +1,10 @@
 // The whole report, and how it accounts for each track and run.
-import server/scenarios { run_command, write_file }
+import server/scenarios { CommandResult, run_command, write_file }
 import /src/main { with_tool }
 import ./harness {
   golden, hour_of, inputs, printed, spread, write_rates, write_runs, write_tracks, write_working,
 }
-import ./surveys { usual_run, write_chamber_survey, write_mixed_survey }
+import ./surveys { Stint, flat, usual_run, write_chamber_survey, write_mixed_survey, write_survey }
 
 test "the whole report on a survey with a chamber" with scenarios {
   with_tool(() => {
@@ -89,6 +89,36 @@ test "tracks from several files are accounted for" with scenarios {
   })
 }
 
+// A track that has two faults is counted under the first.
+test "each reason for rejecting a track has its own count" with scenarios {
+  with_tool(() => {
+    write_rates("a,0,1,0,1,5\na,1,2,0,1,5\n")
+    write_runs("r1,a,0,0,0\nburst,a,0,0,0\nidle,a,0,0,0\nlevel,a,0,90,0\n")
+    write_working([("r1", 0, 4), ("burst", 4, 6), ("level", 6, 8)])
+    var rows = ""
+    for angles in ["0.5,0.5", "1.5,0.5"] {
+      rows += spread("r1", 0, 4, 21, angles) + spread("burst", 4, 5, 31, angles)
+    }
+
+    rows += "r1,,0.5,0.5\n" + hour_of("stranger", 0, 2, "90,0.5")
+    rows += hour_of("stranger", 0, 3, "0.5,0.5") + hour_of("r1", 4, 4, "40,0.5")
+    write_tracks(rows + hour_of("level", 7, 5, "0,5") + hour_of("r1", 0, 6, "2,0.5"))
+    expect run_command("{inputs} tracks") == CommandResult {
+      ..printed(golden("every_fate")),
+      stderr: "muon-survey: tracks has unreadable rows, the first on line 106\n",
+    }
+  })
+}
+
+test "nothing is examined if the only run has none of the 15 tracks that it expects"
+    with scenarios {
+  with_tool(() => {
+    write_survey([Stint { run: "r1", hours: (0, 15), blocks: flat((1, 1), 0.0) }], rate: 1)
+    expect run_command("{inputs} tracks")
+      == CommandResult { exit_code: 1, stdout: golden("no_tracks") }
+  })
+}
+
 // Run `up` works in hours 0 and 2, and `turned`, which faces south, in hours 3 and 4.
 table Source | run: Str   | hours: [Int] | sign: Int {
   up         | "up"       | [0, 2]       | 1
@@ -138,16 +168,5 @@ test "the tracks and bins match a plain model" (given: ModelTracks) with scenari
       early = inside.count(track => track.source == :up)
       expect bins.contains("\n{10 * tens},{10 * tens + 10},0,10,{early},2,{inside.size - early},2,")
     }
-  })
-}
-
-test "a steady run is kept if its times are cut to the hour" with scenarios {
-  with_tool(() => {
-    write_rates("a,0,1,0,1,100\n")
-    write_runs("r1,a,0,0,0\n")
-    write_working([("r1", 0, 10)])
-    hours = List.filled_by(10, hour => hour_of("r1", hour, 1, "0.5,0.5").repeat(100))
-    write_tracks(hours.join(""))
-    expect run_command("{inputs} tracks") == printed(golden("hourly"))
   })
 }

@@ -22,6 +22,18 @@ test "the tolerance decides whether unequal halves confirm a region" with scenar
   })
 }
 
+test "a region is unconfirmed if it's an excess in both halves, but far more in one"
+    with scenarios {
+  with_tool(() => {
+    stints = [
+      Stint { run: "r1", hours: (0, 1), blocks: flat((4, 2), 20.0) + flat((1, 1), 40.0) },
+      Stint { run: "r2", hours: (1, 2), blocks: flat((4, 2), 20.0) + flat((1, 1), 80.0) },
+    ]
+    write_survey(stints, rate: 20, degrees: 1)
+    expect run_command("{inputs} tracks") == printed(golden("unequal_halves"))
+  })
+}
+
 // The runs alternate for eight hours, and the eastern bin is noisy in the first two.
 test "a passing fault isn't confirmed by runs that take turns" with scenarios {
   with_tool(() => {
@@ -61,6 +73,18 @@ test "a fault of one campaign isn't confirmed by the other's luck" with scenario
     expect run_split(10) == printed(golden("one_campaign"))
     expect run_command("{inputs} tracks").stdout
       == golden("one_campaign").replace(", split at 2026-03-01T10:00:00Z", "")
+  })
+}
+
+// The late half is the weaker. It clears its luck, but wouldn't if the margin doubled that again.
+test "a half's luck gets the margin only once" with scenarios {
+  with_tool(() => {
+    stints = [
+      Stint { run: "r1", hours: (0, 10), blocks: flat((4, 3), 2.0) + flat((3, 3), 3.4) },
+      Stint { run: "r2", hours: (10, 20), blocks: flat((4, 3), 2.0) + flat((3, 3), 2.7) },
+    ]
+    write_survey(stints, rate: 1, degrees: 1)
+    expect run_command("{inputs} tracks --margin 100") == printed(golden("luck_with_margin"))
   })
 }
 
