@@ -1,8 +1,9 @@
 // Takes a survey from its counted tracks to its ranked regions and patches.
+import ./counts { Bin, Count }
 import ./findings { Criteria, Finding }
 import ./overlaps { Overlap }
 import ./patches
-import ./pool { Bin, Count, Pool }
+import ./pool { Pool }
 import ./raises { Raise }
 import ./runs { Run }
 import ./stability { Fault }
@@ -19,7 +20,7 @@ pub type Analysis {
   pub readonly faults: List<Fault?>,  // For each run.
   pub readonly pool: Pool,
   pub readonly examined: List<Bin>,
-  pub readonly findings: List<Finding>,
+  pub readonly regions: List<Finding>,
   pub readonly patches: List<Finding>,
 }
   // Every track that was read is in an examined bin, or under a rejection reason.
@@ -34,7 +35,7 @@ pub type Analysis {
   // The halves follow the user's split.
   claim if @criteria.split is some(chosen) { @pool.is_cut_for(chosen, @survey.runs, @faults) }
 
-  claim patches.keep_apart(@patches, @findings)
+  claim patches.keep_apart(@patches, @regions)
 
 pub fn of(
   take survey: Survey,
@@ -52,7 +53,7 @@ pub fn of(
   claim identical(result.faults, stability.faults(survey, tally, criteria.tolerance))
 
   // The regions are found among all of the examined bins.
-  claim identical(result.findings, findings.ranked(result.examined, criteria))
+  claim identical(result.regions, findings.ranked(result.examined, criteria))
 
   // So are the patches, if they're asked for, with each setup raised for its own whole view.
   claim if criteria.broad is some(widest) {
@@ -60,7 +61,7 @@ pub fn of(
       result.patches,
       patches.ranked(
         result.examined,
-        result.findings,
+        result.regions,
         raises_of(survey, tally, result.faults, result.pool, criteria.margin),
         widest,
         criteria,
@@ -89,7 +90,7 @@ pub fn of(
     faults,
     pool: pooled,
     examined,
-    findings: ranked,
+    regions: ranked,
     patches: broad,
   }
 }

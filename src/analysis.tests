@@ -68,7 +68,7 @@ fn Drawn.count(self, finding: Finding, faults: [Fault?], is_chosen: fn(Int) -> B
   for place, run in @runs {
     if faults[place] is not none or not is_chosen(run.setup) { continue }
     for bin, column in columns {
-      if finding.region.bins.any(member => member.cell.column == column) {
+      if finding.area.bins.any(member => member.cell.column == column) {
         observed += run.tracks[bin].0 + run.tracks[bin].1
         expected += 2 * @per_hour[run.setup][bin]
       }
@@ -107,7 +107,7 @@ test "a candidate is lost, with a warning, just when the other setups contradict
     analysis = drawn.analyze(Criteria { ..usual, margin, tolerance })
 
     var warned = List<Text>()
-    for place, finding in analysis.findings {
+    for place, finding in analysis.regions {
       lone = List.filled_by(drawn.per_hour.size, setup => setup).first_where(setup => {
         own = drawn.count(finding, analysis.faults, other => other == setup)
         others = drawn.count(finding, analysis.faults, other => other != setup)
@@ -160,7 +160,7 @@ test "a patch is judged with each setup raised for its own kept runs" (seed: u64
     for patch in analysis.patches {
       var expected = 0.0
       for bin, column in columns {
-        if not patch.region.bins.any(member => member.cell.column == column) { continue }
+        if not patch.area.bins.any(member => member.cell.column == column) { continue }
         for setup in 0..drawn.per_hour.size {
           expected += drawn.raised(setup, bin, analysis.faults, margin)
         }

@@ -1,9 +1,9 @@
 // The pooled map as CSV, for plotting.
 import csv
 import ./analysis { Analysis }
+import ./counts { Count }
 import ./findings { Finding }
 import ./grid { Cell }
-import ./pool { Count }
 import ./regions
 import ./sky { to_degrees }
 
@@ -54,7 +54,7 @@ fn rows_of(analysis: Analysis) -> List<Row> {
   claim analysis.tally.tracks_read
     == result.sum(row => row.early_observed + row.late_observed) + analysis.pool.rejections.total()
 
-  (region_ranks, patch_ranks) = (ranks_of(analysis.findings), ranks_of(analysis.patches))
+  (region_ranks, patch_ranks) = (ranks_of(analysis.regions), ranks_of(analysis.patches))
   grid = analysis.survey.rates.grid
   analysis.examined.map(bin => Row {
     east_from: to_degrees(grid.east.edge(bin.cell.column)),
@@ -74,7 +74,7 @@ fn rows_of(analysis: Analysis) -> List<Row> {
 fn ranks_of(found: [Finding]) -> Map<Cell, Int> {
   var ranks = Map<Cell, Int>()
   for place, finding in found {
-    for bin in finding.region.bins { ranks[bin.cell] = place + 1 }
+    for bin in finding.area.bins { ranks[bin.cell] = place + 1 }
   }
 
   ranks

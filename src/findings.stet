@@ -1,8 +1,8 @@
 // Ranks the regions, allows for how many others could have turned up, and checks them in the halves
 // and between the setups.
 import ./chance
-import ./pool { Bin, Count }
-import ./regions { Region }
+import ./counts { Area, Bin, Count }
+import ./regions
 import ./split { Split }
 import ./squares { Side }
 
@@ -34,7 +34,7 @@ pub table Verdict | label: Str {
 
 // A region or a patch, with its verdict.
 pub data Finding {
-  region: Region,
+  area: Area,
   ln_chance_here: F64,
   ln_chance_anywhere: F64,  // This is an upper bound, so it may be above 0.
   halves: Halves,
@@ -49,29 +49,29 @@ pub fn ranked(examined: [Bin], criteria: Criteria) -> List<Finding> {
   claim every finding in result {
     (finding.verdict == :candidate)
       == (finding.halves == :agree
-        and first_contradicted(finding.region.setups(), criteria) is none
+        and first_contradicted(finding.area.setups(), criteria) is none
         and finding.ln_chance_here
             + F64(examined.size).ln()
-            + ln_shape_allowance(finding.region.bins.size)
+            + ln_shape_allowance(finding.area.bins.size)
             + criteria.ln_searches()
           <= criteria.false_alarm.ln())
   }
 
   // Its chances and its halves come from its own region's counts, by the criteria that were given.
   claim every finding in result {
-    identical(finding.ln_chance_here, finding.region.ln_chance_here(criteria.margin))
+    identical(finding.ln_chance_here, regions.ln_chance_here(finding.area, criteria.margin))
       and identical(
         finding.ln_chance_anywhere,
         finding.ln_chance_here
           + F64(examined.size).ln()
-          + ln_shape_allowance(finding.region.bins.size)
+          + ln_shape_allowance(finding.area.bins.size)
           + criteria.ln_searches(),
       )
       and finding.halves
-        == if has_lucky_half(finding.region, criteria.margin) {
+        == if has_lucky_half(finding.area, criteria.margin) {
           :one_weak
         } else {
-          compare_halves(finding.region.early(), finding.region.late(), criteria)
+          compare_halves(finding.area.early(), finding.area.late(), criteria)
         }
   }
 
@@ -79,7 +79,7 @@ pub fn ranked(examined: [Bin], criteria: Criteria) -> List<Finding> {
   claim every finding in result {
     finding.lone_setup
       == if finding.verdict == :unconfirmed and finding.halves == :agree {
-        first_contradicted(finding.region.setups(), criteria)
+        first_contradicted(finding.area.setups(), criteria)
       } else {
         none
       }
@@ -93,15 +93,12 @@ pub fn ranked(examined: [Bin], criteria: Criteria) -> List<Finding> {
   }
 
   // Each region is judged once.
-  claim is_permutation(
-    result.map(finding => finding.region),
-    regions.join(examined, criteria.margin),
-  )
+  claim is_permutation(result.map(finding => finding.area), regions.join(examined, criteria.margin))
 
   joined = regions.join(examined, criteria.margin)
   var findings = joined.map(region => judge(region, examined.size, criteria))
   spec unsorted = findings
-  prove identical(unsorted.map(finding => finding.region), joined)
+  prove identical(unsorted.map(finding => finding.area), joined)
 
   findings.sort_by(finding => finding.ln_chance_anywhere)
   findings
@@ -109,8 +106,8 @@ pub fn ranked(examined: [Bin], criteria: Criteria) -> List<Finding> {
 
 // A region of k bins could have begun at any of the directions, in any of its shapes. Multiplying
 // its chance by both counts bounds the chance of one as strong anywhere (Bonferroni's bound).
-fn judge(region: Region, directions: Size, criteria: Criteria) -> Finding {
-  ln_chance_here = region.ln_chance_here(criteria.margin)
+fn judge(region: Area, directions: Size, criteria: Criteria) -> Finding {
+  ln_chance_here = regions.ln_chance_here(region, criteria.margin)
   ln_chance_anywhere = ln_chance_here
     + F64(directions).ln()
     + ln_shape_allowance(region.bins.size)
@@ -129,7 +126,7 @@ fn judge(region: Region, directions: Size, criteria: Criteria) -> Finding {
   }
 
   verdict = verdict_for(is_significant, halves, lone_setup)
-  Finding { region, ln_chance_here, ln_chance_anywhere, halves, lone_setup, verdict }
+  Finding { area: region, ln_chance_here, ln_chance_anywhere, halves, lone_setup, verdict }
 }
 
 pub table verdict_for(is_significant: Bool, halves: Halves, lone_setup: Size?) -> Verdict {
@@ -160,7 +157,7 @@ const weaker_sigmas = 2.0
 
 // Whether one half is weaker than the other, and no more than the luck of picking the bins would
 // make it. Picking lifts both halves alike, so it can't hide that they differ. The tolerance could.
-fn has_lucky_half(region: Region, margin: F64) -> Bool {
+fn has_lucky_half(region: Area, margin: F64) -> Bool {
   (early, late) = (region.early(), region.late())
   if chance.sigmas_apart(early.rate(), late.rate(), 0.0) < weaker_sigmas { return false }
 

@@ -92,7 +92,7 @@ test "a broad region outranks a sharper bin, and ties keep the grid's order" {
   broad = (122, 122)
   plain = (100, 100)
   found = ranked(row_of(20, [lone, plain, lone, plain, broad, broad, broad, broad]), usual)
-  expect found.map(finding => finding.region.bins[0].cell.column) == [4, 0, 2]
+  expect found.map(finding => finding.area.bins[0].cell.column) == [4, 0, 2]
 }
 
 test "a region pays for its size and its shapes" {
@@ -195,7 +195,7 @@ fn alarm_chance(size: Size, expected: F64, directions: Size, criteria: Criteria)
       })
     }
 
-    if judge(Region { bins }, directions, criteria).verdict != :insignificant { sum += weight }
+    if judge(Area { bins }, directions, criteria).verdict != :insignificant { sum += weight }
   }
 
   sum / F64(draws)

@@ -1,7 +1,7 @@
 // Surveys, tallies and bins for the tests of several modules.
+import ./counts { Bin, Count }
 import ./findings { Criteria }
 import ./grid { Cell }
-import ./pool { Bin, Count }
 import ./rates { Rates }
 import ./runs { Run }
 import ./sky { Orientation }

@@ -1,10 +1,10 @@
 // The search for broad, faint chambers, whose bins needn't be excesses alone. Its patches are
 // judged as regions are, but on raised counts.
+import ./counts { Area, Bin, Count }
 import ./findings { Criteria, Finding, compare_halves, first_contradicted }
 import ./grid { Cell }
-import ./pool { Bin, Count }
 import ./raises { Raise }
-import ./regions { Region }
+import ./regions
 import ./squares { Side }
 
 // Returns every patch, with the least likely first. `found` is the regions of the same bins.
@@ -17,22 +17,22 @@ pub fn ranked(
 ) -> List<Finding> {
   // A patch is made of examined bins, with their counts unraised.
   claim every patch in result {
-    every bin in patch.region.bins { regions.is_among(bin, examined) }
+    every bin in patch.area.bins { regions.is_among(bin, examined) }
   }
 
   claim keep_apart(result, found)
 
   // Its chances and its halves come from its own bins, raised, and with no further margin.
   claim every patch in result {
-    identical(patch.ln_chance_here, squares.ln_chance_of(raised(patch.region, raised_by).whole()))
+    identical(patch.ln_chance_here, squares.ln_chance_of(raised(patch.area, raised_by).whole()))
       and identical(
         patch.ln_chance_anywhere,
         patch.ln_chance_here + F64(squares.examined_count(examined.size, widest)).ln() + (2.0).ln(),
       )
       and patch.halves
         == compare_halves(
-          raised(patch.region, raised_by).early(),
-          raised(patch.region, raised_by).late(),
+          raised(patch.area, raised_by).early(),
+          raised(patch.area, raised_by).late(),
           Criteria { ..criteria, margin: 0.0 },
         )
   }
@@ -45,7 +45,7 @@ pub fn ranked(
       and (patch.verdict == :candidate)
         == (patch.verdict != :insignificant
           and patch.halves == :agree
-          and first_contradicted(compared(patch.region, views, criteria.margin), Criteria {
+          and first_contradicted(compared(patch.area, views, criteria.margin), Criteria {
             ..criteria,
             margin: 0.0,
             tolerance: 0.0,
@@ -56,7 +56,7 @@ pub fn ranked(
   claim every patch in result {
     patch.lone_setup
       == if patch.verdict == :unconfirmed and patch.halves == :agree {
-        first_contradicted(compared(patch.region, views, criteria.margin), Criteria {
+        first_contradicted(compared(patch.area, views, criteria.margin), Criteria {
           ..criteria,
           margin: 0.0,
           tolerance: 0.0,
@@ -77,30 +77,30 @@ pub fn ranked(
 pub spec fn keep_apart(patches: [Finding], found: [Finding]) -> Bool {
   (every cell: Cell { times_held(patches, cell) <= 1 }) and every finding in found {
     finding.verdict == :insignificant
-      or every bin in finding.region.bins { times_held(patches, bin.cell) == 0 }
+      or every bin in finding.area.bins { times_held(patches, bin.cell) == 0 }
   }
 }
 
 spec fn times_held(patches: [Finding], cell: Cell) -> Int {
-  regions.times_in(patches.map(patch => patch.region), cell)
+  regions.times_in(patches.map(patch => patch.area), cell)
 }
 
 fn significant_cells(found: [Finding]) -> Set<Cell> {
   claim every finding in found {
-    finding.verdict == :insignificant or every bin in finding.region.bins { result.has(bin.cell) }
+    finding.verdict == :insignificant or every bin in finding.area.bins { result.has(bin.cell) }
   }
 
   var cells = Set<Cell>()
   for finding in found {
     if finding.verdict == :insignificant { continue }
-    for bin in finding.region.bins { cells.add(bin.cell) }
+    for bin in finding.area.bins { cells.add(bin.cell) }
   }
 
   cells
 }
 
-fn raised(patch: Region, raised_by: [Raise]) -> Region {
-  Region { bins: patch.bins.map(bin => raises.apply(raised_by, bin)) }
+fn raised(patch: Area, raised_by: [Raise]) -> Area {
+  Area { bins: patch.bins.map(bin => raises.apply(raised_by, bin)) }
 }
 
 // Each setup's count over its view, but for the bins that are left out.
@@ -115,13 +115,13 @@ fn views_without(left_out: Set<Cell>, examined: [Bin], setup_count: Size) -> Lis
 }
 
 // Each setup's count in a patch, as it's compared with the others'. `views` include the patch.
-fn compared(patch: Region, views: [Count], margin: F64) -> List<Count> {
+fn compared(patch: Area, views: [Count], margin: F64) -> List<Count> {
   own = patch.setups()
   List.filled_by(own.size, setup => raises.by_rest_of(views[setup], own[setup], margin))
 }
 
 fn judge(
-  patch: Region,
+  patch: Area,
   raised_by: [Raise],
   views: [Count],
   square_count: Int,
@@ -143,5 +143,5 @@ fn judge(
   }
 
   verdict = findings.verdict_for(is_significant, halves, lone_setup)
-  Finding { region: patch, ln_chance_here, ln_chance_anywhere, halves, lone_setup, verdict }
+  Finding { area: patch, ln_chance_here, ln_chance_anywhere, halves, lone_setup, verdict }
 }

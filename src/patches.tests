@@ -15,7 +15,7 @@ test "a patch's chance is from its raised count, and allows for the squares and 
   expect found.size == 1
   expect found[0].ln_chance_here.is_near(-16.648626928829668, 1e-9)
   expect (found[0].ln_chance_anywhere - found[0].ln_chance_here).exp().is_near(40.0, 1e-9)
-  expect found[0].region.whole() == Count { observed: 900, expected: 600.0 }
+  expect found[0].area.whole() == Count { observed: 900, expected: 600.0 }
   expect found[0].verdict == :candidate
 }
 
@@ -29,7 +29,7 @@ test "a patch leaves out a region that's a candidate or unconfirmed, and no othe
   found = findings.ranked(bins, broad)
   expect found.map(finding => finding.verdict) == [verdict]
   patches = ranked(bins, found, [raise_of(0.0)], 3, broad)
-  expect patches.map(patch => patch.region.bins.map(bin => bin.cell.column).sorted()) == [columns]
+  expect patches.map(patch => patch.area.bins.map(bin => bin.cell.column).sorted()) == [columns]
 }
 
 // One bin expects 160 tracks, which are raised to 200. The setups share them equally.
@@ -113,14 +113,13 @@ test "each setup is raised for its view outside the patch and the significant re
     (bins, margin) = (draw_row(edit rng), 0.01 * F64(rng.below(2)))
     criteria = Criteria { ..broad, false_alarm: 0.2, margin, broad: 11 }
     found = findings.ranked(bins, criteria)
-    taken = found
-      .filter(region => region.verdict != :insignificant)
-      .flat_map(region => region.region.bins)
+    taken =
+      found.filter(region => region.verdict != :insignificant).flat_map(region => region.area.bins)
     for patch in ranked(bins, found, List.filled(3, raise_of(margin)), 11, criteria) {
       if patch.verdict == :insignificant or patch.halves != :agree { continue }
-      outside = bins.filter(bin => not (taken.has(bin) or patch.region.bins.has(bin)))
+      outside = bins.filter(bin => not (taken.has(bin) or patch.area.bins.has(bin)))
       counts = List.filled_by(3, setup => {
-        (own, rest) = (total_of(setup, patch.region.bins), total_of(setup, outside))
+        (own, rest) = (total_of(setup, patch.area.bins), total_of(setup, outside))
         ratio = if rest.expected < own.expected { 1.0 } else { rest.rate().value() }
         Count { ..own, expected: own.expected * max(1.0 + margin, ratio) }
       })

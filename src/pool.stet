@@ -1,5 +1,5 @@
 // Adds up the kept runs on the common grid, as an early and a late half, and for each setup.
-import ./chance { Rate }
+import ./counts { Bin, Count }
 import ./grid { Cell }
 import ./parts { Part }
 import ./rates { Rates }
@@ -297,24 +297,6 @@ fn middle_cuts(
 
   kept.map(of_setup => parts.middle_cut(of_setup))
 }
-
-// Tracks that were seen, beside how many a solid pyramid would have let through.
-pub data Count { observed: Int = 0, expected: F64 = 0.0 }
-
-pub fn Count.plus(self, other: Count) -> Count {
-  Count { observed: @observed + other.observed, expected: @expected + other.expected }
-}
-
-pub fn Count.rate(self) -> Rate { Rate { tracks: @observed, exposure: @expected } }
-
-pub data Bin {
-  cell: Cell,
-  early: Count,
-  late: Count,
-  setups: List<Count>,  // The same tracks again, divided by setup and not by time.
-}
-
-pub fn Bin.whole(self) -> Count { @early.plus(@late) }
 
 // What the setups before `end` expect in a bin: each one's rate there, times the hours it worked.
 spec fn Half.expected_in(self, bin: Int, rates: Rates, end: Int) -> F64 {

@@ -1,6 +1,6 @@
 // Raises the expected counts for squares. Summed over many bins, rates that are a few percent low
 // would look like chambers everywhere.
-import ./pool { Bin, Count }
+import ./counts { Bin, Count }
 
 // What's added for one setup, in all and in each half. Each is a fraction of what the setup expects
 // over both halves.

@@ -1,7 +1,7 @@
 // Joins neighboring bins that have an excess into regions.
 import ./chance
+import ./counts { Area, Bin, Count }
 import ./grid { Cell }
-import ./pool { Bin, Count }
 
 // A count is an excess if chance alone would give as much no more often than this, which is two
 // standard deviations. It isn't an option, since trying several would be a search of its own.
@@ -41,50 +41,8 @@ pub fn is_excess_beyond(luck: F64, count: Count, margin: F64) -> Bool {
   is_excess(Count { ..count, expected: count.expected + luck / (1.0 + margin) }, margin)
 }
 
-pub data Region { bins: List<Bin> }
-
-pub fn Region.early(self) -> Count {
-  claim result.observed == @bins.sum(bin => bin.early.observed)
-
-  @total(bin => bin.early)
-}
-
-pub fn Region.late(self) -> Count {
-  claim result.observed == @bins.sum(bin => bin.late.observed)
-
-  @total(bin => bin.late)
-}
-
-pub fn Region.whole(self) -> Count {
-  claim result.observed == @bins.sum(bin => bin.early.observed + bin.late.observed)
-
-  @total(bin => bin.whole())
-}
-
-// Each setup's count, over all of the region's bins.
-pub fn Region.setups(self) -> List<Count> {
-  claim every bin in @bins.first_items(1) { result.size == bin.setups.size }
-  claim every setup, count in result {
-    count.observed == @bins.sum(bin => bin.setups.get(setup)?.observed else 0)
-  }
-
-  List.filled_by(@bins[0].setups.size, setup => @of_setup(setup))
-}
-
-fn Region.of_setup(self, setup: Int) -> Count {
-  claim result.observed == @bins.sum(bin => bin.setups.get(setup)?.observed else 0)
-
-  @total(bin => bin.setups[setup])
-}
-
-fn Region.total(self, part: fn(Bin) -> Count) -> Count {
-  var total = Count {}
-  for bin in @bins { total = total.plus(part(bin)) }
-  total
-}
-
 // Returns the groups of excess bins that share edges, in the order of their first bins.
-pub fn join(bins: [Bin], margin: F64) -> List<Region> {
+pub fn join(bins: [Bin], margin: F64) -> List<Area> {
   // A region is made of excesses, with just the counts that were given for them.
   claim every region in result {
     region.bins.size > 0
@@ -97,7 +55,7 @@ pub fn join(bins: [Bin], margin: F64) -> List<Region> {
   }
 
   excesses = bins.filter(bin => is_excess(bin.whole(), margin))
-  var unclaimed = Map<Cell, Bin>(), regions = List<Region>()
+  var unclaimed = Map<Cell, Bin>(), regions = List<Area>()
   for at, bin in excesses {
     invariant every cell, left in unclaimed { left.cell == cell and is_among(left, excesses) }
     invariant every done in excesses[..at] { unclaimed.has(done.cell) }
@@ -137,7 +95,7 @@ pub fn join(bins: [Bin], margin: F64) -> List<Region> {
       visited += 1
     }
 
-    regions.push(Region { bins: members })
+    regions.push(Area { bins: members })
   }
 
   regions
@@ -147,14 +105,14 @@ pub spec fn is_among(bin: Bin, bins: [Bin]) -> Bool {
   any other in bins { identical(other, bin) }
 }
 
-pub spec fn times_in(regions: [Region], cell: Cell) -> Int {
+pub spec fn times_in(regions: [Area], cell: Cell) -> Int {
   regions.sum(region => region.bins.count(bin => bin.cell == cell))
 }
 
 // Each excess is in one place: in a finished region, in the one that's growing, or unclaimed.
 spec fn is_each_once(
   excesses: [Bin],
-  regions: [Region],
+  regions: [Area],
   growing: [Bin],
   unclaimed: Map<Cell, Bin>,
 ) -> Bool {
@@ -169,7 +127,7 @@ spec fn is_each_once(
 // excesses, the logarithms of how far they pass the threshold add up to at most a gamma variable of
 // shape k. The chance of the summed count wouldn't do, since it forgets that each bin had to pass
 // alone.
-pub fn Region.ln_chance_here(self, margin: F64) -> F64 {
-  beyond = @bins.sum(bin => excess_chance.ln() - ln_chance_of(bin.whole(), margin))
-  F64(@bins.size) * excess_chance.ln() + chance.ln_at_most(@bins.size - 1, beyond)
+pub fn ln_chance_here(region: Area, margin: F64) -> F64 {
+  beyond = region.bins.sum(bin => excess_chance.ln() - ln_chance_of(bin.whole(), margin))
+  F64(region.bins.size) * excess_chance.ln() + chance.ln_at_most(region.bins.size - 1, beyond)
 }

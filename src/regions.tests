@@ -31,10 +31,10 @@ test "an excess starts at two standard deviations above the margin" {
 test "the chance of one bin is its own, and that of two has a closed form" {
   (a, b) = (bin_with(0, 0, (65, 65), 100.0), bin_with(1, 0, (70, 70), 100.0))
   (ln_a, ln_b) = (chance.ln_at_least(130, 100.0), chance.ln_at_least(140, 100.0))
-  expect Region { bins: [a] }.ln_chance_here(0.0).is_near(ln_a, 1e-9)
+  expect ln_chance_here(Area { bins: [a] }, 0.0).is_near(ln_a, 1e-9)
 
   ln_both = ln_a + ln_b + (1.0 + 2.0 * excess_chance.ln() - ln_a - ln_b).ln()
-  expect Region { bins: [a, b] }.ln_chance_here(0.0).is_near(ln_both, 1e-9)
+  expect ln_chance_here(Area { bins: [a, b] }, 0.0).is_near(ln_both, 1e-9)
 }
 
 // The model gives each excess its own label, and spreads the lower one across every shared edge.

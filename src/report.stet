@@ -2,9 +2,9 @@
 import unicode
 import ./analysis { Analysis }
 import ./chance { Rate }
+import ./counts { Count }
 import ./findings { Finding }
 import ./grid { Grid, Span }
-import ./pool { Count }
 import ./sky { to_degrees }
 import ./squares
 import ./stability { Fault }
@@ -21,7 +21,7 @@ pub fn text(analysis: Analysis, others: Size) -> Text {
   }
 
   for (all, title, halves_title) in [
-    (analysis.findings[..], "REGIONS", "HALVES"),
+    (analysis.regions[..], "REGIONS", "HALVES"),
     (analysis.patches[..], "PATCHES", "PATCH HALVES"),
   ] {
     shown = all.first_items(all.count(finding => finding.verdict != :insignificant) + others)
@@ -43,7 +43,7 @@ fn summary(analysis: Analysis) -> Text {
     return "No direction could be examined, since no kept run has an expected rate.\n"
   }
 
-  candidates = analysis.findings.count(finding => finding.verdict == :candidate)
+  candidates = analysis.regions.count(finding => finding.verdict == :candidate)
     + analysis.patches.count(patch => patch.verdict == :candidate)
   criteria = analysis.criteria
   var searched = analysis.examined.size.with_noun("direction", "directions")
@@ -69,7 +69,7 @@ fn findings_section(title: Str, shown: [Finding], grid: Grid) -> Text {
     ],
   ]
   for place, finding in shown {
-    bins = finding.region.bins
+    bins = finding.area.bins
     rows.push(
       [
         "{place + 1}",
@@ -77,7 +77,7 @@ fn findings_section(title: Str, shown: [Finding], grid: Grid) -> Text {
         extent(grid.north, bins.map(bin => bin.cell.row)),
         "{bins.size}",
       ]
-        + count_cells(finding.region.whole())
+        + count_cells(finding.area.whole())
         + [
           probability(finding.ln_chance_here),
           probability(finding.ln_chance_anywhere),
@@ -95,8 +95,8 @@ fn halves_section(title: Str, shown: [Finding]) -> Text {
   ]
   for place, finding in shown {
     var row: List<Text> = ["{place + 1}"]
-    row += count_cells(finding.region.early())
-    row += count_cells(finding.region.late())
+    row += count_cells(finding.area.early())
+    row += count_cells(finding.area.late())
     row.push(finding.halves.label)
     rows.push(row)
   }

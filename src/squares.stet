@@ -1,8 +1,8 @@
 // Tries squares of bins, and picks the least likely ones that share no bin.
+import ./counts { Area, Bin, Count }
 import ./grid { Cell }
-import ./pool { Bin, Count }
 import ./raises { Raise }
-import ./regions { Region }
+import ./regions
 
 // A square's side, in bins.
 pub type Side = Int where 3 <= it <= 51 and it % 2 == 1, "must be odd, and from 3 to 51"
@@ -28,12 +28,7 @@ const kept_bits = 34  // About ten digits.
 data Square { center: Cell, side: Int, ln_chance: F64 }
 
 // Returns the bins of each patch, with the least likely first. Their counts aren't raised.
-pub fn pick(
-  examined: [Bin],
-  left_out: Set<Cell>,
-  raised_by: [Raise],
-  widest: Side,
-) -> List<Region> {
+pub fn pick(examined: [Bin], left_out: Set<Cell>, raised_by: [Raise], widest: Side) -> List<Area> {
   // A patch is made of examined bins, with just the counts that were given for them.
   claim every patch in result {
     every bin in patch.bins { regions.is_among(bin, examined) }
@@ -55,7 +50,7 @@ pub fn pick(
   }
 
   offsets = outward(widest)
-  var patches = List<Region>()
+  var patches = List<Area>()
   for square in excesses(examined, raised, offsets, widest) {
     invariant points_into(unclaimed, examined)
     invariant is_at_most_once(patches, [], unclaimed, left_out)
@@ -75,7 +70,7 @@ pub fn pick(
       if unclaimed.swap_remove(square.center.plus(offset)) is some(at) { bins.push(examined[at]) }
     }
 
-    patches.push(Region { bins })
+    patches.push(Area { bins })
   }
 
   patches
@@ -88,7 +83,7 @@ spec fn points_into(places: Map<Cell, Size>, bins: [Bin]) -> Bool {
 // A direction is in one place at most: in a finished patch, in the one that's growing, unclaimed or
 // left out.
 spec fn is_at_most_once(
-  patches: [Region],
+  patches: [Area],
   growing: [Bin],
   unclaimed: Map<Cell, Size>,
   left_out: Set<Cell>,

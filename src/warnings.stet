@@ -2,7 +2,7 @@
 // report would tell it from a chamber, or say why it's unconfirmed.
 import ./analysis { Analysis }
 import ./chance
-import ./pool { Count }
+import ./counts { Count }
 import ./runs { Run }
 import ./sky { to_degrees }
 import ./uptime { hours }
@@ -39,7 +39,7 @@ pub fn about(analysis: Analysis) -> List<Text> {
     warnings.push("run {run} has tracks from the same time in {files}. Any repeats count twice.")
   }
 
-  for (kind, found) in [("region", analysis.findings[..]), ("patch", analysis.patches[..])] {
+  for (kind, found) in [("region", analysis.regions[..]), ("patch", analysis.patches[..])] {
     for place, finding in found {
       setup = finding.lone_setup else continue
       name = analysis.survey.rates.setups[setup].name

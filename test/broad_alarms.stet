@@ -2,10 +2,10 @@
 // faint chamber is found. An alarm is whatever is a candidate or unconfirmed.
 import parallel
 import random
+import /src/counts { Bin, Count }
 import /src/findings { Criteria, Finding }
 import /src/grid { Cell }
 import /src/patches
-import /src/pool { Bin, Count }
 import /src/raises
 import /src/squares { Side }
 import ./poisson { Poisson }

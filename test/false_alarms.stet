@@ -3,9 +3,9 @@
 // the count.
 import parallel
 import random
+import /src/counts { Bin }
 import /src/findings { Criteria }
 import /src/grid { Cell }
-import /src/pool { Bin }
 import ./poisson { Poisson }
 
 const pyramids = 40_000

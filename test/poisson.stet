@@ -1,6 +1,6 @@
 // Draws counts of tracks, for the scripts that simulate surveys.
 import random
-import /src/pool { Count }
+import /src/counts { Count }
 
 // A Poisson distribution, tabulated in a way that shares nothing with the code's tails.
 pub data Poisson { mean: F64, at_most: List<F64> }

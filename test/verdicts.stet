@@ -2,10 +2,10 @@
 // often a real chamber is lost.
 import parallel
 import random
+import /src/counts { Bin, Count }
 import /src/findings { Criteria, Finding }
 import /src/grid { Cell }
 import /src/patches
-import /src/pool { Bin, Count }
 import /src/raises
 import /src/squares { Side }
 import ./poisson { Poisson }
@@ -90,7 +90,7 @@ fn count(setups: [Setup], broad: Side?, is_counted: fn([Finding], [Finding]) -> 
 
 fn has_candidate(all: [Finding], block: Block) -> Bool {
   all.any(finding => {
-    finding.verdict == :candidate and finding.region.bins.any(bin => block.has(bin.cell))
+    finding.verdict == :candidate and finding.area.bins.any(bin => block.has(bin.cell))
   })
 }
 
