@@ -5,6 +5,7 @@ import ./overlaps { Overlap }
 import ./patches
 import ./pool { Pool }
 import ./raises { Raise }
+import ./regions
 import ./runs { Run }
 import ./stability { Fault }
 import ./tally { Tally }
@@ -53,7 +54,7 @@ pub fn of(
   claim identical(result.faults, stability.faults(survey, tally, criteria.tolerance))
 
   // The regions are found among all of the examined bins.
-  claim identical(result.regions, findings.ranked(result.examined, criteria))
+  claim identical(result.regions, regions.ranked(result.examined, criteria))
 
   // So are the patches, if they're asked for, with each setup raised for its own whole view.
   claim if criteria.broad is some(widest) {
@@ -74,7 +75,7 @@ pub fn of(
   faults = stability.faults(survey, tally, criteria.tolerance)
   pooled = pool.of(survey.rates, survey.runs, survey.parts, tally, faults, criteria.split)
   examined = pooled.examined(survey.rates)
-  ranked = findings.ranked(examined, criteria)
+  ranked = regions.ranked(examined, criteria)
   broad = if criteria.broad is some(widest) {
     raised_by = raises_of(survey, tally, faults, pooled, criteria.margin)
     patches.ranked(examined, ranked, raised_by, widest, criteria)

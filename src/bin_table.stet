@@ -2,9 +2,9 @@
 import csv
 import ./analysis { Analysis }
 import ./counts { Count }
+import ./excesses
 import ./findings { Finding }
 import ./grid { Cell }
-import ./regions
 import ./sky { to_degrees }
 
 data Row {
@@ -46,7 +46,7 @@ fn rows_of(analysis: Analysis) -> List<Row> {
       and identical(bin.late, Count { observed: row.late_observed, expected: row.late_expected })
       and identical(
         row.log10_p,
-        rounded_log10(regions.ln_chance_of(bin.whole(), analysis.criteria.margin)),
+        rounded_log10(excesses.ln_chance_of(bin.whole(), analysis.criteria.margin)),
       )
   }
 
@@ -65,7 +65,7 @@ fn rows_of(analysis: Analysis) -> List<Row> {
     early_expected: bin.early.expected,
     late_observed: bin.late.observed,
     late_expected: bin.late.expected,
-    log10_p: rounded_log10(regions.ln_chance_of(bin.whole(), analysis.criteria.margin)),
+    log10_p: rounded_log10(excesses.ln_chance_of(bin.whole(), analysis.criteria.margin)),
     region: region_ranks.get(bin.cell),
     patch: patch_ranks.get(bin.cell),
   })

@@ -1,10 +1,11 @@
 // The search for broad, faint chambers, whose bins needn't be excesses alone. Its patches are
 // judged as regions are, but on raised counts.
+import ./checks { compare_halves, first_contradicted }
 import ./counts { Area, Bin, Count }
-import ./findings { Criteria, Finding, compare_halves, first_contradicted }
+import ./excesses
+import ./findings { Criteria, Finding }
 import ./grid { Cell }
 import ./raises { Raise }
-import ./regions
 import ./squares { Side }
 
 // Returns every patch, with the least likely first. `found` is the regions of the same bins.
@@ -17,7 +18,7 @@ pub fn ranked(
 ) -> List<Finding> {
   // A patch is made of examined bins, with their counts unraised.
   claim every patch in result {
-    every bin in patch.area.bins { regions.is_among(bin, examined) }
+    every bin in patch.area.bins { excesses.is_among(bin, examined) }
   }
 
   claim keep_apart(result, found)
@@ -82,7 +83,7 @@ pub spec fn keep_apart(patches: [Finding], found: [Finding]) -> Bool {
 }
 
 spec fn times_held(patches: [Finding], cell: Cell) -> Int {
-  regions.times_in(patches.map(patch => patch.area), cell)
+  excesses.times_in(patches.map(patch => patch.area), cell)
 }
 
 fn significant_cells(found: [Finding]) -> Set<Cell> {

@@ -1,6 +1,8 @@
 import random
-import ./findings { Halves, Verdict }
+import ./checks { Halves }
+import ./findings { Verdict }
 import ./fixtures { bin_with, row_of, usual }
+import ./regions
 
 const broad = Criteria { ..usual, broad: 3 }
 
@@ -26,7 +28,7 @@ test "a patch leaves out a region that's a candidate or unconfirmed, and no othe
     ((120, 120), Verdict.insignificant, [0, 1, 2][..]),
   )
   bins = row_of(3, [(113, 113), middle, (113, 113)])
-  found = findings.ranked(bins, broad)
+  found = regions.ranked(bins, broad)
   expect found.map(finding => finding.verdict) == [verdict]
   patches = ranked(bins, found, [raise_of(0.0)], 3, broad)
   expect patches.map(patch => patch.area.bins.map(bin => bin.cell.column).sorted()) == [columns]
@@ -112,7 +114,7 @@ test "each setup is raised for its view outside the patch and the significant re
   for _ in 0..200 {
     (bins, margin) = (draw_row(edit rng), 0.01 * F64(rng.below(2)))
     criteria = Criteria { ..broad, false_alarm: 0.2, margin, broad: 11 }
-    found = findings.ranked(bins, criteria)
+    found = regions.ranked(bins, criteria)
     taken =
       found.filter(region => region.verdict != :insignificant).flat_map(region => region.area.bins)
     for patch in ranked(bins, found, List.filled(3, raise_of(margin)), 11, criteria) {

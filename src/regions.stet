@@ -1,125 +1,100 @@
-// Joins neighboring bins that have an excess into regions.
+// The search for regions, whose bins are each an excess. It ranks them, and allows for how many
+// others could have turned up.
 import ./chance
-import ./counts { Area, Bin, Count }
-import ./grid { Cell }
+import ./checks { Halves, compare_halves, first_contradicted }
+import ./counts { Area, Bin }
+import ./excesses { excess_chance, ln_chance_of }
+import ./findings { Criteria, Finding, verdict_for }
+import ./luck { has_lucky_half }
 
-// A count is an excess if chance alone would give as much no more often than this, which is two
-// standard deviations. It isn't an option, since trying several would be a search of its own.
-pub const excess_chance = 0.02275
-
-// The chance that solid stone gives this count or more, if its rates may be low by up to `margin`
-// (0.02 for 2%).
-pub fn ln_chance_of(count: Count, margin: F64) -> F64 {
-  chance.ln_at_least(count.observed, count.expected * (1.0 + margin))
-}
-
-pub fn is_excess(count: Count, margin: F64) -> Bool {
-  ln_chance_of(count, margin) <= excess_chance.ln()
-}
-
-// The fewest tracks that are an excess. No count under two standard deviations is one.
-fn least_excess(expected: F64, margin: F64) -> Int {
-  mean = expected * (1.0 + margin)
-  var observed = (mean + 2.0 * mean.sqrt()).floor().to_int() else panic("a count was above this")
-  while not is_excess(Count { observed, expected }, margin) { observed += 1 }
-  observed
-}
-
-// A region's bins were picked for being excesses, which favors those where any part of the data was
-// high by luck. This is how many tracks that adds to a part on average, if the part has no excess
-// of its own: in each bin, it had to have enough to make an excess with the rest.
-pub fn luck_in(picked: [Bin], part: fn(Bin) -> Count, margin: F64) -> F64 {
-  picked.sum(bin => {
-    (whole, own) = (bin.whole(), part(bin))
-    needed = least_excess(whole.expected, margin) - (whole.observed - own.observed)
-    chance.lift_of_at_least(needed, own.expected * (1.0 + margin))
-  })
-}
-
-// Whether a count is an excess even when `luck` more tracks are expected.
-pub fn is_excess_beyond(luck: F64, count: Count, margin: F64) -> Bool {
-  is_excess(Count { ..count, expected: count.expected + luck / (1.0 + margin) }, margin)
-}
-
-// Returns the groups of excess bins that share edges, in the order of their first bins.
-pub fn join(bins: [Bin], margin: F64) -> List<Area> {
-  // A region is made of excesses, with just the counts that were given for them.
-  claim every region in result {
-    region.bins.size > 0
-      and every bin in region.bins { is_among(bin, bins) and is_excess(bin.whole(), margin) }
+// Returns every region of the examined bins, with the least likely first.
+pub fn ranked(examined: [Bin], criteria: Criteria) -> List<Finding> {
+  // A candidate's chance is within the limit even when it's multiplied by the number of directions
+  // examined, by the allowance for its shape, and by the number of searches.
+  claim every finding in result {
+    (finding.verdict == :candidate)
+      == (finding.halves == :agree
+        and first_contradicted(finding.area.setups(), criteria) is none
+        and finding.ln_chance_here
+            + F64(examined.size).ln()
+            + ln_shape_allowance(finding.area.bins.size)
+            + criteria.ln_searches()
+          <= criteria.false_alarm.ln())
   }
 
-  // Every excess is in a region, and no direction is there twice.
-  claim every bin in bins {
-    if is_excess(bin.whole(), margin) { times_in(result, bin.cell) == 1 }
+  // Its chances and its halves come from its own region's counts, by the criteria that were given.
+  claim every finding in result {
+    identical(finding.ln_chance_here, ln_chance_here(finding.area, criteria.margin))
+      and identical(
+        finding.ln_chance_anywhere,
+        finding.ln_chance_here
+          + F64(examined.size).ln()
+          + ln_shape_allowance(finding.area.bins.size)
+          + criteria.ln_searches(),
+      )
+      and finding.halves
+        == if has_lucky_half(finding.area, criteria.margin) {
+          :one_weak
+        } else {
+          compare_halves(finding.area.early(), finding.area.late(), criteria)
+        }
   }
 
-  excesses = bins.filter(bin => is_excess(bin.whole(), margin))
-  var unclaimed = Map<Cell, Bin>(), regions = List<Area>()
-  for at, bin in excesses {
-    invariant every cell, left in unclaimed { left.cell == cell and is_among(left, excesses) }
-    invariant every done in excesses[..at] { unclaimed.has(done.cell) }
-
-    unclaimed[bin.cell] = bin
-  }
-
-  for at, bin in excesses {
-    invariant every cell, left in unclaimed { left.cell == cell and is_among(left, excesses) }
-    invariant every done in excesses[..at] { not unclaimed.has(done.cell) }
-    invariant every region in regions {
-      region.bins.size > 0 and every member in region.bins { is_among(member, excesses) }
-    }
-
-    invariant is_each_once(excesses, regions, [], unclaimed)
-
-    seed = unclaimed.swap_remove(bin.cell) else continue
-    var members: List<Bin> = [seed], visited = 0
-    while visited < members.size {
-      invariant every key, left in unclaimed { left.cell == key and is_among(left, excesses) }
-      invariant every done in excesses[..at + 1] { not unclaimed.has(done.cell) }
-      invariant members.size > 0
-      invariant every member in members { is_among(member, excesses) }
-      invariant is_each_once(excesses, regions, members, unclaimed)
-
-      cell = members[visited].cell
-      for neighbor in cell.neighbors() {
-        invariant every key, left in unclaimed { left.cell == key and is_among(left, excesses) }
-        invariant every done in excesses[..at + 1] { not unclaimed.has(done.cell) }
-        invariant members.size > 0
-        invariant every member in members { is_among(member, excesses) }
-        invariant is_each_once(excesses, regions, members, unclaimed)
-
-        if unclaimed.swap_remove(neighbor) is some(joined) { members.push(joined) }
+  // A setup is named just when it's all that keeps a region from being a candidate.
+  claim every finding in result {
+    finding.lone_setup
+      == if finding.verdict == :unconfirmed and finding.halves == :agree {
+        first_contradicted(finding.area.setups(), criteria)
+      } else {
+        none
       }
+  }
 
-      visited += 1
+  // They're ranked by their chance anywhere.
+  claim every later in 0..result.size {
+    every earlier in 0..later {
+      not (result[later].ln_chance_anywhere < result[earlier].ln_chance_anywhere)
     }
-
-    regions.push(Area { bins: members })
   }
 
-  regions
+  // Each region is judged once.
+  claim is_permutation(
+    result.map(finding => finding.area),
+    excesses.join(examined, criteria.margin),
+  )
+
+  joined = excesses.join(examined, criteria.margin)
+  var found = joined.map(region => judge(region, examined.size, criteria))
+  spec unsorted = found
+  prove identical(unsorted.map(finding => finding.area), joined)
+
+  found.sort_by(finding => finding.ln_chance_anywhere)
+  found
 }
 
-pub spec fn is_among(bin: Bin, bins: [Bin]) -> Bool {
-  any other in bins { identical(other, bin) }
-}
-
-pub spec fn times_in(regions: [Area], cell: Cell) -> Int {
-  regions.sum(region => region.bins.count(bin => bin.cell == cell))
-}
-
-// Each excess is in one place: in a finished region, in the one that's growing, or unclaimed.
-spec fn is_each_once(
-  excesses: [Bin],
-  regions: [Area],
-  growing: [Bin],
-  unclaimed: Map<Cell, Bin>,
-) -> Bool {
-  every bin in excesses {
-    times_in(regions, bin.cell) + growing.count(member => member.cell == bin.cell)
-      == if unclaimed.has(bin.cell) { 0 } else { 1 }
+// A region of k bins could have begun at any of the directions, in any of its shapes. Multiplying
+// its chance by both counts bounds the chance of one as strong anywhere (Bonferroni's bound).
+fn judge(region: Area, directions: Size, criteria: Criteria) -> Finding {
+  ln_chance_here = ln_chance_here(region, criteria.margin)
+  ln_chance_anywhere = ln_chance_here
+    + F64(directions).ln()
+    + ln_shape_allowance(region.bins.size)
+    + criteria.ln_searches()
+  halves = if has_lucky_half(region, criteria.margin) {
+    Halves.one_weak
+  } else {
+    compare_halves(region.early(), region.late(), criteria)
   }
+
+  is_significant = ln_chance_anywhere <= criteria.false_alarm.ln()
+  lone_setup = if is_significant and halves == :agree {
+    first_contradicted(region.setups(), criteria)
+  } else {
+    none
+  }
+
+  verdict = verdict_for(is_significant, halves, lone_setup)
+  Finding { area: region, ln_chance_here, ln_chance_anywhere, halves, lone_setup, verdict }
 }
 
 // The chance that solid stone makes every one of these very bins an excess, with a product of their
@@ -130,4 +105,22 @@ spec fn is_each_once(
 pub fn ln_chance_here(region: Area, margin: F64) -> F64 {
   beyond = region.bins.sum(bin => excess_chance.ln() - ln_chance_of(bin.whole(), margin))
   F64(region.bins.size) * excess_chance.ln() + chance.ln_at_most(region.bins.size - 1, beyond)
+}
+
+// How many shapes of 1 to 10 bins there are (the fixed polyominoes).
+const shape_counts = [1, 2, 6, 19, 63, 216, 760, 2725, 9910, 36_446]
+
+// There are fewer than this to the power k shapes of k bins (Klarner and Rivest, 1973).
+const shape_growth = 4.65
+
+// Regions of k bins get 1 / (k (k + 1)) of the false alarm rate, which adds up to 1 over all sizes,
+// and their shapes share that equally.
+fn ln_shape_allowance(size: Size) -> F64 {
+  ln_shapes = if size <= shape_counts.size {
+    F64(shape_counts[size - 1]).ln()
+  } else {
+    F64(size) * shape_growth.ln()
+  }
+
+  ln_shapes + (F64(size) * F64(size + 1)).ln()
 }

@@ -1,8 +1,8 @@
 // Tries squares of bins, and picks the least likely ones that share no bin.
 import ./counts { Area, Bin, Count }
+import ./excesses
 import ./grid { Cell }
 import ./raises { Raise }
-import ./regions
 
 // A square's side, in bins.
 pub type Side = Int where 3 <= it <= 51 and it % 2 == 1, "must be odd, and from 3 to 51"
@@ -20,7 +20,7 @@ pub fn examined_count(directions: Size, widest: Side) -> Int {
 pub fn ln_chance_of(raised: Count) -> F64 {
   (fraction, exponent) = raised.expected.frexp()
   expected = fraction.ldexp(kept_bits).round().ldexp(exponent - kept_bits)
-  regions.ln_chance_of(Count { ..raised, expected }, 0.0)
+  excesses.ln_chance_of(Count { ..raised, expected }, 0.0)
 }
 
 const kept_bits = 34  // About ten digits.
@@ -31,12 +31,12 @@ data Square { center: Cell, side: Int, ln_chance: F64 }
 pub fn pick(examined: [Bin], left_out: Set<Cell>, raised_by: [Raise], widest: Side) -> List<Area> {
   // A patch is made of examined bins, with just the counts that were given for them.
   claim every patch in result {
-    every bin in patch.bins { regions.is_among(bin, examined) }
+    every bin in patch.bins { excesses.is_among(bin, examined) }
   }
 
   // No direction is in the patches twice, and none that's left out is in them at all.
   claim every cell: Cell {
-    regions.times_in(result, cell) <= if left_out.has(cell) { 0 } else { 1 }
+    excesses.times_in(result, cell) <= if left_out.has(cell) { 0 } else { 1 }
   }
 
   var raised = Map<Cell, Count>(), unclaimed = Map<Cell, Size>()
@@ -51,7 +51,7 @@ pub fn pick(examined: [Bin], left_out: Set<Cell>, raised_by: [Raise], widest: Si
 
   offsets = outward(widest)
   var patches = List<Area>()
-  for square in excesses(examined, raised, offsets, widest) {
+  for square in with_excess(examined, raised, offsets, widest) {
     invariant points_into(unclaimed, examined)
     invariant is_at_most_once(patches, [], unclaimed, left_out)
 
@@ -89,7 +89,7 @@ spec fn is_at_most_once(
   left_out: Set<Cell>,
 ) -> Bool {
   every cell: Cell {
-    regions.times_in(patches, cell)
+    excesses.times_in(patches, cell)
         + growing.count(bin => bin.cell == cell)
         + (if unclaimed.has(cell) { 1 } else { 0 })
       <= if left_out.has(cell) { 0 } else { 1 }
@@ -110,7 +110,7 @@ fn outward(widest: Side) -> List<Cell> {
 // The squares that are an excess, in the order in which they may become patches. Each is added up
 // from its own bins, since a difference of running totals would lose a faint bin beside a bright
 // one.
-fn excesses(
+fn with_excess(
   centers: [Bin],
   raised: Map<Cell, Count>,
   offsets: [Cell],
@@ -126,7 +126,7 @@ fn excesses(
 
       added = side * side
       ln_chance = ln_chance_of(total)
-      if ln_chance <= regions.excess_chance.ln() {
+      if ln_chance <= excesses.excess_chance.ln() {
         squares.push(Square { center: center.cell, side, ln_chance })
       }
     }

@@ -7,6 +7,7 @@ import /src/findings { Criteria, Finding }
 import /src/grid { Cell }
 import /src/patches
 import /src/raises
+import /src/regions
 import /src/squares { Side }
 import ./poisson { Poisson }
 
@@ -66,7 +67,7 @@ fn Survey.count(self, surveys: Size, is_counted: fn([Finding], [Finding]) -> Boo
       raises.of(view, 1, 1, criteria.margin)
     })
 
-    regions = findings.ranked(bins, criteria)
+    regions = regions.ranked(bins, criteria)
     is_counted(regions, patches.ranked(bins, regions, raised_by, @widest, criteria))
   })
 

@@ -6,6 +6,7 @@ import random
 import /src/counts { Bin }
 import /src/findings { Criteria }
 import /src/grid { Cell }
+import /src/regions
 import ./poisson { Poisson }
 
 const pyramids = 40_000
@@ -26,7 +27,7 @@ fn raises_alarm(pyramid: Int, by_row: [Poisson]) -> Bool {
     }
   }
 
-  findings.ranked(bins, criteria).any(finding => finding.verdict != :insignificant)
+  regions.ranked(bins, criteria).any(finding => finding.verdict != :insignificant)
 }
 
 fn main() -> u8 {

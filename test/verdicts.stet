@@ -7,6 +7,7 @@ import /src/findings { Criteria, Finding }
 import /src/grid { Cell }
 import /src/patches
 import /src/raises
+import /src/regions
 import /src/squares { Side }
 import ./poisson { Poisson }
 
@@ -81,7 +82,7 @@ fn count(setups: [Setup], broad: Side?, is_counted: fn([Finding], [Finding]) -> 
   outcomes = parallel.filled_by(1000, survey => {
     var rng = random.stream(1, survey)
     bins = draw(setups, sources, edit rng)
-    regions = findings.ranked(bins, criteria)
+    regions = regions.ranked(bins, criteria)
     is_counted(regions, patches_of(bins, regions, setups, criteria))
   })
 
