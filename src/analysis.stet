@@ -20,6 +20,7 @@ pub type Analysis {
   pub readonly criteria: Criteria,
   pub readonly faults: List<Fault?>,  // For each run.
   pub readonly pool: Pool,
+  pub readonly whole_views: List<Count>,  // Each setup's kept tracks, over all of its bins.
   pub readonly examined: List<Bin>,
   pub readonly regions: List<Finding>,
   pub readonly patches: List<Finding>,
@@ -57,14 +58,14 @@ pub fn of(
   claim identical(result.regions, regions.ranked(result.examined, criteria))
 
   // So are the patches, if they're asked for, with each setup raised for its own whole view.
-  claim if criteria.broad is some(widest) {
+  claim identical(result.whole_views, whole_views_of(survey, tally, result.faults, result.pool))
+  claim if criteria.broad is not none {
     identical(
       result.patches,
       patches.ranked(
         result.examined,
         result.regions,
-        raises_of(survey, tally, result.faults, result.pool, criteria.margin),
-        widest,
+        raises_of(result.whole_views, result.pool, criteria.margin),
         criteria,
       ),
     )
@@ -76,12 +77,9 @@ pub fn of(
   pooled = pool.of(survey.rates, survey.runs, survey.parts, tally, faults, criteria.split)
   examined = pooled.examined(survey.rates)
   ranked = regions.ranked(examined, criteria)
-  broad = if criteria.broad is some(widest) {
-    raised_by = raises_of(survey, tally, faults, pooled, criteria.margin)
-    patches.ranked(examined, ranked, raised_by, widest, criteria)
-  } else {
-    List<Finding>()
-  }
+  whole_views = whole_views_of(survey, tally, faults, pooled)
+  raised_by = raises_of(whole_views, pooled, criteria.margin)
+  broad = patches.ranked(examined, ranked, raised_by, criteria)
 
   Analysis {
     survey,
@@ -90,38 +88,30 @@ pub fn of(
     criteria,
     faults,
     pool: pooled,
+    whole_views,
     examined,
     regions: ranked,
     patches: broad,
   }
 }
 
-fn raises_of(
-  survey: Survey,
-  tally: Tally,
-  faults: [Fault?],
-  pooled: Pool,
-  margin: F64,
-) -> List<Raise> {
-  List.filled_by(survey.rates.setups.size, setup => {
-    view = view_of(setup, survey, tally, faults, pooled)
-    raises.of(view, pooled.early.worked[setup], pooled.late.worked[setup], margin)
+fn whole_views_of(survey: Survey, tally: Tally, faults: [Fault?], pooled: Pool) -> List<Count> {
+  var views = List.filled_by(survey.rates.setups.size, setup => {
+    worked = hours(pooled.early.worked[setup] + pooled.late.worked[setup])
+    Count { expected: survey.rates.setups[setup].per_hour.sum() * worked }
   })
-}
 
-// A setup's kept tracks, over all of its bins.
-pub fn Analysis.whole_view(self, setup: Size) -> Count {
-  view_of(setup, @survey, @tally, @faults, @pool)
-}
-
-fn view_of(setup: Size, survey: Survey, tally: Tally, faults: [Fault?], pooled: Pool) -> Count {
-  var observed = 0
   for place, run in survey.runs {
-    if run.setup == setup and faults[place] is none { observed += tally.runs[place].slices.sum() }
+    if faults[place] is none { views[run.setup].observed += tally.runs[place].slices.sum() }
   }
 
-  worked = hours(pooled.early.worked[setup] + pooled.late.worked[setup])
-  Count { observed, expected: survey.rates.setups[setup].per_hour.sum() * worked }
+  views
+}
+
+fn raises_of(whole_views: [Count], pooled: Pool, margin: F64) -> List<Raise> {
+  List.filled_by(whole_views.size, setup => {
+    raises.of(whole_views[setup], pooled.early.worked[setup], pooled.late.worked[setup], margin)
+  })
 }
 
 pub fn Analysis.kept_runs(self, setup: Size) -> List<Run> {

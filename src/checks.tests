@@ -1,22 +1,22 @@
 import ./fixtures { usual }
 
-fn lone(setups: [(Int, F64)], criteria: Criteria = usual) -> Size? {
-  first_contradicted(setups.map(((observed, expected)) => Count { observed, expected }), criteria)
+fn lone(setups: [(Int, F64)], leeway: Leeway = usual.leeway()) -> Size? {
+  first_contradicted(setups.map(((observed, expected)) => Count { observed, expected }), leeway)
 }
 
 // These are the limits at which the halves differ.
 test "a setup is contradicted from three standard deviations beyond the tolerance" {
   (tolerance, most) = each((0.0, 264), (0.05, 276), (0.5, 388))
-  criteria = Criteria { ..usual, tolerance }
-  expect lone([(200, 200.0), (most, 200.0)], criteria) is none
-  expect lone([(200, 200.0), (most + 1, 200.0)], criteria) == 1
+  leeway = Leeway { tolerance }
+  expect lone([(200, 200.0), (most, 200.0)], leeway) is none
+  expect lone([(200, 200.0), (most + 1, 200.0)], leeway) == 1
 }
 
 // With the margin, 132 tracks are an excess and 131 aren't.
 test "the other setups are taken together, and have to clear the margin to back one up" {
-  criteria = Criteria { ..usual, margin: 0.1 }
-  expect lone([(66, 50.0), (900, 100.0), (66, 50.0)], criteria) is none
-  expect lone([(66, 50.0), (900, 100.0), (65, 50.0)], criteria) == 1
+  leeway = Leeway { ..usual.leeway(), margin: 0.1 }
+  expect lone([(66, 50.0), (900, 100.0), (66, 50.0)], leeway) is none
+  expect lone([(66, 50.0), (900, 100.0), (65, 50.0)], leeway) == 1
 }
 
 test "the first of several contradicted setups is named" {

@@ -1,6 +1,6 @@
 // What the searches for regions and for patches share: their criteria, and how a verdict is
 // reached.
-import ./checks { Halves }
+import ./checks { Halves, Leeway }
 import ./counts { Area }
 import ./split { Split }
 import ./squares { Side }
@@ -19,6 +19,12 @@ pub fn Criteria.ln_searches(self) -> F64 {
   if @broad is none { 0.0 } else { (2.0).ln() }
 }
 
+pub fn Criteria.leeway(self) -> Leeway {
+  claim identical(result.margin, @margin) and identical(result.tolerance, @tolerance)
+
+  Leeway { margin: @margin, tolerance: @tolerance }
+}
+
 pub table Verdict | label: Str {
   candidate       | "CANDIDATE"
   unconfirmed     | "unconfirmed"
@@ -35,7 +41,24 @@ pub data Finding {
   verdict: Verdict,
 }
 
-pub table verdict_for(is_significant: Bool, halves: Halves, lone_setup: Size?) -> Verdict {
+// Reaches the verdict on a region or a patch. `ln_chance_in_search` allows for all that its own
+// search examined. `find_contradicted` compares the setups, and is called only if all else passes.
+pub fn conclude(
+  area: Area,
+  ln_chance_here: F64,
+  ln_chance_in_search: F64,
+  halves: Halves,
+  criteria: Criteria,
+  find_contradicted: fn() -> Size?,
+) -> Finding {
+  ln_chance_anywhere = ln_chance_in_search + criteria.ln_searches()
+  is_significant = ln_chance_anywhere <= criteria.false_alarm.ln()
+  lone_setup = if is_significant and halves == :agree { find_contradicted() } else { none }
+  verdict = verdict_for(is_significant, halves, lone_setup)
+  Finding { area, ln_chance_here, ln_chance_anywhere, halves, lone_setup, verdict }
+}
+
+table verdict_for(is_significant: Bool, halves: Halves, lone_setup: Size?) -> Verdict {
   true  | :agree | none => :candidate
   true  | _      | _    => :unconfirmed
   false | _      | _    => :insignificant

@@ -8,7 +8,7 @@ const weaker_sigmas = 2.0
 
 // Whether one half is weaker than the other, and no more than the luck of picking the bins would
 // make it. Picking lifts both halves alike, so it can't hide that they differ. The tolerance could.
-pub fn has_lucky_half(region: Area, margin: F64) -> Bool {
+pub fn explains_a_half(region: Area, margin: F64) -> Bool {
   (early, late) = (region.early(), region.late())
   if chance.sigmas_apart(early.rate(), late.rate(), 0.0) < weaker_sigmas { return false }
 
@@ -25,9 +25,8 @@ fn least_excess(expected: F64, margin: F64) -> Int {
   observed
 }
 
-// A region's bins were picked for being excesses, which favors those where any part of the data was
-// high by luck. This is how many tracks that adds to a part on average, if the part has no excess
-// of its own: in each bin, it had to have enough to make an excess with the rest.
+// How many tracks the picking adds to a part of the data on average, if that part has no excess of
+// its own: in each bin, it had to have enough to make an excess with the rest.
 fn luck_in(picked: [Bin], part: fn(Bin) -> Count, margin: F64) -> F64 {
   picked.sum(bin => {
     (whole, own) = (bin.whole(), part(bin))
@@ -36,7 +35,8 @@ fn luck_in(picked: [Bin], part: fn(Bin) -> Count, margin: F64) -> F64 {
   })
 }
 
-// Whether a count is an excess even when `luck` more tracks are expected.
+// Whether a count is an excess even when `luck` more tracks are expected. The luck already has the
+// margin in it, and `is_excess` would add that again, so it's divided out here.
 fn is_excess_beyond(luck: F64, count: Count, margin: F64) -> Bool {
   is_excess(Count { ..count, expected: count.expected + luck / (1.0 + margin) }, margin)
 }

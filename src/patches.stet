@@ -1,19 +1,19 @@
 // The search for broad, faint chambers, whose bins needn't be excesses alone. Its patches are
 // judged as regions are, but on raised counts.
-import ./checks { compare_halves, first_contradicted }
+import ./checks { Leeway, compare_halves, first_contradicted }
 import ./counts { Area, Bin, Count }
 import ./excesses
 import ./findings { Criteria, Finding }
 import ./grid { Cell }
 import ./raises { Raise }
-import ./squares { Side }
+import ./squares
 
-// Returns every patch, with the least likely first. `found` is the regions of the same bins.
+// Returns every patch, with the least likely first, if the criteria ask for them. `found` is the
+// regions of the same bins.
 pub fn ranked(
   examined: [Bin],
   found: [Finding],
   raised_by: [Raise],
-  widest: Side,
   criteria: Criteria,
 ) -> List<Finding> {
   // A patch is made of examined bins, with their counts unraised.
@@ -26,18 +26,18 @@ pub fn ranked(
   // Its chances and its halves come from its own bins, raised, and with no further margin.
   claim every patch in result {
     identical(patch.ln_chance_here, squares.ln_chance_of(raised(patch.area, raised_by).whole()))
+      and criteria.broad is some(side)
       and identical(
         patch.ln_chance_anywhere,
-        patch.ln_chance_here + F64(squares.examined_count(examined.size, widest)).ln() + (2.0).ln(),
+        patch.ln_chance_here + F64(squares.examined_count(examined.size, side)).ln() + (2.0).ln(),
       )
-      and patch.halves
-        == compare_halves(
-          raised(patch.area, raised_by).early(),
-          raised(patch.area, raised_by).late(),
-          Criteria { ..criteria, margin: 0.0 },
-        )
+      and patch.halves == compare_halves(raised(patch.area, raised_by), :as_a_square, Leeway {
+        margin: 0.0,
+        tolerance: criteria.tolerance,
+      })
   }
 
+  spec no_leeway = Leeway { margin: 0.0, tolerance: 0.0 }
   spec views = views_without(significant_cells(found), examined, raised_by.size)
 
   // It's a candidate just when it's significant, its halves agree, and no setup is contradicted.
@@ -46,27 +46,20 @@ pub fn ranked(
       and (patch.verdict == :candidate)
         == (patch.verdict != :insignificant
           and patch.halves == :agree
-          and first_contradicted(compared(patch.area, views, criteria.margin), Criteria {
-            ..criteria,
-            margin: 0.0,
-            tolerance: 0.0,
-          }) is none)
+          and first_contradicted(compared(patch.area, views, criteria.margin), no_leeway) is none)
   }
 
   // A setup is named just when it's all that keeps a patch from being a candidate.
   claim every patch in result {
     patch.lone_setup
       == if patch.verdict == :unconfirmed and patch.halves == :agree {
-        first_contradicted(compared(patch.area, views, criteria.margin), Criteria {
-          ..criteria,
-          margin: 0.0,
-          tolerance: 0.0,
-        })
+        first_contradicted(compared(patch.area, views, criteria.margin), no_leeway)
       } else {
         none
       }
   }
 
+  widest = criteria.broad else return []
   square_count = squares.examined_count(examined.size, widest)
   left_out = significant_cells(found)
   open_views = views_without(left_out, examined, raised_by.size)
@@ -129,20 +122,16 @@ fn judge(
   criteria: Criteria,
 ) -> Finding {
   counts = raised(patch, raised_by)
-  ln_chance_here = squares.ln_chance_of(counts.whole())
-  ln_chance_anywhere = ln_chance_here + F64(square_count).ln() + (2.0).ln()
-  is_significant = ln_chance_anywhere <= criteria.false_alarm.ln()
+  ln_chance = squares.ln_chance_of(counts.whole())
 
-  // The margin is already in the counts. Between setups, the tolerance could hide all of the
-  // excess.
-  halves = compare_halves(counts.early(), counts.late(), Criteria { ..criteria, margin: 0.0 })
-  lone_setup = if is_significant and halves == :agree {
-    setups = compared(patch, views, criteria.margin)
-    first_contradicted(setups, Criteria { ..criteria, margin: 0.0, tolerance: 0.0 })
-  } else {
-    none
-  }
-
-  verdict = findings.verdict_for(is_significant, halves, lone_setup)
-  Finding { area: patch, ln_chance_here, ln_chance_anywhere, halves, lone_setup, verdict }
+  // Neither check gets the margin, which is already in the raised counts. Nor do the setups get the
+  // tolerance, which could hide all of so faint an excess.
+  findings.conclude(
+    patch,
+    ln_chance,
+    ln_chance + F64(square_count).ln(),
+    compare_halves(counts, :as_a_square, Leeway { tolerance: criteria.tolerance }),
+    criteria,
+    () => first_contradicted(compared(patch, views, criteria.margin), Leeway {}),
+  )
 }

@@ -13,7 +13,8 @@ fn raise_of(fraction: F64) -> Raise {
 // The right answer was summed term by term, in 80-digit arithmetic: 900 tracks for 750.
 test "a patch's chance is from its raised count, and allows for the squares and the two searches" {
   bins = row_of(10, [(150, 150), (150, 150), (150, 150)])
-  found = ranked(bins, [], [raise_of(0.25)], 5, Criteria { ..broad, margin: each(0.0, 0.25) })
+  found =
+    ranked(bins, [], [raise_of(0.25)], Criteria { ..usual, broad: 5, margin: each(0.0, 0.25) })
   expect found.size == 1
   expect found[0].ln_chance_here.is_near(-16.648626928829668, 1e-9)
   expect (found[0].ln_chance_anywhere - found[0].ln_chance_here).exp().is_near(40.0, 1e-9)
@@ -30,7 +31,7 @@ test "a patch leaves out a region that's a candidate or unconfirmed, and no othe
   bins = row_of(3, [(113, 113), middle, (113, 113)])
   found = regions.ranked(bins, broad)
   expect found.map(finding => finding.verdict) == [verdict]
-  patches = ranked(bins, found, [raise_of(0.0)], 3, broad)
+  patches = ranked(bins, found, [raise_of(0.0)], broad)
   expect patches.map(patch => patch.area.bins.map(bin => bin.cell.column).sorted()) == [columns]
 }
 
@@ -38,7 +39,7 @@ test "a patch leaves out a region that's a candidate or unconfirmed, and no othe
 fn outcome(halves: (Int, Int), setups: [Int], criteria: Criteria) -> (Verdict, Halves, Size?) {
   counts = setups.map(observed => Count { observed, expected: 160.0 / F64(setups.size) })
   bins = [Bin { ..bin_with(0, 0, halves, 160.0), setups: counts }]
-  patch = ranked(bins, [], setups.map(_ => raise_of(0.25)), 3, criteria)[0]
+  patch = ranked(bins, [], setups.map(_ => raise_of(0.25)), criteria)[0]
   (patch.verdict, patch.halves, patch.lone_setup)
 }
 
@@ -113,11 +114,11 @@ test "each setup is raised for its view outside the patch and the significant re
   var rng = random.new(seed), upheld = 0, contradicted = 0
   for _ in 0..200 {
     (bins, margin) = (draw_row(edit rng), 0.01 * F64(rng.below(2)))
-    criteria = Criteria { ..broad, false_alarm: 0.2, margin, broad: 11 }
+    criteria = Criteria { ..usual, false_alarm: 0.2, margin, broad: 11 }
     found = regions.ranked(bins, criteria)
     taken =
       found.filter(region => region.verdict != :insignificant).flat_map(region => region.area.bins)
-    for patch in ranked(bins, found, List.filled(3, raise_of(margin)), 11, criteria) {
+    for patch in ranked(bins, found, List.filled(3, raise_of(margin)), criteria) {
       if patch.verdict == :insignificant or patch.halves != :agree { continue }
       outside = bins.filter(bin => not (taken.has(bin) or patch.area.bins.has(bin)))
       counts = List.filled_by(3, setup => {
@@ -126,7 +127,7 @@ test "each setup is raised for its view outside the patch and the significant re
         Count { ..own, expected: own.expected * max(1.0 + margin, ratio) }
       })
 
-      lone = first_contradicted(counts, Criteria { ..broad, tolerance: 0.0 })
+      lone = first_contradicted(counts, Leeway { margin: 0.0, tolerance: 0.0 })
       expect patch.lone_setup == lone
       if lone is none { upheld += 1 } else { contradicted += 1 }
     }

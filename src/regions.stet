@@ -1,11 +1,10 @@
 // The search for regions, whose bins are each an excess. It ranks them, and allows for how many
 // others could have turned up.
 import ./chance
-import ./checks { Halves, compare_halves, first_contradicted }
+import ./checks { compare_halves, first_contradicted }
 import ./counts { Area, Bin }
 import ./excesses { excess_chance, ln_chance_of }
-import ./findings { Criteria, Finding, verdict_for }
-import ./luck { has_lucky_half }
+import ./findings { Criteria, Finding }
 
 // Returns every region of the examined bins, with the least likely first.
 pub fn ranked(examined: [Bin], criteria: Criteria) -> List<Finding> {
@@ -14,7 +13,7 @@ pub fn ranked(examined: [Bin], criteria: Criteria) -> List<Finding> {
   claim every finding in result {
     (finding.verdict == :candidate)
       == (finding.halves == :agree
-        and first_contradicted(finding.area.setups(), criteria) is none
+        and first_contradicted(finding.area.setups(), criteria.leeway()) is none
         and finding.ln_chance_here
             + F64(examined.size).ln()
             + ln_shape_allowance(finding.area.bins.size)
@@ -32,19 +31,14 @@ pub fn ranked(examined: [Bin], criteria: Criteria) -> List<Finding> {
           + ln_shape_allowance(finding.area.bins.size)
           + criteria.ln_searches(),
       )
-      and finding.halves
-        == if has_lucky_half(finding.area, criteria.margin) {
-          :one_weak
-        } else {
-          compare_halves(finding.area.early(), finding.area.late(), criteria)
-        }
+      and finding.halves == compare_halves(finding.area, :bin_by_bin, criteria.leeway())
   }
 
   // A setup is named just when it's all that keeps a region from being a candidate.
   claim every finding in result {
     finding.lone_setup
       == if finding.verdict == :unconfirmed and finding.halves == :agree {
-        first_contradicted(finding.area.setups(), criteria)
+        first_contradicted(finding.area.setups(), criteria.leeway())
       } else {
         none
       }
@@ -75,26 +69,15 @@ pub fn ranked(examined: [Bin], criteria: Criteria) -> List<Finding> {
 // A region of k bins could have begun at any of the directions, in any of its shapes. Multiplying
 // its chance by both counts bounds the chance of one as strong anywhere (Bonferroni's bound).
 fn judge(region: Area, directions: Size, criteria: Criteria) -> Finding {
-  ln_chance_here = ln_chance_here(region, criteria.margin)
-  ln_chance_anywhere = ln_chance_here
-    + F64(directions).ln()
-    + ln_shape_allowance(region.bins.size)
-    + criteria.ln_searches()
-  halves = if has_lucky_half(region, criteria.margin) {
-    Halves.one_weak
-  } else {
-    compare_halves(region.early(), region.late(), criteria)
-  }
-
-  is_significant = ln_chance_anywhere <= criteria.false_alarm.ln()
-  lone_setup = if is_significant and halves == :agree {
-    first_contradicted(region.setups(), criteria)
-  } else {
-    none
-  }
-
-  verdict = verdict_for(is_significant, halves, lone_setup)
-  Finding { area: region, ln_chance_here, ln_chance_anywhere, halves, lone_setup, verdict }
+  ln_chance = ln_chance_here(region, criteria.margin)
+  findings.conclude(
+    region,
+    ln_chance,
+    ln_chance + F64(directions).ln() + ln_shape_allowance(region.bins.size),
+    compare_halves(region, :bin_by_bin, criteria.leeway()),
+    criteria,
+    () => first_contradicted(region.setups(), criteria.leeway()),
+  )
 }
 
 // The chance that solid stone makes every one of these very bins an excess, with a product of their

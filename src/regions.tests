@@ -1,4 +1,5 @@
 import random
+import ./checks { Halves }
 import ./counts { Count }
 import ./findings { Verdict }
 import ./fixtures { bin_with, row_of, usual }

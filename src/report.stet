@@ -141,7 +141,7 @@ fn setups_section(analysis: Analysis) -> Text {
       hours(analysis.pool.early.worked[place]).to_fixed(1),
       hours(analysis.pool.late.worked[place]).to_fixed(1),
     ]
-    rows.push(row + count_cells(analysis.whole_view(place)))
+    rows.push(row + count_cells(analysis.whole_views[place]))
   }
 
   table_of("SETUPS, kept runs over their whole view", rows, 1, 6)

@@ -16,7 +16,7 @@ pub fn about(analysis: Analysis) -> List<Text> {
   }
 
   for place, setup in analysis.survey.rates.setups {
-    if level_warning(analysis.whole_view(place), analysis.criteria.margin) is some(warning) {
+    if level_warning(analysis.whole_views[place], analysis.criteria.margin) is some(warning) {
       warnings.push("setup {setup.name} {warning}")
       if better_run_warning(analysis, place) is some(doubt) {
         warnings.push("setup {setup.name} {doubt}")
@@ -83,7 +83,7 @@ const rounding = 1e-12
 
 // The runs that are kept are those with the most working time, so they may be the ones at fault.
 fn better_run_warning(analysis: Analysis, setup: Size) -> Text? {
-  to_beat = off_by_factor(analysis.whole_view(setup)) * (1.0 - rounding)
+  to_beat = off_by_factor(analysis.whole_views[setup]) * (1.0 - rounding)
   per_hour = analysis.survey.rates.setups[setup].per_hour.sum()
   for place, run in analysis.survey.runs {
     if run.setup != setup or analysis.faults[place] is not some(:off_level(_, _)) { continue }

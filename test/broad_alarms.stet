@@ -68,7 +68,7 @@ fn Survey.count(self, surveys: Size, is_counted: fn([Finding], [Finding]) -> Boo
     })
 
     regions = regions.ranked(bins, criteria)
-    is_counted(regions, patches.ranked(bins, regions, raised_by, @widest, criteria))
+    is_counted(regions, patches.ranked(bins, regions, raised_by, criteria))
   })
 
   outcomes.count(outcome => outcome)

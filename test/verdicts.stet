@@ -62,7 +62,6 @@ fn patches_of(
   setups: [Setup],
   criteria: Criteria,
 ) -> List<Finding> {
-  widest = criteria.broad else return []
   raised_by = List.filled_by(setups.size, place => {
     view = Count {
       observed: bins.sum(bin => bin.setups[place].observed),
@@ -72,7 +71,7 @@ fn patches_of(
     raises.of(view, 1, 1, criteria.margin)
   })
 
-  patches.ranked(bins, regions, raised_by, widest, criteria)
+  patches.ranked(bins, regions, raised_by, criteria)
 }
 
 // How many of 1,000 surveys pass `is_counted`, which is given their regions and their patches.
