@@ -110,7 +110,12 @@ fn whole_views_of(survey: Survey, tally: Tally, faults: [Fault?], pooled: Pool) 
 
 fn raises_of(whole_views: [Count], pooled: Pool, margin: F64) -> List<Raise> {
   List.filled_by(whole_views.size, setup => {
-    raises.of(whole_views[setup], pooled.early.worked[setup], pooled.late.worked[setup], margin)
+    raises.of_whole_view(
+      whole_views[setup],
+      pooled.early.worked[setup],
+      pooled.late.worked[setup],
+      margin,
+    )
   })
 }
 

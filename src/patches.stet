@@ -25,16 +25,20 @@ pub fn ranked(
 
   // Its chances and its halves come from its own bins, raised, and with no further margin.
   claim every patch in result {
-    identical(patch.ln_chance_here, squares.ln_chance_of(raised(patch.area, raised_by).whole()))
+    identical(
+      patch.ln_chance_here,
+      squares.ln_chance_of(raised_by_whole_views(patch.area, raised_by).whole()),
+    )
       and criteria.broad is some(side)
       and identical(
         patch.ln_chance_anywhere,
         patch.ln_chance_here + F64(squares.examined_count(examined.size, side)).ln() + (2.0).ln(),
       )
-      and patch.halves == compare_halves(raised(patch.area, raised_by), :as_a_square, Leeway {
-        margin: 0.0,
-        tolerance: criteria.tolerance,
-      })
+      and patch.halves
+        == compare_halves(raised_by_whole_views(patch.area, raised_by), :as_a_square, Leeway {
+          margin: 0.0,
+          tolerance: criteria.tolerance,
+        })
   }
 
   spec no_leeway = Leeway { margin: 0.0, tolerance: 0.0 }
@@ -46,14 +50,17 @@ pub fn ranked(
       and (patch.verdict == :candidate)
         == (patch.verdict != :insignificant
           and patch.halves == :agree
-          and first_contradicted(compared(patch.area, views, criteria.margin), no_leeway) is none)
+          and first_contradicted(
+            raised_by_rest_of_views(patch.area, views, criteria.margin),
+            no_leeway,
+          ) is none)
   }
 
   // A setup is named just when it's all that keeps a patch from being a candidate.
   claim every patch in result {
     patch.lone_setup
       == if patch.verdict == :unconfirmed and patch.halves == :agree {
-        first_contradicted(compared(patch.area, views, criteria.margin), no_leeway)
+        first_contradicted(raised_by_rest_of_views(patch.area, views, criteria.margin), no_leeway)
       } else {
         none
       }
@@ -62,9 +69,9 @@ pub fn ranked(
   widest = criteria.broad else return []
   square_count = squares.examined_count(examined.size, widest)
   left_out = significant_cells(found)
-  open_views = views_without(left_out, examined, raised_by.size)
+  views_less_regions = views_without(left_out, examined, raised_by.size)
   squares.pick(examined, left_out, raised_by, widest)
-    .map(patch => judge(patch, raised_by, open_views, square_count, criteria))
+    .map(patch => judge(patch, raised_by, views_less_regions, square_count, criteria))
 }
 
 // No bin is in two patches, or in both a patch and a region that's a candidate or unconfirmed.
@@ -93,7 +100,8 @@ fn significant_cells(found: [Finding]) -> Set<Cell> {
   cells
 }
 
-fn raised(patch: Area, raised_by: [Raise]) -> Area {
+// The patch as its chance and its halves are judged.
+fn raised_by_whole_views(patch: Area, raised_by: [Raise]) -> Area {
   Area { bins: patch.bins.map(bin => raises.apply(raised_by, bin)) }
 }
 
@@ -109,9 +117,9 @@ fn views_without(left_out: Set<Cell>, examined: [Bin], setup_count: Size) -> Lis
 }
 
 // Each setup's count in a patch, as it's compared with the others'. `views` include the patch.
-fn compared(patch: Area, views: [Count], margin: F64) -> List<Count> {
+fn raised_by_rest_of_views(patch: Area, views: [Count], margin: F64) -> List<Count> {
   own = patch.setups()
-  List.filled_by(own.size, setup => raises.by_rest_of(views[setup], own[setup], margin))
+  List.filled_by(own.size, setup => raises.by_rest_of_view(views[setup], own[setup], margin))
 }
 
 fn judge(
@@ -121,7 +129,7 @@ fn judge(
   square_count: Int,
   criteria: Criteria,
 ) -> Finding {
-  counts = raised(patch, raised_by)
+  counts = raised_by_whole_views(patch, raised_by)
   ln_chance = squares.ln_chance_of(counts.whole())
 
   // Neither check gets the margin, which is already in the raised counts. Nor do the setups get the
@@ -132,6 +140,6 @@ fn judge(
     ln_chance + F64(square_count).ln(),
     compare_halves(counts, :as_a_square, Leeway { tolerance: criteria.tolerance }),
     criteria,
-    () => first_contradicted(compared(patch, views, criteria.margin), Leeway {}),
+    () => first_contradicted(raised_by_rest_of_views(patch, views, criteria.margin), Leeway {}),
   )
 }

@@ -1,7 +1,7 @@
 import ./grid { Cell }
 
 fn fraction(observed: Int, expected: F64, margin: F64) -> F64 {
-  of(Count { observed, expected }, 1, 1, margin).whole
+  of_whole_view(Count { observed, expected }, 1, 1, margin).whole
 }
 
 test "a setup is raised by the margin or its excess, whichever is greater" {
@@ -14,9 +14,9 @@ test "a setup is raised by the margin or its excess, whichever is greater" {
 
 test "each setup is raised by its own fraction, in the half in which it worked" {
   raises = [
-    of(Count { observed: 150, expected: 100.0 }, 3, 1, 0.25),
-    of(Count { observed: 90, expected: 100.0 }, 0, 1, 0.25),
-    of(Count {}, 0, 0, 0.25),
+    of_whole_view(Count { observed: 150, expected: 100.0 }, 3, 1, 0.25),
+    of_whole_view(Count { observed: 90, expected: 100.0 }, 0, 1, 0.25),
+    of_whole_view(Count {}, 0, 0, 0.25),
   ]
   cell = Cell { column: 0, row: 0 }
   bin = Bin {
@@ -53,7 +53,7 @@ test "a raised view expects no less than it did, nor than it saw" (
   early = Count { observed, expected: rate * F64(early_time) }
   late = Count { expected: rate * F64(late_time) }
   view = early.plus(late)
-  raised = apply([of(view, early_time, late_time, F64(percent) / 100.0)], Bin {
+  raised = apply([of_whole_view(view, early_time, late_time, F64(percent) / 100.0)], Bin {
     cell: Cell { column: 0, row: 0 },
     early,
     late,
@@ -71,7 +71,7 @@ test "a raised view expects no less than it did, nor than it saw" (
 // The patch has 150 tracks for 100.
 fn beside(observed: Int, expected: F64, margin: F64) -> F64 {
   patch = Count { observed: 150, expected: 100.0 }
-  by_rest_of(patch.plus(Count { observed, expected }), patch, margin).expected
+  by_rest_of_view(patch.plus(Count { observed, expected }), patch, margin).expected
 }
 
 test "a patch is raised by the margin or by the excess of the rest, whichever is greater" {
@@ -91,11 +91,11 @@ test "a rest that expects just as much as the patch counts, however its sum roun
     var patch = Count {}, view = Count {}
     for _ in 0..bins { patch = patch.plus(Count { observed: 1, expected: 0.1 }) }
     for _ in 0..2 * bins { view = view.plus(Count { observed: 1, expected: 0.1 }) }
-    expect by_rest_of(view, patch, 0.0).expected.is_near(F64(bins), 1e-9)
+    expect by_rest_of_view(view, patch, 0.0).expected.is_near(F64(bins), 1e-9)
   }
 }
 
 test "a setup that doesn't see a patch expects nothing there" {
-  expect by_rest_of(each(Count {}, Count { observed: 9, expected: 1e-100 }), Count {}, 0.5)
+  expect by_rest_of_view(each(Count {}, Count { observed: 9, expected: 1e-100 }), Count {}, 0.5)
     == Count {}
 }

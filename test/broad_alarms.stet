@@ -64,7 +64,7 @@ fn Survey.count(self, surveys: Size, is_counted: fn([Finding], [Finding]) -> Boo
         expected: bins.sum(bin => bin.setups[setup].expected),
       }
 
-      raises.of(view, 1, 1, criteria.margin)
+      raises.of_whole_view(view, 1, 1, criteria.margin)
     })
 
     regions = regions.ranked(bins, criteria)

@@ -68,7 +68,7 @@ fn patches_of(
       expected: bins.sum(bin => bin.setups[place].expected),
     }
 
-    raises.of(view, 1, 1, criteria.margin)
+    raises.of_whole_view(view, 1, 1, criteria.margin)
   })
 
   patches.ranked(bins, regions, raised_by, criteria)
