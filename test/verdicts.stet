@@ -1,91 +1,14 @@
 // Simulates the pooled counts of surveys, to count how often a fault passes for a chamber, and how
 // often a real chamber is lost.
-import parallel
-import random
-import /src/counts { Bin, Count }
-import /src/findings { Criteria, Finding }
-import /src/grid { Cell }
-import /src/patches
-import /src/raises
-import /src/regions
+import /src/findings { Finding }
 import /src/squares { Side }
-import ./poisson { Poisson }
+import ./simulation { Block, Setup, Survey }
 
-// A square of bins, which has `factors` times the usual tracks in the early half and in the late.
-data Block { column: Int = 0, row: Int = 0, side: Int, factors: (F64, F64) = (1.0, 1.0) }
-
-fn Block.has(self, cell: Cell) -> Bool {
-  0 <= cell.column - @column < @side and 0 <= cell.row - @row < @side
-}
-
-const side = 20
-
-// A setup expects `per_half` tracks in each bin of its view. Its blocks don't overlap, and the
-// view's factors apply to them too.
-data Setup { per_half: F64, view: Block = Block { side }, blocks: List<Block> }
-
-// The distribution of each half in each block, and lastly in the rest of the view.
-fn Setup.sources(self) -> List<(Poisson, Poisson)> {
-  (@blocks.map(block => block.factors) + [(1.0, 1.0)]).map(
-    ((early, late)) => (
-      Poisson.new(@per_half * @view.factors.0 * early),
-      Poisson.new(@per_half * @view.factors.1 * late),
-    )
-  )
-}
-
-fn draw(setups: [Setup], sources: [List<(Poisson, Poisson)>], edit rng: random.Rng) -> List<Bin> {
-  var bins = List<Bin>()
-  for at in 0..side * side {
-    cell = Cell { column: at % side, row: at / side }
-    var bin = Bin { cell, early: Count {}, late: Count {}, setups: setups.map(_ => Count {}) }
-    for place, setup in setups {
-      if not setup.view.has(cell) { continue }
-      source =
-        sources[place][setup.blocks.find_where(block => block.has(cell)) else setup.blocks.size]
-      early = Count { ..source.0.draw(edit rng), expected: setup.per_half }
-      late = Count { ..source.1.draw(edit rng), expected: setup.per_half }
-      bin.early = bin.early.plus(early)
-      bin.late = bin.late.plus(late)
-      bin.setups[place] = early.plus(late)
-    }
-
-    bins.push(bin)
-  }
-
-  bins
-}
-
-fn patches_of(
-  bins: [Bin],
-  regions: [Finding],
-  setups: [Setup],
-  criteria: Criteria,
-) -> List<Finding> {
-  raised_by = List.filled_by(setups.size, place => {
-    view = Count {
-      observed: bins.sum(bin => bin.setups[place].observed),
-      expected: bins.sum(bin => bin.setups[place].expected),
-    }
-
-    raises.of_whole_view(view, 1, 1, criteria.margin)
-  })
-
-  patches.ranked(bins, regions, raised_by, criteria)
-}
+const whole = Block { size: (20, 20) }
 
 // How many of 1,000 surveys pass `is_counted`, which is given their regions and their patches.
 fn count(setups: [Setup], broad: Side?, is_counted: fn([Finding], [Finding]) -> Bool) -> Int {
-  criteria = Criteria { false_alarm: 0.001, margin: 0.0, tolerance: 0.05, broad }
-  sources = setups.map(setup => setup.sources())
-  outcomes = parallel.filled_by(1000, survey => {
-    var rng = random.stream(1, survey)
-    bins = draw(setups, sources, edit rng)
-    regions = regions.ranked(bins, criteria)
-    is_counted(regions, patches_of(bins, regions, setups, criteria))
-  })
-
-  outcomes.count(outcome => outcome)
+  Survey { size: whole.size, setups, broad }.count(1000, is_counted)
 }
 
 fn has_candidate(all: [Finding], block: Block) -> Bool {
@@ -111,11 +34,11 @@ fn at_least(limit: Int, surveys: Int, what: Str) -> Bool {
 
 // A survey with one setup and one block.
 fn alone(per_half: F64, block: Block, view: (F64, F64) = (1.0, 1.0)) -> List<Setup> {
-  [Setup { per_half, view: Block { side, factors: view }, blocks: [block] }]
+  [Setup { per_half, view: Block { ..whole, factors: view }, blocks: [block] }]
 }
 
 fn square(width: Int, early: F64, late: F64) -> Block {
-  Block { column: 4, row: 4, side: width, factors: (early, late) }
+  Block { corner: (4, 4), size: (width, width), factors: (early, late) }
 }
 
 // The faults are 2 to 4 standard deviations in each bin, where luck decides which bins are picked.
@@ -159,17 +82,27 @@ fn chambers_of_both_halves() -> List<Bool> {
   ]
 }
 
+// The setups get no allowance for luck, so this fault often gets through. README.md says how often.
+fn fault_of_one_setup() -> Bool {
+  setups = alone(300.0, square(8, 1.16, 1.16)) + [Setup { per_half: 300.0, view: whole }]
+  under(650, found(setups), "a fault of 16% in one of two setups")
+}
+
 // Whatever else the second setup sees, it backs up a chamber that it shows, and disputes a fault of
 // the first that it doesn't.
 fn patches_of_two_setups() -> List<Bool> {
   var passed = List<Bool>()
-  (chamber, whole) = (square(9, 1.06, 1.06), Block { side })
-  corner = Block { column: 14, row: 14, side: 6, factors: (1.6, 1.6) }
+  chamber = square(9, 1.06, 1.06)
+  strong = Block { corner: (14, 14), size: (6, 6), factors: (1.6, 1.6) }
   sights: List<(Str, Block, List<Block>)> = [
     ("nothing else", whole, []),
-    ("a strong chamber", whole, [corner]),
-    ("a noisy bin", whole, [Block { ..corner, side: 1, factors: (25.0, 25.0) }]),
-    ("a bin that's noisy for a while", whole, [Block { ..corner, side: 1, factors: (50.0, 1.0) }]),
+    ("a strong chamber", whole, [strong]),
+    ("a noisy bin", whole, [Block { ..strong, size: (1, 1), factors: (25.0, 25.0) }]),
+    (
+      "a bin that's noisy for a while",
+      whole,
+      [Block { ..strong, size: (1, 1), factors: (50.0, 1.0) }],
+    ),
     ("only the patch", square(9, 1.0, 1.0), []),
     ("little but the patch", square(10, 1.0, 1.0), []),
   ]
@@ -181,7 +114,7 @@ fn patches_of_two_setups() -> List<Bool> {
     passed.push(disputes_fault(Setup { per_half: 10.0, view, blocks }, name))
   }
 
-  high = Setup { per_half: 10.0, view: Block { side, factors: (1.1, 1.1) }, blocks: [] }
+  high = Setup { per_half: 10.0, view: Block { ..whole, factors: (1.1, 1.1) }, blocks: [] }
   passed + [disputes_fault(high, "10% more than its rates")]
 }
 
@@ -192,6 +125,7 @@ fn disputes_fault(other: Setup, sight: Str) -> Bool {
 }
 
 fn main() -> u8 {
-  passed = faults_of_one_half() + chambers_of_both_halves() + patches_of_two_setups()
-  if passed.has(false) { 1 } else { 0 }
+  of_halves = faults_of_one_half() + chambers_of_both_halves()
+  of_setups = patches_of_two_setups() + [fault_of_one_setup()]
+  if (of_halves + of_setups).has(false) { 1 } else { 0 }
 }
