@@ -8,8 +8,8 @@ import ./raises { Raise }
 import ./regions
 import ./runs { Run }
 import ./stability { Fault }
+import ./survey { Survey, is_in_view }
 import ./tally { Tally }
-import ./tracks { Survey }
 import ./uptime { hours }
 
 // All that's printed comes from one of these, so its claims join up those of the steps.
@@ -45,7 +45,7 @@ pub fn of(
   take overlaps: List<Overlap>,
   criteria: Criteria,
 ) -> Analysis {
-  proved require tracks.is_in_view(tally, survey.rates, survey.runs)
+  proved require is_in_view(tally, survey.rates, survey.runs)
 
   claim identical(result.survey, survey)
     and identical(result.tally, tally)

@@ -5,8 +5,9 @@ import ./grid { Cell }
 import ./rates { Rates }
 import ./runs { Run }
 import ./sky { Orientation }
+import ./survey { Survey }
 import ./tally { Sighting, Tally }
-import ./tracks { Survey, TrackFile }
+import ./tracks { TrackFile }
 import ./uptime { Period, Uptime }
 
 pub const rates_header = "setup,east_from,east_to,north_from,north_to,per_hour\n"

@@ -13,8 +13,9 @@ import ./runs
 import ./sheet { BadInput }
 import ./split { Split }
 import ./squares { Side }
+import ./survey { Survey, is_in_view }
 import ./tally { Tally }
-import ./tracks { Survey, TrackFile }
+import ./tracks { TrackFile }
 import ./warnings
 
 // Pools detector runs by viewing direction, and ranks the regions where more muons arrived than a
@@ -118,7 +119,7 @@ fn refuse_repeats(files: [cli.File]) {
 
 // Returns the tally, the files that overlap, and a warning for each file that has unreadable rows.
 fn count_tracks(files: [cli.File], survey: Survey) -> (Tally, List<Overlap>, List<Text>) {
-  claim if succeeds { tracks.is_in_view(result.0, survey.rates, survey.runs) }
+  claim if succeeds { is_in_view(result.0, survey.rates, survey.runs) }
 
   var tally = survey.empty_tally(), seen = copies.Register.new(), damaged = List<Text>()
   var spans = List.filled(survey.runs.size, List<FileSpan>())
@@ -140,9 +141,9 @@ fn count_tracks(files: [cli.File], survey: Survey) -> (Tally, List<Overlap>, Lis
 }
 
 fn count_file(path: Path, survey: Survey, edit counts: Tally) -> TrackFile {
-  proved require tracks.is_in_view(counts, survey.rates, survey.runs)
+  proved require is_in_view(counts, survey.rates, survey.runs)
 
-  claim tracks.is_in_view(counts, survey.rates, survey.runs)
+  claim is_in_view(counts, survey.rates, survey.runs)
 
   var state = TrackFile.new()
   io.reader(path).each_line(line => state.add_line(line, survey, edit counts))

@@ -6,8 +6,8 @@ import ./rates { Rates }
 import ./runs { Run }
 import ./split { Split }
 import ./stability { Fault }
+import ./survey { is_in_view }
 import ./tally { Rejections, Tally }
-import ./tracks { is_in_view }
 import ./uptime { Instant, hours }
 
 pub data Half {

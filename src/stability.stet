@@ -2,8 +2,8 @@
 // single directions, so it can't favor runs that show a chamber.
 import ./chance { Rate }
 import ./clocks { Stamps }
+import ./survey { Survey }
 import ./tally { Tally }
-import ./tracks { Survey }
 import ./uptime { Uptime, hours }
 
 // A stretch of a run's working hours, and how its rate compares with the rest of the run's.

@@ -1,88 +1,12 @@
-// Reads tracks a line at a time, and decides the fate of each.
+// Reads a file of tracks into the tally, a line at a time.
 import csv
 import time
 import ./copies { Fingerprint }
 import ./overlaps { TimeSpan }
-import ./parts { Part }
-import ./rates { Rates }
-import ./runs { Run }
 import ./sheet { BadInput, bad_line }
-import ./sky { Lean }
-import ./tally { Fate, Sighting, Tally }
+import ./survey { Survey, Track, is_in_view }
+import ./tally { Tally }
 import ./uptime { Instant }
-
-// All that's known before the tracks are read.
-pub type Survey {
-  pub readonly rates: Rates,
-  pub readonly runs: List<Run>,
-  pub readonly parts: List<List<Part>>,  // For each run.
-  places: Map<Text, Size>,
-}
-  claim every name, place in @places { place < @runs.size and @runs[place].name == name }
-
-pub fn Survey.new(take rates_given: Rates, take runs_given: List<Run>) -> Survey {
-  Survey {
-    places: runs.places(runs_given),
-    parts: parts.of(runs_given, rates_given.setups.size),
-    rates: rates_given,
-    runs: runs_given,
-  }
-}
-
-pub fn Survey.empty_tally(self) -> Tally {
-  claim result.tracks_read == 0 and is_in_view(result, @rates, @runs)
-
-  sizes = List.filled_by(
-    @runs.size,
-    run => (Size(@parts[run].size), slice_count(@runs[run].uptime.total)),
-  )
-  Tally.new(@rates.cells.size, sizes)
-}
-
-// A run has tracks only where it expects some: in bins that its setup sees, and only if it worked.
-pub spec fn is_in_view(counts: Tally, solid: Rates, listed: [Run]) -> Bool {
-  every place, run in listed {
-    every bin in 0..solid.cells.size {
-      counts.tracks_in(place, bin) == 0 or (run.uptime.total > 0 and solid.sees(run.setup, bin))
-    }
-  }
-}
-
-const max_slices = 1024
-
-// Halves a run's working time once, and then for as long as the slices last at least an hour.
-fn slice_count(worked: Int) -> Size {
-  var count: Size = 2
-  while count < max_slices and worked / (2 * count) >= (1h).micros() { count *= 2 }
-  count
-}
-
-data Track { run: Str, instant: Instant, x: F64, y: F64 }
-
-fn Survey.fate_of(self, track: Track) -> Fate {
-  // No track reaches a bin from a time when its detector was off.
-  claim if result is :binned(sighting) { @runs[sighting.run].uptime.is_on(track.instant) }
-
-  // It goes to the run that it names, and to the bin of its direction, which that run sees.
-  claim if result is :binned(sighting) {
-    @runs.get(sighting.run) is some(named)
-      and named.name == track.run
-      and named.uptime.total > 0
-      and @rates.sees(named.setup, sighting.bin)
-      and named.orientation.direction_of(Lean { x: track.x, y: track.y }) is some(toward)
-      and @rates.cells.get(sighting.bin) == @rates.grid.cell_of(toward)
-  }
-
-  lean = Lean.of(track.x, track.y) else return :rejected(:impossible_angle)
-  place = @places.get(track.run) else return :rejected(:unknown_run)
-  run = @runs[place]
-  worked = run.uptime.worked_by(track.instant) else return :rejected(:detector_off)
-  direction = run.orientation.direction_of(lean) else return :rejected(:below_horizon)
-  bin = @rates.bin_in_view(run.setup, direction) else return :rejected(:no_rate)
-  slice = run.uptime.slice_at(worked, slice_count(run.uptime.total))
-  part = parts.holding(@parts[place], track.instant)
-  :binned(Sighting { run: place, bin, part, slice })
-}
 
 // Where each column is in a row.
 data Columns { count: Size, run: Size, time: Size, x: Size, y: Size }
@@ -150,34 +74,47 @@ pub fn TrackFile.add_line(edit self, line: [u8], survey: Survey, edit counts: Ta
   claim before Tally.add(_, counted) {
     counted == :rejected(:unreadable)
       or (last Columns.track_in returned some(found)
-        and last Survey.fate_of(_, judged) returned decided
+        and last Survey.fate_of(_, judged, _) returned decided
         and identical(judged, found)
         and counted == decided)
   }
 
   @line += 1
   if line.is_empty() { return }
-  is_row = @rows.add_line(line) is :row
-  if not is_row { _ = @rows.end() }  // Otherwise a stray quote would swallow the tracks after it.
-
   columns = @columns else {
-    if not is_row { fail bad_line(@line, "the header isn't valid CSV") }
-    @columns = Columns.of(@rows.row, @line)
+    @read_header(line)
     return
   }
 
-  if is_row and columns.track_in(@rows.row) is some(track) {
-    fate = survey.fate_of(track)
-    counts.add(fate)
-    if fate is :binned(sighting) {
-      counts.add_stamp(sighting.run, track.instant)
-      @batches.get_or_insert(sighting.run, Batch.starting_at(track.instant)).add(track)
-    } else if survey.places.get(track.run) is some(place) {
-      counts.add_stamp(place, track.instant)  // A rejected track shows its run's clock too.
-    }
+  if parse_line(edit @rows, line) and columns.track_in(@rows.row) is some(track) {
+    add_track(track, survey, edit counts, edit @batches)
   } else {
     counts.add(:rejected(:unreadable))
     @first_unreadable_line = @first_unreadable_line else @line
+  }
+}
+
+fn TrackFile.read_header(edit self, line: [u8]) {
+  if not parse_line(edit @rows, line) { fail bad_line(@line, "the header isn't valid CSV") }
+  @columns = Columns.of(@rows.row, @line)
+}
+
+// Returns whether the line is a whole row of CSV, which is then in `rows.row`.
+fn parse_line(edit rows: csv.LineReader, line: [u8]) -> Bool {
+  is_row = rows.add_line(line) is :row
+  if not is_row { _ = rows.end() }  // Otherwise a stray quote would swallow the tracks after it.
+  is_row
+}
+
+fn add_track(track: Track, survey: Survey, edit counts: Tally, edit batches: Map<Size, Batch>) {
+  its_run = survey.places.get(track.run)
+  fate = survey.fate_of(track, its_run)
+  counts.add(fate)
+
+  run = its_run else return
+  counts.add_stamp(run, track.instant)  // Even a rejected track shows its run's clock.
+  if fate is :binned(_) {
+    batches.get_or_insert(run, Batch.starting_at(track.instant)).add(track)
   }
 }
 

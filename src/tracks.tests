@@ -67,11 +67,6 @@ test "a file needs a header with each column once" {
   }
 }
 
-test "slices last at least an hour, unless the run is short" {
-  expect [0s, 239m, 4h, 24h, 9000h].map(worked => slice_count(worked.micros()))
-    == [2, 2, 4, 16, 1024]
-}
-
 test "a run's clock goes by all of its readable tracks, and by no other run's" {
   (line, is_coarse) = each(
     ("up,2026-03-01T06:00:00Z,0.5,0.5", true),
