@@ -102,7 +102,7 @@ fn whole_views_of(survey: Survey, tally: Tally, faults: [Fault?], pooled: Pool) 
   })
 
   for place, run in survey.runs {
-    if faults[place] is none { views[run.setup].observed += tally.runs[place].slices.sum() }
+    if faults[place] is none { views[run.setup].observed += tally.runs[place].in_view() }
   }
 
   views

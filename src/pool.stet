@@ -82,7 +82,7 @@ pub fn of(
 
     counts = tally.runs[place]
     if faults[place] is not none {
-      rejections.add(:unstable_run, counts.slices.sum())
+      rejections.add(:unstable_run, counts.in_view())
       continue
     }
 

@@ -111,7 +111,7 @@ fn runs_section(analysis: Analysis) -> Text {
       run.name,
       analysis.survey.rates.setups[run.setup].name,
       hours(run.uptime.total).to_fixed(1),
-      analysis.tally.runs[place].slices.sum().with_commas(),
+      analysis.tally.runs[place].in_view().with_commas(),
       if analysis.faults[place] is some(fault) { "rejected: {explain(fault)}" } else { "kept" },
     ])
   }

@@ -58,7 +58,12 @@ pub fn faults(survey: Survey, tally: Tally, tolerance: F64) -> List<Fault?> {
     fault = own_fault(slices, cover, hours(worked), totals_per_hour[run.setup], tolerance)
     if fault is none {
       covered = cover.part_of(worked)
-      steady[run.setup].push(Sample { run: place, tracks: slices.sum(), worked, covered })
+      steady[run.setup].push(Sample {
+        run: place,
+        tracks: tally.runs[place].in_view(),
+        worked,
+        covered,
+      })
     }
 
     found.push(fault)

@@ -42,6 +42,9 @@ pub data RunCounts {
   slices: List<Int>,       // Tracks in each slice, over all bins.
 }
 
+// The run's tracks in view, which are those in any of its bins.
+pub fn RunCounts.in_view(self) -> Int { @slices.sum() }
+
 pub spec fn RunCounts.total(self) -> Int { @parts.sum(part => part.sum()) }
 
 pub spec fn RunCounts.tracks_in(self, bin: Int) -> Int { @parts.sum(part => part.get(bin) else 0) }

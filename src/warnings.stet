@@ -87,7 +87,7 @@ fn better_run_warning(analysis: Analysis, setup: Size) -> Text? {
   per_hour = analysis.survey.rates.setups[setup].per_hour.sum()
   for place, run in analysis.survey.runs {
     if run.setup != setup or analysis.faults[place] is not some(:off_level(_, _)) { continue }
-    observed = analysis.tally.runs[place].slices.sum()
+    observed = analysis.tally.runs[place].in_view()
     if off_by_factor(Count { observed, expected: per_hour * hours(run.uptime.total) }) < to_beat {
       return "has a rejected run, {run.name}, that fits its rates better than the kept ones."
     }
