@@ -1,5 +1,6 @@
 // Coarse times. If a run's times are cut to some number of minutes, the tracks of each tick came in
 // the working time from then until the next.
+import ./slicing { Slicing }
 import ./uptime { Instant, Uptime }
 
 const minute = (1m).micros()
@@ -38,14 +39,15 @@ fn CoarseClock.first_tick_from(self, instant: Int) -> Instant {
 
 // For each of a run's equal slices, the working time in which its tracks came. What follows a tick
 // when the run was off is in none, since those tracks were rejected.
-pub fn CoarseClock.time_in_slices(self, uptime: Uptime, count: Size) -> List<Int> {
-  var lengths = List.filled(count, 0)
+pub fn CoarseClock.time_in_slices(self, uptime: Uptime, slicing: Slicing) -> List<Int> {
+  var lengths = List.filled(slicing.count, 0)
   for period in uptime.periods() {
     var tick = @first_tick_from(period.start)
     while uptime.worked_by(tick) is some(worked) and tick < period.end {
-      slice = uptime.slice_at(worked, count)
-      slice_end = Int((i128(slice + 1) * uptime.total + count - 1) / count)
-      next = @first_tick_from(min(period.end, tick + (slice_end - worked)))
+      slice = slicing.slice_at(worked)
+
+      // Skips the period's other ticks in this slice, and adds their time all at once.
+      next = @first_tick_from(min(period.end, tick + (slicing.end_of(slice) - worked)))
       lengths[slice] += uptime.worked_before(next) - worked
       tick = next
     }

@@ -38,5 +38,6 @@ test "each working instant is in the slice of its tick, if the run was on then" 
     }
   }
 
-  expect CoarseClock { origin, step }.time_in_slices(uptime, count) == lengths
+  slicing = Slicing { worked: uptime.total, count }
+  expect CoarseClock { origin, step }.time_in_slices(uptime, slicing) == lengths
 }

@@ -2,6 +2,7 @@
 // single directions, so it can't favor runs that show a chamber.
 import ./chance { Rate }
 import ./clocks { Stamps }
+import ./slicing { Slicing }
 import ./survey { Survey }
 import ./tally { Tally }
 import ./uptime { Uptime, hours }
@@ -38,8 +39,9 @@ fn Cover.part_of(self, worked: Int) -> Int { Int(i128(worked) * @shares.sum() / 
 // run is only unsteady if it is by both.
 fn cover_of(slices: [Int], uptime: Uptime, stamps: Stamps, tolerance: F64) -> Cover {
   if uptime.total == 0 { return Cover.even(slices.size) }
+  slicing = Slicing { worked: uptime.total, count: slices.size }
   covers = stamps.clocks()
-    .map(clock => Cover { shares: clock.time_in_slices(uptime, slices.size), whole: uptime.total })
+    .map(clock => Cover { shares: clock.time_in_slices(uptime, slicing), whole: uptime.total })
 
   covers.first_where(cover => worst_stretch(slices, cover, hours(uptime.total), tolerance) is none)
     else covers.first()

@@ -3,6 +3,7 @@ import ./parts { Part }
 import ./rates { Rates }
 import ./runs { Run }
 import ./sky { Lean }
+import ./slicing { Slicing }
 import ./tally { Fate, Sighting, Tally }
 import ./uptime { Instant }
 
@@ -28,7 +29,7 @@ pub fn Survey.empty_tally(self) -> Tally {
 
   sizes = List.filled_by(
     @runs.size,
-    run => (Size(@parts[run].size), slice_count(@runs[run].uptime.total)),
+    run => (Size(@parts[run].size), Slicing.of(@runs[run].uptime.total).count),
   )
   Tally.new(@rates.cells.size, sizes)
 }
@@ -40,15 +41,6 @@ pub spec fn is_in_view(counts: Tally, solid: Rates, listed: [Run]) -> Bool {
       counts.tracks_in(place, bin) == 0 or (run.uptime.total > 0 and solid.sees(run.setup, bin))
     }
   }
-}
-
-const max_slices = 1024
-
-// Halves a run's working time once, and then for as long as the slices last at least an hour.
-fn slice_count(worked: Int) -> Size {
-  var count: Size = 2
-  while count < max_slices and worked / (2 * count) >= (1h).micros() { count *= 2 }
-  count
 }
 
 pub data Track { run: Str, instant: Instant, x: F64, y: F64 }
@@ -76,7 +68,7 @@ pub fn Survey.fate_of(self, track: Track, its_run: Size?) -> Fate {
   worked = run.uptime.worked_by(track.instant) else return :rejected(:detector_off)
   direction = run.orientation.direction_of(lean) else return :rejected(:below_horizon)
   bin = @rates.bin_in_view(run.setup, direction) else return :rejected(:no_rate)
-  slice = run.uptime.slice_at(worked, slice_count(run.uptime.total))
+  slice = Slicing.of(run.uptime.total).slice_at(worked)
   part = parts.holding(@parts[place], track.instant)
   :binned(Sighting { run: place, bin, part, slice })
 }

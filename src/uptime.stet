@@ -77,11 +77,6 @@ pub fn Uptime.worked_by(self, instant: Instant) -> Int? {
   entry.worked_before + (instant - entry.period.start)
 }
 
-// Which of `count` equal slices of the working time holds a reading of that clock.
-pub fn Uptime.slice_at(self, worked: Int, count: Size) -> Size {
-  Size(i128(worked) * count / @total)
-}
-
 // How much of the periods lies before an instant.
 pub spec fn Uptime.time_before(self, instant: Int) -> Int {
   claim result == 0 or any earlier: Int { earlier < instant and @is_on(earlier) }
