@@ -1,3 +1,5 @@
+import ./steadiness { Stretch }
+
 test "chances are written with two digits, however small" {
   expect probability(3.0) == "1"
   expect probability((0.25).ln()) == "0.250"
@@ -26,10 +28,6 @@ test "each fault of a run is explained" {
   (fast, slow) = (Rate { tracks: 50, exposure: 2.0 }, Rate { tracks: 60, exposure: 6.0 })
   expect explain(:no_tracks) == "no tracks in view"
   expect explain(:off_level(fast, slow)) == "25.0 an hour, and its setup usually has 10.0 an hour"
-  expect explain(:unsteady(stability.Stretch {
-    from_hour: 2.0,
-    to_hour: 4.0,
-    inside: fast,
-    outside: slow,
-  })) == "25.0 an hour in working hours 2.0 to 4.0, and 10.0 an hour otherwise"
+  expect explain(:unsteady(Stretch { from_hour: 2.0, to_hour: 4.0, inside: fast, outside: slow }))
+    == "25.0 an hour in working hours 2.0 to 4.0, and 10.0 an hour otherwise"
 }

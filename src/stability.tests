@@ -11,49 +11,21 @@ fn name_of(fault: Fault?) -> Text {
   }
 }
 
-// Judges a run whose slices last an hour each, and should have 10 tracks.
-fn alone(slices: [Int]) -> Text {
-  name_of(own_fault(slices, Cover.even(slices.size), F64(slices.size), 10.0, 0.05))
-}
-
-test "bursts, outages and drifts are found, and noise and weather aren't" {
-  expect alone([100, 120, 85, 95]) == "kept"
-  expect alone([1_000_000, 1_040_000, 1_000_000, 1_040_000]) == "kept"
-  expect alone([100, 100, 200, 100]) == "hours 2 to 3"
-  expect alone([100, 0, 100, 100]) == "hours 1 to 2"
-  expect alone([1000, 1000, 1000, 1000, 1200, 1200, 1200, 1200]) == "hours 4 to 8"
-}
-
 test "an empty run is only a fault if tracks were to be expected" {
-  expect alone([0, 0]) == "no tracks"
-  expect own_fault([0, 0], Cover.even(2), 0.1, 10.0, 0.05) is none
-  expect own_fault([0, 0], Cover.even(2), 0.0, 10.0, 0.05) == :never_on
+  expect lack_of_data(0, 2.0, 10.0) == :no_tracks
+  expect lack_of_data(0, 0.1, 10.0) is none
+  expect lack_of_data(0, 0.0, 10.0) == :never_on
 }
 
 test "an empty run is rejected from 15 expected tracks, by its own setup's rates" {
-  expect own_fault([0, 0], Cover.even(2), 1.0, 14.99, 0.05) is none
-  expect own_fault([0, 0], Cover.even(2), 1.0, 15.0, 0.05) == :no_tracks
+  expect lack_of_data(0, 1.0, 14.99) is none
+  expect lack_of_data(0, 1.0, 15.0) == :no_tracks
   expect together([(0, 4, 0), (1, 4, 0), (1, 5, 0)]) == ["no tracks", "kept", "no tracks"]
-}
-
-// Beside 1,000 tracks, `most` is 4.99 to 5 standard deviations beyond the tolerance, and one more
-// track makes it 5.01 to 5.02.
-test "a run is unsteady from five standard deviations beyond the tolerance" {
-  (tolerance, most) = each((0.0, 1236), (0.05, 1295), (0.5, 1823))
-  expect own_fault([1000, most], Cover.even(2), 2.0, 10.0, tolerance) is none
-  expect own_fault([1000, most + 1], Cover.even(2), 2.0, 10.0, tolerance) is some(:unsteady(_))
 }
 
 test "a run is off its setup's level from five standard deviations beyond the tolerance" {
   expect together([(0, 2, 500), (0, 2, 647)]) == ["kept", "kept"]
   expect together([(0, 2, 500), (0, 2, 648)]) == ["kept", "648 for 500"]
-}
-
-test "a burst is found at each width and place" {
-  width = each(1, 2, 4)
-  from = width * each(0..16 / width)
-  slices = List.filled_by(16, hour => if from <= hour < from + width { 1300 } else { 1000 })
-  expect alone(slices) == "hours {from} to {from + width}"
 }
 
 // A run whose tracks are spread evenly over its working time.
