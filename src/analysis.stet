@@ -1,5 +1,6 @@
 // Takes a survey from its counted tracks to its ranked regions and patches.
 import ./counts { Bin, Count }
+import ./examined { bins_of, is_mapped_by }
 import ./findings { Criteria, Finding }
 import ./overlaps { Overlap }
 import ./patches
@@ -32,7 +33,7 @@ pub type Analysis {
   // The examined bins have the tracks and the working time of the kept runs, and no others.
   claim @pool.has_just_kept(@survey.rates, @survey.runs, @tally, @faults)
   claim @pool.divides_kept_by_setup(@survey.rates, @survey.runs, @tally, @faults)
-  claim @pool.is_mapped_by(@examined, @survey.rates)
+  claim is_mapped_by(@pool, @examined, @survey.rates)
 
   // The halves follow the user's split.
   claim if @criteria.split is some(chosen) { @pool.is_cut_for(chosen, @survey.runs, @faults) }
@@ -75,7 +76,7 @@ pub fn of(
 
   faults = stability.faults(survey, tally, criteria.tolerance)
   pooled = pool.of(survey.rates, survey.runs, survey.parts, tally, faults, criteria.split)
-  examined = pooled.examined(survey.rates)
+  examined = bins_of(pooled, survey.rates)
   ranked = regions.ranked(examined, criteria)
   whole_views = whole_views_of(survey, tally, faults, pooled)
   raised_by = raises_of(whole_views, pooled, criteria.margin)

@@ -1,6 +1,10 @@
 import random
+import ./counts { Bin, Count }
+import ./examined
 import ./fixtures { add_tracks, read_tracks, run_of, survey_of, upright_run }
+import ./grid { Cell }
 import ./tally { Sighting }
+import ./uptime { hours }
 
 // Run number n has 10^n tracks in its first half and twice that in its second, all in the first
 // bin.
@@ -14,7 +18,7 @@ fn pooled(listed: [Run], faults: [Fault?]) -> (Pool, List<Bin>) {
   }
 
   pool = of(survey.rates, survey.runs, survey.parts, tally, faults)
-  (pool, pool.examined(survey.rates))
+  (pool, examined.bins_of(pool, survey.rates))
 }
 
 fn count(observed: Int, expected: Int) -> Count { Count { observed, expected: F64(expected) } }
@@ -47,19 +51,6 @@ test "a rejected run adds neither tracks nor time" {
   (pool, bins) = pooled([run_of(0, 0, 2h), run_of(each(0, 1), 2, 50h)], [none, :no_tracks])
   expect bins.map(bin => bin.whole()) == [count(3, 20)]
   expect pool.rejections.count(:unstable_run) == 30
-}
-
-test "the smallest rate for a microsecond, and the largest for ages, give usable expected counts" {
-  expect expected_tracks(1e-100, 1).is_near(1e-100 / 3.6e9, 1e-120)
-  expect expected_tracks(1e100, Int.max_value()) < 1e110
-}
-
-test "a bin is examined even if it was watched in only one half" {
-  idle = Half { tracks: [0, 0], worked: [0, 0] }
-  busy = Half { tracks: [7, 0], worked: [(1h).micros(), 0] }
-  (early, late) = each((idle, busy), (busy, idle))
-  pool = Pool { early, late, setup_tracks: [[7, 0], [0, 0]], rejections: Rejections.new() }
-  expect pool.examined(survey_of([]).rates).map(bin => bin.whole()) == [count(7, 10)]
 }
 
 test "a piece with as much working time before it as after it is late" {
