@@ -24,6 +24,8 @@ pub fn Cell.neighbors(self) -> [Cell; 4] {
 // One bin's edges fix the whole grid, which repeats that bin in both directions.
 pub data Grid { east: Span, north: Span }
 
+pub fn Grid.shorter_side(self) -> Int { min(@east.to - @east.from, @north.to - @north.from) }
+
 // Where step number `index` begins, if this span is step 0 of a row of equal steps.
 pub fn Span.edge(self, index: Int) -> Int { @from + index * (@to - @from) }
 

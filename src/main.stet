@@ -51,7 +51,8 @@ Options is cli.Cli {
 fn read_options() -> Options {
   options = cli.read<Options>("muon-survey", reject_repeats: true)
 
-  // That lets a flag through.
+  // `reject_repeats` only covers options that take a value, so the one flag is counted here. After
+  // `--`, it would be a file's name.
   args = Env.args()
   before_operands = args[..args.find_where(arg => arg == "--") else args.size]
   if before_operands.count(arg => arg == "--bins") > 1 {
@@ -103,7 +104,7 @@ fn read_survey(options: Options) -> Survey {
 }
 
 // A file that was given twice would double its tracks, but not their working time.
-fn refuse_repeats(files: [cli.File]) {
+fn check_files_differ(files: [cli.File]) {
   var names = Map<(Int, Int), Text>()
   for file in files {
     reading(file, path => {
@@ -164,7 +165,7 @@ fn analyze(options: Options) -> Analysis {
   claim if succeeds { identical(result.criteria, options.criteria()) }
 
   survey = read_survey(options)
-  refuse_repeats(options.tracks)
+  check_files_differ(options.tracks)
   (tally, overlapping, damaged) = count_tracks(options.tracks, survey)
   for warning in damaged { Log.line(message_line(warning)) }
   analysis.of(survey, tally, overlapping, options.criteria())

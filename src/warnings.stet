@@ -1,55 +1,24 @@
-// Signs of a fault that gives an excess in both halves, as wrong rates do. Nothing else in the
-// report would tell it from a chamber, or say why it's unconfirmed.
+// What the report's tables wouldn't show: why a candidate may be false, why a chamber may be
+// missed, and why a region or a patch that's in both halves is unconfirmed.
 import ./analysis { Analysis }
 import ./chance
 import ./counts { Count }
+import ./findings { Finding }
+import ./overlaps { Overlap }
 import ./runs { Run }
 import ./sky { to_degrees }
 import ./uptime { hours }
 
 pub fn about(analysis: Analysis) -> List<Text> {
-  grid = analysis.survey.rates.grid
-  bin_degrees = to_degrees(min(grid.east.to - grid.east.from, grid.north.to - grid.north.from))
   var warnings = List<Text>()
   if empty_half(analysis) is some(half) {
     warnings.push("the {half} half is empty, so nothing can be a candidate.")
   }
 
-  for place, setup in analysis.survey.rates.setups {
-    if level_warning(analysis.whole_views[place], analysis.criteria.margin) is some(warning) {
-      warnings.push("setup {setup.name} {warning}")
-      if better_run_warning(analysis, place) is some(doubt) {
-        warnings.push("setup {setup.name} {doubt}")
-      }
-    }
-
-    kept = analysis.kept_runs(place)
-    if (pointing_warning(kept, bin_degrees) else roll_warning(kept, bin_degrees)) is some(warning) {
-      warnings.push("setup {setup.name} {warning}")
-    }
-
-    if turns_warning(analysis, place, kept) is some(warning) {
-      warnings.push("setup {setup.name} {warning}")
-    }
-  }
-
-  for overlap in analysis.overlaps {
-    run = analysis.survey.runs[overlap.run].name
-    files = "{overlap.earlier} and {overlap.later}"
-    warnings.push("run {run} has tracks from the same time in {files}. Any repeats count twice.")
-  }
-
-  for (kind, found) in [("region", analysis.regions[..]), ("patch", analysis.patches[..])] {
-    for place, finding in found {
-      setup = finding.lone_setup else continue
-      name = analysis.survey.rates.setups[setup].name
-      warnings.push(
-        "{kind} {place + 1} is an excess only with setup {name}, and the other setups disagree."
-      )
-    }
-  }
-
-  warnings
+  for setup in 0..analysis.survey.rates.setups.size { warnings += about_setup(analysis, setup) }
+  warnings += analysis.overlaps.map(overlap => about_overlap(analysis, overlap))
+  warnings += about_lone_setups(analysis, "region", analysis.regions)
+  warnings + about_lone_setups(analysis, "patch", analysis.patches)
 }
 
 // A split in the wrong year leaves no candidate, which mustn't pass for a solid pyramid.
@@ -58,6 +27,39 @@ fn empty_half(analysis: Analysis) -> Text? {
   if analysis.pool.early.worked.all(time => time == 0) { return "early" }
   if analysis.pool.late.worked.all(time => time == 0) { return "late" }
   none
+}
+
+fn about_overlap(analysis: Analysis, overlap: Overlap) -> Text {
+  run = analysis.survey.runs[overlap.run].name
+  files = "{overlap.earlier} and {overlap.later}"
+  "run {run} has tracks from the same time in {files}. Any repeats count twice."
+}
+
+fn about_lone_setups(analysis: Analysis, kind: Str, found: [Finding]) -> List<Text> {
+  var warnings = List<Text>()
+  for place, finding in found {
+    setup = finding.lone_setup else continue
+    name = analysis.survey.rates.setups[setup].name
+    warnings.push(
+      "{kind} {place + 1} is an excess only with setup {name}, and the other setups disagree."
+    )
+  }
+
+  warnings
+}
+
+// Each of the functions that this calls returns the words that follow the setup's name.
+fn about_setup(analysis: Analysis, setup: Size) -> List<Text> {
+  rates = analysis.survey.rates
+  (kept, bin_degrees) = (analysis.kept_runs(setup), to_degrees(rates.grid.shorter_side()))
+  level = level_warning(analysis.whole_views[setup], analysis.criteria.margin)
+  doubts = [
+    level,
+    if level is none { none } else { better_run_warning(analysis, setup) },
+    pointing_warning(kept, bin_degrees) else roll_warning(kept, bin_degrees),
+    turns_warning(analysis, setup, kept),
+  ]
+  doubts.filter_map(doubt => doubt.map(words => "setup {rates.setups[setup].name} {words}"))
 }
 
 // A chamber seldom adds more than this to a whole view.
