@@ -1,82 +1,55 @@
 # Muon Excess Survey
 
-`muon-survey` pools months of detector runs by viewing direction, and ranks the patches where more
-muons crossed a pyramid than solid stone would allow. It rejects unstable runs, joins neighboring
-excesses into regions, and checks each region in the early and the late half of the data and
-between the setups. With `--broad`, it also searches for broad, faint chambers.
+`muon-survey` helps an imaging team look for hidden chambers in a pyramid. Muons are natural particles
+that pass through stone, and more of them arrive from directions with hollow space. You give the command
+your detectors' tracks and the rates that a solid pyramid would give. It rejects unstable runs, pools the
+rest by direction, and ranks the regions that have too many tracks. It then checks whether each could be
+chance or a detector's fault.
+
+A **setup** is one detector in one place, pointing one way. A **run** is a stretch of a setup's data, and
+a **track** is one muon that it recorded. Directions are divided into a grid of **bins**.
 
 ## Try it
+
+From the top of the project, build the command, make up a survey of three months, and analyze it:
 
     stet build -o tmp/muon-survey
     python3 example/simulate.py tmp/demo
     cd tmp/demo
-    ../muon-survey --rates rates.csv --runs runs.csv --working working.csv tracks.csv
+    ../muon-survey --rates rates.csv --runs runs.csv --working working.csv tracks.csv --others 1
 
-The made-up survey has a chamber, a direction that's noisy for ten days, and an unsteady run. Its
-report begins like this, and goes on to the halves, each run and setup, and the fate of every track.
+The report begins like this, and goes on to each run, each setup and the fate of every track.
 
     1 candidate among 692 directions examined.
     False alarm rate 0.001, margin 0%, tolerance 5%.
 
-    REGIONS, 7 of 18
+    REGIONS, 3 of 18
     rank        east     north  bins  observed  expected  excess   p here  p anywhere  verdict
        1     8 to 14    4 to 8     6     4,562    3712.4  +22.9%  1.2e-40     7.8e-34  CANDIDATE
        2  -12 to -10  -8 to -6     1       403     213.0  +89.2%  3.4e-31     4.7e-28  unconfirmed
        3  -22 to -20   -2 to 0     1       179     145.6  +23.0%   4.1e-3           1  may be chance
 
-A broad, faint chamber is missed that way, since few of its bins are excesses alone. This survey has
-one, and gives no candidate without `--broad`. From the project's top:
-
-    python3 example/simulate.py tmp/faint --faint
-    cd tmp/faint
-    ../muon-survey --rates rates.csv --runs runs.csv --working working.csv tracks.csv --broad 11 --others 0
-
-The patches come after the regions.
-
-    1 candidate among 692 directions and 3,460 squares examined.
-    ...
-    PATCHES, 1 of 3
-    rank     east     north  bins  observed  expected  excess   p here  p anywhere  verdict
-       1  0 to 18  -8 to 10    81    49,049   47023.8   +4.3%  4.5e-15     3.1e-11  CANDIDATE
-
-    PATCH HALVES
-    rank   early  expected  excess    late  expected  excess  excess is
-       1  23,257   22497.5   +3.4%  25,792   24526.3   +5.2%  in both
-
-To ask whether a second campaign shows what the first did, give `--split` a time between them. The
-runs that began before it are the early half, and the rest are the late half. In tmp/demo:
-
-    ../muon-survey --rates rates.csv --runs runs.csv --working working.csv tracks.csv --split 2026-04-01T00:00:00Z
-
-**Choose the time beforehand,** since trying several and keeping the best weakens the check. The
-report gives it as you typed it, and warns if it leaves a half empty.
-
-    1 candidate among 692 directions examined.
-    False alarm rate 0.001, margin 0%, tolerance 5%, split at 2026-04-01T00:00:00Z.
-    ...
     HALVES
     rank  early  expected  excess   late  expected   excess  excess is
        1  2,163    1773.3  +22.0%  2,399    1939.1   +23.7%  in both
        2    116     104.6  +10.9%    287     108.4  +164.7%  not in both
+       3    101      71.5  +41.3%     78      74.1    +5.2%  not in both
 
-| Option | Default | Meaning |
-|-|-|-|
-| `--false-alarm P` | 0.001 | How often a solid pyramid may give a candidate |
-| `--margin PERCENT` | 0 | How far the expected rates may be too low. An excess has to clear this |
-| `--tolerance PERCENT` | 5 | How much a steady rate may vary, as it does with the weather |
-| `--broad N` | | Also search squares of up to N by N bins. N is odd, and from 3 to 51 |
-| `--split TIME` | | Make the late half of the runs that began at TIME or after. Write it as in the working periods |
-| `--others N` | 5 | How many regions, and how many patches, to list that may be chance |
-| `--bins` | | Print every bin as CSV for plotting, in place of the report. Warnings go to standard error. With `--broad`, a last column has the rank of the bin's patch |
+Each row is a **region** of neighboring bins that have more tracks than expected. `p here` is the chance
+that solid stone gives so strong an excess in those very bins, and `p anywhere` is the chance that it does
+in any direction. There are three verdicts:
 
-It exits with 0 whether or not there's a candidate, with 1 if no direction could be examined, with 2
-if an input or an option can't be used or an option is given twice, and with 3 if output was lost. It
-only reads the files that you name, and writes none.
+- **`CANDIDATE`** is too strong for chance, shows in both the early and the late half of the data, and
+  isn't contradicted between the setups. Region 1 is the made-up chamber. A candidate is worth following
+  up, but read [What it can't tell](#what-it-cant-tell) before you trust one.
+- **`unconfirmed`** is too strong for chance, but fails in the halves or between the setups. In the second
+  case, a warning names the setup. Region 2 is a direction that was noisy for ten days of the late half.
+- **`may be chance`** has a `p anywhere` above the false alarm rate. Most surveys have some.
 
-## Inputs
+## Your own survey
 
-All are CSV with a header, and other columns are ignored. Angles are in degrees, and times are like
-`2026-03-01T12:00:00Z`.
+The inputs are CSV files with a header, and other columns are ignored. Angles are in degrees, and times
+are like `2026-03-01T12:00:00Z`.
 
 | File | Columns | One row for each |
 |-|-|-|
@@ -86,109 +59,115 @@ All are CSV with a header, and other columns are ignored. Angles are in degrees,
 | tracks, in any number of files | `run,time,x_angle,y_angle` | track |
 
 - A **direction** is how far a line of sight leans from the vertical toward the east, and toward the
-  north: atan(east / up) and atan(north / up). The bins of the rates are the common grid, so they all
-  have to be one size and line up.
-- A **setup** is one detector in one place, pointing one way. `per_hour` is the tracks that it would
-  record in that bin in a working hour if the pyramid were solid, with its acceptance and efficiency
-  included. List only bins that it sees. Its runs can't work at the same time. They all get the same
-  rates, so if rolling the detector changes what it would record, give each roll its own setup.
-- A track's **time** may be cut to the hour, or to any number of minutes that divides it. That has
-  limits, which are under "What it can't tell".
-- A track's **angles** point back to where the muon came from: atan(x / z) and atan(y / z), where z
-  is the detector's axis.
+  north: atan(east / up) and atan(north / up). All of the bins have to be one size and line up.
+- **`per_hour`** is the tracks that the setup would record in that bin in a working hour if the pyramid
+  were solid, with its acceptance and efficiency included.
+- A setup's **runs** share its rates, and can't work at the same time. So twin detectors need a setup
+  each, and so does each roll of a detector, if rolling changes what it would record.
 - For its **orientation**, a detector starts with z up, x east and y north. It's rolled clockwise as
   seen from above, then tilted toward the north, and then swung clockwise to its azimuth.
+- A track's **angles** point back to where the muon came from: atan(x / z) and atan(y / z).
+- Every track needs a **time**, so emulsion films can't be analyzed. It may be cut to the hour, or to any
+  number of minutes that divides it, within [some limits](#coarse-times).
+
+| Option | Default | Meaning |
+|-|-|-|
+| `--false-alarm P` | 0.001 | How often a solid pyramid may give a candidate |
+| `--margin PERCENT` | 0 | How far the expected rates may be too low. Set it to their real uncertainty |
+| `--tolerance PERCENT` | 5 | How much a steady rate may vary, as it does with the weather |
+| `--broad N` | | Also search squares of up to N by N bins. N is odd, and from 3 to 51 |
+| `--split TIME` | | Make the late half of the runs that began at TIME or after |
+| `--others N` | 5 | How many regions, and how many patches, to list that may be chance |
+| `--bins` | | Print every bin as CSV for plotting, with the rank of its region or patch, in place of the report. Warnings go to standard error |
+
+Use `--broad` to find a broad, faint chamber, few of whose bins stand out alone. The squares that it finds
+are called **patches**, and are listed after the regions. If you add `--faint` to the `simulate.py` line
+above, the survey has such a chamber, which `--broad 11` finds.
+
+Use `--split` with a time between two campaigns to ask whether the second shows what the first did.
+**Choose N and TIME beforehand,** since trying several and keeping the best is a search that nothing
+allows for.
+
+The command exits with 0 whether or not there's a candidate, with 1 if no direction could be examined,
+with 2 if an input or an option can't be used or an option is given twice, and with 3 if output was lost.
+It only reads the files that you name, and writes none.
 
 ## How it decides
 
-1. **Runs.** A run is rejected if it has no working time or lacks all its tracks, if some stretch of
-   it has a different rate from the rest, or if its rate differs from the median run of its setup.
-   Rates differ if they're five standard deviations further apart than the tolerance. Since the
-   median run may be short, each run that's left is also compared with the others together, allowing
-   the tolerance twice. If a run's times are all whole minutes, they're taken to be cut to the longest
-   step that fits them all and divides the hour. Each then stands for the working time until the next.
-2. **Regions.** A bin is an excess if its Poisson chance is at most 0.02275, which is two standard
-   deviations. Excesses that share an edge are one region.
-3. **Chance.** `p here` is the chance that solid stone gives so strong an excess in those very bins.
-   `p anywhere` multiplies it by the number of directions examined, and by an allowance for the sizes
-   and shapes that a region could have had. It errs on the high side, and regions are ranked by it.
-4. **Halves.** Each setup's kept working time is cut in two near its middle. A region has to be an
-   excess in each half alone, and the halves have to agree to within three standard deviations
-   beyond the tolerance. If one is two standard deviations below the other, with no tolerance, it also
-   has to be an excess with its **luck** added to its expected count, or the region is `not in both`.
-   Bins are picked for being high, so even a half with nothing there looks high in them. Its luck is
-   that gain: in each bin, how much more than usual solid stone gives it on average, given that it had
-   enough tracks to make the bin an excess with the other half's.
-   With `--split`, the halves are whole runs instead. A run begins with its
-   earliest working period, and is early if that's before TIME, even if it was still under way then.
-   The halves may be very unequal, and a setup may be wholly in one. The exception is an early run
-   that works again after a late run of its setup has begun. The rest of it is late, with a warning,
-   so that all of the setup's early half still comes before its late half.
+1. **Runs.** A run is rejected whole if it has no working time or lacks all its tracks, if some stretch of
+   it has a different rate from the rest, or if its rate differs from its setup's other runs. Rates
+   differ if they're five standard deviations further apart than the tolerance.
+2. **Regions.** A count is an **excess** if its Poisson chance, with the margin, is at most 0.02275, which
+   is two standard deviations. Bins that are excesses and share an edge are one region.
+3. **Chance.** `p anywhere` is `p here` times the number of directions examined, times an allowance for
+   the sizes and shapes that a region could have had. It errs on the high side, and sets the rank.
+4. **Halves.** Each setup's kept working time is cut in two, near its middle or by `--split`. A region has
+   to be an excess in each half, or it's `not in both`. If one half is two standard deviations below the
+   other, with no tolerance, it also has to clear its **luck**, which is what it gains because the bins
+   were picked for being high. Halves that are three standard deviations further apart than the tolerance
+   are `unequal`.
 5. **Setups.** Over the region's bins, each setup's ratio of observed to expected is compared with
    that of the other setups together. They contradict it if it's above theirs by three standard
    deviations or more beyond the tolerance, and they aren't an excess there themselves. Others that
    expect nothing there can't disagree.
+6. **Squares.** With `--broad N`, each examined bin is the center of a square of each side 3, 5 and so on
+   up to N, less the bins of regions that are `CANDIDATE` or `unconfirmed`. Over so many bins, slightly low
+   rates would look like a chamber. So for squares, each setup's rates are **raised** by the margin or by
+   its excess in SETUPS, whichever is greater. Printed counts are never raised.
+7. **Patches.** A square's `p here` is the Poisson chance of at least its tracks. The least likely square
+   that's an excess is patch 1. Those that share a bin with it are dropped, and so on with the rest. A
+   patch's `p anywhere` allows for the number of squares, and is then doubled, as is each region's, since
+   the two searches share the false alarm rate. A patch is checked as a region is, but with no allowance
+   for luck, and no tolerance between the setups.
 
-A region whose `p anywhere` is within the false alarm rate is a `CANDIDATE` if it passes in the
-halves and no setup is contradicted, and is otherwise `unconfirmed`. If it fails only between the
-setups, a warning names the setup.
-
-With `--broad N`, a second search follows. The two share the false alarm rate, so each region's
-`p anywhere` is doubled before its verdict.
-
-6. **Squares.** Each examined bin is the center of a square of each side 3, 5 and so on up to N. A
-   square holds the examined bins within it, except those of regions that are `CANDIDATE` or
-   `unconfirmed`. Every square counts as examined, even if it's empty.
-7. **Raised rates.** Over many bins, rates that are a few percent low would look like a chamber. So
-   each setup's expected counts are raised by the margin or by its excess in SETUPS, whichever is
-   greater. A square's chances and halves use them, with no further margin. The tables show the
-   counts unraised.
-8. **Patches.** A square's `p here` is the Poisson chance of at least its tracks, and its `p anywhere`
-   is that times the number of squares, times 2. Of the squares whose `p here` is at most 0.02275, the
-   least likely is patch 1. Those that hold any of its bins are dropped, and so on with the rest.
-
-A patch gets its verdict and its warning as a region does, except that there's no allowance for luck,
-and the setups are compared with no tolerance, which could hide all of so faint an excess. For that
-comparison alone, each setup is raised by the margin or by its excess over the rest of its view,
-whichever is greater. The rest leaves out the patch, and regions that are `CANDIDATE` or
-`unconfirmed`. If a setup expects fewer tracks there than in the patch, it gets the margin alone.
-
-It reads a few million tracks a second and keeps none of them. It needs 16 bytes for each bin of each
-run, so 2,000 runs on 10,000 bins take 320 MB. Runs that take turns with a detector need more, and at
-most 16 bytes a bin for each turn. Each setup needs up to about 160 bytes a bin. On 10,000 bins with
-5 million tracks, `--broad 21` adds about half a second, and `--broad 51` up to about two.
+NOTES.md has the finer rules.
 
 ## What it can't tell
 
-The checks aren't a second experiment. Set `--margin` to the real uncertainty of your rates, and heed
-the report's warnings. A solid pyramid can still give a candidate in these ways:
+The checks aren't a second experiment, and no real detector's data has been tried. Heed the report's
+warnings.
 
-- **The rates are too low** in some directions. There's a warning only if a setup's whole view is off.
-- **A faulty run is longer than the good ones,** so it's kept and they're rejected. If its setup is
-  then warned of as above or below its rates, a second warning names the first run that was rejected
-  for differing from the others, and is off its expected count by a smaller factor than the kept ones.
-- **A fault spans the middle of a setup's time,** or with `--split` its last early run and first late
-  one, even briefly, and so is in both halves. Only the other setups can catch that. They don't if
-  there are none, if they see too little of the region, or if they're an excess there too, by a fault
-  of their own or by chance. Chance often does that for a broad, faint fault, since the setups get no
-  allowance for luck. There's no warning then.
-- **A broad, faint fault of one half** has luck in the other. The last section says how often. It's
-  likelier if the other half's whole view is a little high, as the weather can make it.
+### A solid pyramid can give a candidate
+
+- **The rates are too low** in some directions. There's a warning only if a setup's whole view is off, and
+  none if that's by under 1%, which is enough with many tracks.
+- **A faulty run is longer than the good ones,** so it's kept and they're rejected. If its setup is then
+  warned of as off its rates, a second warning names a rejected run that fits them better.
+- **A fault is in both halves.** It may span the cut between them, even briefly, or return later, or move
+  to a neighboring bin. Only the other setups can catch that. They don't if there are none, if they see
+  too little of the region, or if they're an excess there too. There's no warning then.
+- **A broad, faint fault of one setup** has luck in the others, which get no allowance for it. A fault of
+  16% in one of two setups gave a candidate in about half of [the surveys below](#measured-by-simulation).
+- **A broad, faint fault of one half** can get past the allowance for luck in the other. That's likelier if
+  the weather or servicing shifts a whole view between the halves, and there's no warning.
 - **An oblong detector is rolled** between the runs of one setup. There's a warning if a kept run's x
   axis is more than a bin from the first's, even for a symmetric detector, but the verdicts stand.
   There's none for a half turn, or if all of the runs have another roll than the rates assume.
-- **Rows are repeated,** since rows can't show whether they're one muon. Only whole copies of ten or
-  more of a run's tracks are refused. There's a warning if two files have a run's tracks from the same
-  time, even if none repeats, but all of them count. There's none for repeats within a file, under
-  another run's name, or only at the instant where one file ends and the next begins.
+- **Rows are repeated.** Only whole copies of ten or more of a run's tracks are refused, and all other
+  rows count. There's a warning if two files have a run's tracks from the same time, even if none repeats.
+  There's none for repeats within a file, under another run's name, or only at the instant where one file
+  ends and the next begins.
 - **A fault lasts through many short runs,** each with too few tracks to show it. They're judged one
   at a time, and kept. Entering them as periods of one run finds the fault, and rejects them all.
 
-A real chamber can be `unconfirmed` if the setups are far apart, since they see it in different
-directions, or if the others see only a part of its region where it's faint. With `--split`, it can
-also be if one half is short, or has no setup that sees it. There's no warning unless a half is empty.
+### A real chamber can be unconfirmed
 
-Coarse times have limits:
+- **The setups are far apart,** so they see it in different directions. Survey those one at a time.
+- **The other setups see only a faint part** of its region.
+- **With `--split`, one half is short,** or has no setup that sees it. There's no warning unless a half is
+  empty.
+
+### Patches
+
+- **One chamber may show as several patches,** or as a region and a patch. The first line counts each.
+- **Low rates can still give a candidate, unwarned.** Raising only makes up for one factor over a setup's
+  whole view in both halves, and dead bins can hide that factor.
+- **A chamber raises its own setup's rates,** so one that fills much of a view is weakened or missed.
+  A strong region or a noisy bin raises them too.
+- **A setup that sees little but a patch** can't tell it from rates that are too low, so those can
+  back up another setup's fault.
+
+### Coarse times
 
 - **All of a run's times have to be cut down to one step.** A steady run can still be rejected if they're
   rounded up or to the nearest, if the step doesn't divide the hour, or if even one has seconds or is
@@ -201,28 +180,33 @@ Coarse times have limits:
 - **A step that spans the cut between the halves** has all its tracks in the early half, and just part
   of its time. If a half lasts only a few steps, that can make or break an "in both".
 
-`--broad` has limits of its own:
+### Files and output
 
-- **One chamber may show as several patches,** or as a region and a patch. The first line counts each.
-- **Rates that are low in just part of a view** can still give a candidate. Raising them only makes up
-  for one factor over a setup's whole view, and only for patches.
-- **Trying several N and keeping the best** is a search that nothing allows for. Choose N beforehand.
-- **A chamber raises its own setup's rates,** so one that fills much of a view is weakened or missed.
-  A strong region or a noisy bin raises them too.
-- **A setup that sees little but a patch** can't tell it from rates that are too low, so those can
-  back up another setup's fault.
+- **A stray quote, or text that isn't UTF-8,** does harm even in an ignored column. A track with one is
+  rejected as unreadable, and any other file with one is refused.
+- **`--bins` says nothing of rejected runs,** so read the report too.
+
+## Time and memory
+
+The command reads a few million tracks a second and keeps none of them. On 10,000 bins with 5 million
+tracks, `--broad 21` adds about half a second, and `--broad 51` up to about two. Very many short runs with
+a noisy spell take minutes, as with a run for each minute of six months.
+
+It needs 16 bytes for each bin of each run, so 2,000 runs on 10,000 bins take 320 MB. Runs that take turns
+with a detector need at most as much again for each turn. Each setup needs up to about 160 bytes a bin.
 
 ## What's proved, and what's only tested
 
-The proofs show that the command follows the rules below, and not that a candidate is a chamber. They
-all stop short of these jobs, which are only tested:
+The proofs show that the command follows the rules below for every input, and not that a candidate is a
+chamber. They don't rule out that a check on an index or a sum stops the command. They all stop short of
+these jobs, which are only tested:
 
 - Reading the options and the files, and which of them are refused.
 - The formulas for an excess, a chance and the standard deviations, including what each does with the
   margin or the tolerance, and adding up the expected counts of a region or a patch.
 - Printing the report, the warnings and the CSV.
 
-Each rule is proved for every input, and is followed by anything else in it that's only tested.
+### Proved
 
 - **Every track is counted once.** Each line after a track file's header that isn't empty is one
   track, and the examined bins and the rejection reasons add up to the tracks read. A track that's put
@@ -258,7 +242,7 @@ Each rule is proved for every input, and is followed by anything else in it that
   shape and is doubled with `--broad`, and whether any other region is `unconfirmed` or `may be chance`.
 - **A candidate doesn't rest on one setup against the others.** In each bin, a setup has just the
   tracks of its own kept runs, and expects its rate times their hours. A region's setups are compared
-  as step 5 says, on their tracks in its bins. No candidate is lost this way unless another setup
+  as step 5 above says, on their tracks in its bins. No candidate is lost this way unless another setup
   expects tracks there.
   *Only tested:* that the first setup that's contradicted is named.
 - **No bin is in two patches,** or in both a patch and a region that's `CANDIDATE` or `unconfirmed`.
@@ -276,47 +260,49 @@ Each rule is proved for every input, and is followed by anything else in it that
 - **`--bins` has a row for each examined bin,** with that bin's counts and its chance at the margin.
   *Only tested:* a row's edges, region and patch.
 
+### Tested against models
+
 The rotations are tested against the reverse calculation, the Poisson chances against exact sums, and
 the periods, coarse times, regions, patches, disputes between setups, rolls, overlaps, better-fitting
 runs and printed accounts against plain models. The allowance for shapes is tested against a count of
 all shapes of up to 10 bins, and against a published bound for larger ones.
 
-The false alarm rate isn't proved. It's measured by simulating the pooled counts of solid pyramids,
-and counting `unconfirmed` regions as alarms too:
+### Measured by simulation
 
-| Limit | Pyramids | Result |
-|-|-|-|
-| 0.001 | 40,000, with 2,000 bins of 200 to 590 tracks | 22 alarms, where the limit allows 40 |
-| 0.001 | 10,000 bins of 150 tracks, or of 500 with rates too low by a 3% margin | by weighted sampling, regions of each size from 1 to 8 bins keep within their share of the limit |
-| 0.2 | 1,000, with 100 bins of 1 to 67 tracks | within the limit |
+The false alarm rate isn't proved. It's measured on the pooled counts of simulated solid pyramids, where
+anything that's `CANDIDATE` or `unconfirmed` is an alarm. The last two rows count only patches, since
+regions use the rates as given.
 
-With `--broad`, it's measured in the same way. For solid pyramids, an alarm is from either search. For
-low rates, it's from a patch, since regions use the rates as given.
-
-| Limit | N | Surveys | Result |
+| Limit | `--broad` | Surveys | Result |
 |-|-|-|-|
-| 0.001 | 7 | 30,000 solid, with 400 bins of 200 tracks | 11 alarms, where the limit allows 30 |
-| 0.2 | 21 | 300 solid, with 2,000 bins of 200 tracks | 19 alarms, where it allows 60 |
+| 0.001 | | 40,000, with 2,000 bins of 200 to 590 tracks | 22 alarms, where the limit allows 40 |
+| 0.001 | | 10,000 bins of 150 tracks, or of 500 with rates too low by a 3% margin | by weighted sampling, regions of each size from 1 to 8 bins keep within their share of the limit |
+| 0.2 | | 1,000, with 100 bins of 1 to 67 tracks | within the limit |
+| 0.001 | 7 | 30,000, with 400 bins of 200 tracks | 11 alarms, where it allows 30 |
+| 0.2 | 21 | 300, with 2,000 bins of 200 tracks | 19 alarms, where it allows 60 |
 | 0.001 | 7 | 20,000 on 400 bins, with two setups that get 2% and 6% more than their rates | 1 alarm, where it allows 20 |
 | 0.2 | 7 | 5,000 on 400 bins of a few tracks, with two setups that get 1.5 and 3 times their rates | no alarm |
 
+The next table shows how often a fault gets through, and how often a chamber is found. Each row is 1,000
+surveys of 20 by 20 bins. Except in the last row, a bin expects 3,000 tracks in each half.
+
+| In the survey | Surveys with a candidate |
+|-|-:|
+| A chamber of +6% in 8 by 8 bins, with the whole view 2% high in one half and 2% low in the other | 1,000 |
+| A chamber of +4% in 3 by 3 bins | 978 |
+| A marginal chamber of +2% in 8 by 8 bins | 793 |
+| The same, with the whole view 0.5% high in one half and 0.5% low in the other | 730 |
+| A fault of +6% in 8 by 8 bins, in one half | 29 |
+| A fainter one, of +3.7% | 106 |
+| A wider one, of +4% in 14 by 14 bins | 278 |
+| A fault of +16% in 8 by 8 bins, in one of two setups that each expect 600 tracks in a bin | 561 |
+
 On 2,000 bins of 200 tracks, `--broad 21` found a chamber of 10 by 10 bins at +7% in all of 100 surveys.
+`--broad 11` found the example's faint chamber in 95 of 100 draws.
 
-What the allowance for luck misses and costs is measured too. Each row is 1,000 simulated surveys of
-20 by 20 bins that expect 3,000 tracks in each half, and counts those with a candidate.
+## Working on it
 
-| In the survey | With no allowance | With it |
-|-|-:|-:|
-| A fault of +6% in 8 by 8 bins, in one half | 684 | 29 |
-| A fainter one, of +3.7% | 423 | 106 |
-| A wider one, of +4% in 14 by 14 bins | 929 | 278 |
-| A chamber of +6% in 8 by 8 bins, with the whole view 2% high in one half and 2% low in the other | 1,000 | 1,000 |
-| A chamber of +4% in 3 by 3 bins | 992 | 978 |
-| A marginal chamber of +2% in 8 by 8 bins | 814 | 793 |
-| The same, with the whole view 0.5% high in one half and 0.5% low in the other | 808 | 730 |
-
-With `--broad 11`, the made-up survey's faint chamber gave a candidate in 95 of 100 draws, with the
-allowance or without. In the other five it may be chance. slow/faint.sh counts them.
-
-No real detector's data has been tried. Indexes and sums are checked at run time, and the proofs don't
-rule out that such a check stops the command.
+Start with src/analysis.stet, which calls each step in turn. A module's tests are beside it, and share the
+helpers in src/fixtures.tests. Those that run the whole command are in src/main.tests and src/command/.
+The scripts in test/ try the built program and run the larger simulations. `sh .ci/run` runs all of these
+and the proofs. slow/faint.sh counts the 100 faint chambers, and is run by hand.
