@@ -65,6 +65,8 @@ pub fn of(
   for place, run in runs {
     invariant early.tracks.sum() + late.tracks.sum() + rejections.total()
       == tally.rejections.total() + tally.runs[..place].sum(counts => counts.total())
+
+    // Between them, the halves have just the tracks and the time of the kept runs so far.
     invariant every bin in 0..rates.cells.size {
       early.tracks[bin] + late.tracks[bin] == kept_tracks(tally, faults, bin, place)
     }
